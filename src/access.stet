@@ -1,0 +1,33 @@
+// Who may do what. An account is a lab, and may do anything with its own rows. Handlers look inside
+// rows only through these functions, and don't test the caller themselves.
+import error
+import server/http
+import server/private_rows { Reader }
+import server/saved_state { Tx }
+import ./state { Plan, PlanKey, State }
+
+// Who is asking. The field is private, so that handlers can't read a row themselves.
+pub check Viewer { reader: Reader }
+
+pub fn viewer_for(caller: http.SignedIn<Text>) -> Viewer {
+  claim result.reader.owner == caller.id
+
+  Viewer { reader: private_rows.read_as(caller.id) }
+}
+
+// Who a change is for, which a handler can't set.
+pub fn writer_for(tx: Tx) -> Viewer {
+  claim result.reader.owner == tx.user_id
+
+  Viewer { reader: private_rows.read_as(tx.user_id) }
+}
+
+pub fn Viewer.lab(self) -> Str { @reader.owner }
+
+pub fn Viewer.plan_key(self, id: Str) -> PlanKey { (@lab(), id) }
+
+// Another lab's plan gets 404, as if it didn't exist.
+pub fn plan(state: State, viewer: Viewer, id: Str) -> Plan {
+  stored = error.found(state.plans.get(viewer.plan_key(id)))
+  error.found(stored.read(viewer.reader))
+}

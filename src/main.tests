@@ -1,0 +1,47 @@
+// Tests of the whole server. The first three find each route by themselves.
+import server/access_test { Customer }
+import server/request_search
+import server/scenarios { anonymous, day, wait }
+import server/two_worlds
+import ./helpers { ask_for_design, log_in, sign_up, with_server }
+
+with scenarios
+
+fn set_up_lab(name: Str) -> Customer {
+  (owner, spare) = (sign_up(name), log_in(name))
+  _ = ask_for_design(owner, 9, 1, 3)
+  Customer { people: [owner], leavers: [(spare, spare.new_request("POST", "/logout", ""))] }
+}
+
+test "each route keeps labs apart" {
+  set_time_limit(5m)
+  access_test.run(with_server, set_up_lab)
+}
+
+// This sends thousands of generated requests, and fails if one breaks a rule in state.stet, causes
+// a panic or gets a 500.
+test "no sequence of requests breaks a rule" (seed: request_search.Seed) {
+  request_search.run(with_server, seed, set_up_lab)
+}
+
+// This runs in two worlds, and Ann asks for her design in only one. Then Bo and a guest try every
+// route, and the test fails if they're sent anything different.
+test "nobody else can tell that Ann asked for a design" {
+  two_worlds.run(with_server, worlds => {
+    (ann, bo) = (set_up_lab("ann").people[0], set_up_lab("bo").people[0])
+    _ = worlds.secretly(
+      owner: ann,
+      outsiders: [bo, anonymous()],
+      () => ask_for_design(ann, 8, 1, 4),
+    )
+  })
+}
+
+test "an old session needs the password to delete the account" {
+  with_server(() => {
+    ann = sign_up("ann")
+    wait(day)
+    expect ann.delete("/me").status() == 403
+    expect ann.call("DELETE", "/me", `{"password":"ann password"}`).status() == 204
+  })
+}

@@ -1,0 +1,50 @@
+// The routes by which a lab asks for designs.
+import json { Json }
+import server/http { Accepted, Reply, Request, Response, SignedIn }
+import server/private_rows { Private }
+import server/verbs { Verbs }
+import ./access
+import ./design { Needs, PositiveCount, TubeCount }
+import ./state { database, Label, Plan }
+
+pub fn add_routes(edit router: http.Router<Text>) {
+  router.write("POST /designs", create)
+  router.read("GET /designs/:id", show)
+}
+
+data NewPlan is Json {
+  name: Label = "",
+  tubes: TubeCount,
+  max_positives: PositiveCount,
+  max_pool_size: TubeCount,
+}
+
+data Summary is Json {
+  id: Text,
+  name: Text,
+  tubes: Int,
+  max_positives: Int,
+  max_pool_size: Int,
+  created_at: Moment,
+}
+
+fn summarize(id: Str, plan: Plan) -> Summary {
+  Needs { tubes, max_positives, max_pool_size } = plan.needs
+  Summary { id, name: plan.name, tubes, max_positives, max_pool_size, created_at: plan.created_at }
+}
+
+fn create(caller: SignedIn<Text>, request: Request, new: NewPlan) -> Response {
+  NewPlan { name, tubes, max_positives, max_pool_size } = new
+  needs = Needs { tubes, max_positives, max_pool_size }
+  database.write(request, caller, (state, tx) => {
+    viewer = access.writer_for(tx)
+    id = tx.new_id()
+    plan = Plan { name, needs, created_at: tx.now }
+    state.plans.insert(viewer.plan_key(id), Private(viewer.lab(), plan))
+    Accepted(summarize(id, plan)).respond()
+  })
+}
+
+fn show(caller: SignedIn<Text>, request: Request, id: Str) -> Summary {
+  database.read(request, state => summarize(id, access.plan(state, access.viewer_for(caller), id)))
+}

@@ -1,0 +1,40 @@
+// These tests break each rule in `State.rules` on purpose. The routes never do, so nothing else
+// would notice if a rule were weakened or removed.
+
+const needs = Needs { tubes: 2, max_positives: 1, max_pool_size: 2 }
+
+fn new_plan() -> Plan { Plan { name: "", needs, created_at: Moment.epoch() } }
+
+fn add_plan(edit state: State, lab: Str, number: Int) {
+  state.plans.put((lab, "{number}"), Private(lab, new_plan()))
+}
+
+// Returns whether the rules let `lab` make this edit, starting from a State in which Ann's lab has
+// one plan.
+fn is_allowed(lab: Str, make_edit: fn(edit State)) -> Bool {
+  var before = State {}
+  add_plan(edit before, "ann", 0)
+  var after = copy before, tx = saved_state.fake_tx(lab, Moment.epoch())
+  make_edit(edit after)
+  saved_state.run_rules(before, after, edit tx)
+  tx.broken_rule is none
+}
+
+test "a lab can change only its own designs" {
+  expect is_allowed("ann", state => state.plans.remove(("ann", "0")))
+  expect not is_allowed("bo", state => state.plans.remove(("ann", "0")))
+  expect not is_allowed("bo", state => add_plan(edit state, "ann", 1))
+  expect not is_allowed("bo", state => state.plans.insert(("bo", "1"), Private("ann", new_plan())))
+}
+
+test "a lab has at most 200 designs" {
+  expect is_allowed("ann", state => for i in 1..200 { add_plan(edit state, "ann", i) })
+  expect not is_allowed("ann", state => for i in 1..201 { add_plan(edit state, "ann", i) })
+}
+
+test "a removed lab's rows are deleted, and nobody else's are" {
+  var state = State {}, tx = saved_state.fake_tx("ann", Moment.epoch())
+  for lab in ["ann", "bo"] { add_plan(edit state, lab, 0) }
+  state.remove_lab(edit tx, "ann")
+  expect state.plans.size() == 1 and state.plans.has(("bo", "0"))
+}
