@@ -1,0 +1,172 @@
+// Works out which tubes are positive from the results of their pools.
+import ./design { Design, Needs, Pool, Tube }
+
+part proofs/decoding
+
+// What the plate reader found in a pool. An inconclusive one says nothing about its tubes.
+pub type Reading = positive | negative | inconclusive
+
+pub type Verdict = positive | negative | retest
+
+pub data Decoded {
+  verdicts: List<Verdict>,   // for each tube
+  contradicted: List<Bool>,  // for each pool: it's positive, but other pools cleared all its tubes
+}
+
+// A tube is negative if a negative pool clears it, and positive if it's the only tube that could
+// explain a positive pool. Any other needs a retest, and so do all the tubes of a contradicted
+// pool, since the wrong reading may be the one that cleared them.
+pub fn decode(layout: Design, readings: [Reading]) -> Decoded {
+  require readings.size == layout.pools.size
+  claim result.verdicts.size == layout.tubes
+  claim every tube: Tube {
+    if tube < layout.tubes {
+      result.verdicts[tube] == verdict_of(layout.pools, readings, tube)
+    }
+  }
+
+  cleared = tubes_in(layout, readings.map(reading => reading is :negative))
+  prove every tube: Tube {
+    if tube < layout.tubes { cleared[tube] == is_cleared(layout.pools, readings, tube) }
+  }
+
+  contradicted = List.filled_by(readings.size, number => {
+    readings[number] is :positive and layout.pools[number].all(tube => cleared[tube])
+  })
+
+  doubted = tubes_in(layout, contradicted)
+  prove every tube: Tube {
+    if tube < layout.tubes { doubted[tube] == is_doubted(layout.pools, readings, tube) }
+  }
+
+  negative = List.filled_by(layout.tubes, tube => cleared[tube] and not doubted[tube])
+  prove every tube: Tube {
+    if tube < layout.tubes { negative[tube] == is_negative(layout.pools, readings, tube) }
+  }
+
+  has_one_suspect = List.filled_by(readings.size, number => {
+    readings[number] is :positive and has_at_most_one_suspect(layout.pools[number], negative)
+  })
+
+  singled_out = tubes_in(layout, has_one_suspect)
+  prove every tube: Tube {
+    if tube < layout.tubes and not cleared[tube] {
+      singled_out[tube] == is_sole_suspect(layout.pools, readings, tube)
+    }
+  }
+
+  verdicts = List.filled_by(layout.tubes, tube => {
+    if negative[tube] {
+      Verdict.negative
+    } else if singled_out[tube] and not cleared[tube] {
+      Verdict.positive
+    } else {
+      Verdict.retest
+    }
+  })
+
+  Decoded { verdicts, contradicted }
+}
+
+fn has_at_most_one_suspect(pool: [Tube], negative: [Bool]) -> Bool {
+  proved require every tube in pool { tube < negative.size }
+  claim result == every a in pool {
+    every b in pool { a == b or negative[a] or negative[b] }
+  }
+
+  suspect = pool.first_where(tube => not negative[tube]) else return true
+  pool.all(tube => tube == suspect or negative[tube])
+}
+
+// Returns, for each tube, whether it's in any of the chosen pools.
+fn tubes_in(layout: Design, is_chosen: [Bool]) -> List<Bool> {
+  proved require is_chosen.size == layout.pools.size
+  claim result.size == layout.tubes
+  claim every tube: Tube {
+    if tube < layout.tubes {
+      result[tube] == any number, pool in layout.pools { is_chosen[number] and pool.has(tube) }
+    }
+  }
+
+  var found = List.filled(layout.tubes, false)
+  for number, pool in layout.pools {
+    invariant found.size == layout.tubes
+    invariant every tube: Tube {
+      if tube < layout.tubes {
+        found[tube] == any done in 0..number { is_chosen[done] and layout.pools[done].has(tube) }
+      }
+    }
+
+    if not is_chosen[number] { continue }
+
+    spec before = found
+    for at, member in pool {
+      invariant found.size == layout.tubes
+      invariant every tube: Tube {
+        if tube < layout.tubes { found[tube] == (before[tube] or pool[..at].has(tube)) }
+      }
+
+      found[member] = true
+    }
+  }
+
+  found
+}
+
+// Whether no reading is wrong, when `infected` are the tubes that really are positive.
+pub spec fn are_truthful(readings: [Reading], pools: [Pool], infected: [Tube]) -> Bool {
+  readings.size == pools.size and every number, pool in pools {
+    readings[number] is :inconclusive
+      or (readings[number] is :positive) == any tube in infected { pool.has(tube) }
+  }
+}
+
+// Whatever the readings, a tube is called negative only if one of its pools tested negative.
+pub proof fn negative_needs_a_negative_pool(layout: Design, readings: [Reading], tube: Tube) {
+  require readings.size == layout.pools.size, tube < layout.tubes
+  claim if decode(layout, readings).verdicts[tube] is :negative {
+    any number, pool in layout.pools { pool.has(tube) and readings[number] is :negative }
+  }
+}
+
+// Whatever the readings, a positive pool never has all of its tubes called negative.
+pub proof fn no_positive_pool_is_dismissed(layout: Design, readings: [Reading], number: Size) {
+  require readings.size == layout.pools.size, number < readings.size
+  require readings[number] is :positive, layout.pools[number].size > 0
+  claim any tube in layout.pools[number] {
+    decode(layout, readings).verdicts[tube] is not :negative
+  }
+}
+
+// However many tubes are positive, and however many pools are inconclusive, nobody gets a wrong
+// answer unless a reading is wrong.
+pub proof fn nobody_is_misinformed(
+  layout: Design,
+  readings: [Reading],
+  infected: [Tube],
+  tube: Tube,
+) {
+  require are_truthful(readings, layout.pools, infected), tube < layout.tubes
+  claim if decode(layout, readings).verdicts[tube] is :negative { not infected.has(tube) }
+  claim if decode(layout, readings).verdicts[tube] is :positive { infected.has(tube) }
+
+  positive_is_infected(layout.pools, readings, infected, tube)
+}
+
+// With up to d positives and every pool read, an accepted design calls exactly those tubes
+// positive, and all the rest negative.
+pub proof fn few_positives_decode_exactly(
+  needs: Needs,
+  layout: Design,
+  readings: [Reading],
+  infected: List<Tube>,
+  tube: Tube,
+) {
+  require design.accept(needs, layout.pools) == some(layout), tube < needs.tubes
+  require infected.size <= needs.max_positives
+  require are_truthful(readings, layout.pools, infected), not readings.has(:inconclusive)
+  claim decode(layout, readings).verdicts[tube]
+    == if infected.has(tube) { Verdict.positive } else { Verdict.negative }
+
+  verdict_is_exact(needs, layout, readings, infected, tube)
+}

@@ -1,0 +1,82 @@
+// What `decode` works out for each tube, and why that's right.
+part of decoding
+
+spec fn is_cleared(pools: [Pool], readings: [Reading], tube: Tube) -> Bool {
+  any number, pool in pools { readings.get(number) is some(:negative) and pool.has(tube) }
+}
+
+spec fn is_doubted(pools: [Pool], readings: [Reading], tube: Tube) -> Bool {
+  any number, pool in pools {
+    readings.get(number) is some(:positive)
+      and pool.has(tube)
+      and every member in pool { is_cleared(pools, readings, member) }
+  }
+}
+
+spec fn is_negative(pools: [Pool], readings: [Reading], tube: Tube) -> Bool {
+  is_cleared(pools, readings, tube) and not is_doubted(pools, readings, tube)
+}
+
+spec fn is_sole_suspect(pools: [Pool], readings: [Reading], tube: Tube) -> Bool {
+  any number, pool in pools {
+    readings.get(number) is some(:positive)
+      and pool.has(tube)
+      and every member in pool { member == tube or is_negative(pools, readings, member) }
+  }
+}
+
+spec fn verdict_of(pools: [Pool], readings: [Reading], tube: Tube) -> Verdict {
+  if is_negative(pools, readings, tube) {
+    :negative
+  } else if is_sole_suspect(pools, readings, tube) and not is_cleared(pools, readings, tube) {
+    :positive
+  } else {
+    :retest
+  }
+}
+
+proof fn positive_is_infected(pools: [Pool], readings: [Reading], infected: [Tube], tube: Tube) {
+  require are_truthful(readings, pools, infected)
+  claim if is_sole_suspect(pools, readings, tube) { infected.has(tube) }
+}
+
+proof fn healthy_is_negative(
+  needs: Needs,
+  layout: Design,
+  readings: [Reading],
+  infected: List<Tube>,
+  tube: Tube,
+) {
+  require design.is_disjunct(layout.pools, needs.tubes, needs.max_positives)
+  require tube < needs.tubes, infected.size <= needs.max_positives
+  require are_truthful(readings, layout.pools, infected), not readings.has(:inconclusive)
+  claim if not infected.has(tube) { is_negative(layout.pools, readings, tube) }
+
+  prove if not infected.has(tube) { not design.is_covered(layout.pools, tube, infected) }
+}
+
+proof fn verdict_is_exact(
+  needs: Needs,
+  layout: Design,
+  readings: [Reading],
+  infected: List<Tube>,
+  tube: Tube,
+) {
+  require design.is_disjunct(layout.pools, needs.tubes, needs.max_positives)
+  require layout.tubes == needs.tubes, tube < needs.tubes, infected.size <= needs.max_positives
+  require are_truthful(readings, layout.pools, infected), not readings.has(:inconclusive)
+  claim verdict_of(layout.pools, readings, tube)
+    == if infected.has(tube) { Verdict.positive } else { Verdict.negative }
+
+  prove every other: Tube {
+    if other < needs.tubes and not infected.has(other) {
+      is_negative(layout.pools, readings, other)
+    }
+  } by {
+    healthy_is_negative(needs, layout, readings, infected, other)
+  }
+
+  // The rest of the positives don't cover this one, so it has a pool without them.
+  rest = infected.filter(other => other != tube)
+  prove not design.is_covered(layout.pools, tube, rest)
+}
