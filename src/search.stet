@@ -1,0 +1,20 @@
+// Looks for a design with few pools. Nothing here has to be right for a design to be safe, since
+// `design.accept` has the last word.
+import ./design { Design, Needs, Pool, Tube }
+import ./polynomial
+
+// Always finds a design, if only one that tests each tube by itself.
+pub fn find_design(needs: Needs) -> Design {
+  claim design.accept(needs, result.pools) == some(result)
+
+  var best = one_pool_for_each_tube(needs)
+  if polynomial.best_pools(needs) is some(pools) and pools.size < best.size { best = pools }
+
+  design.accept(needs, best) else panic("the search proposed a design that breaks the rules")
+}
+
+// Tubes that are in just one pool can share it only if no positives are expected.
+fn one_pool_for_each_tube(needs: Needs) -> List<Pool> {
+  pool_size = if needs.max_positives == 0 { needs.max_pool_size } else { 1 }
+  List.filled_by(needs.tubes, tube => Tube(tube)).chunks(pool_size).map(pool => copy pool)
+}
