@@ -34,14 +34,16 @@ fn shape_in_base(order: Int, needs: Needs) -> Shape? {
   if points <= order { Shape { order, digits, points, leading_pools } } else { none }
 }
 
-// Returns the design of this kind that has the fewest pools, if any meets the needs.
+// Returns the design of this kind that has the fewest pools, if any meets the needs and saves
+// tests.
 pub fn best_pools(needs: Needs) -> List<Pool>? {
   var shapes = List<Shape>()
   for order in 2..needs.tubes {
     if shape_in_base(order, needs) is some(shape) { shapes.push(shape) }
   }
 
-  build(try shapes.min_by(shape => shape.pool_count()), needs.tubes)
+  best = try shapes.min_by(shape => shape.pool_count())
+  if best.pool_count() < needs.tubes { build(best, needs.tubes) } else { none }
 }
 
 fn build(shape: Shape, tubes: Int) -> List<Pool> {

@@ -1,14 +1,27 @@
 // Looks for a design with few pools. Nothing here has to be right for a design to be safe, since
 // `design.accept` has the last word.
 import ./design { Design, Needs, Pool, Tube }
+import ./packing
 import ./polynomial
 
-// Always finds a design, if only one that tests each tube by itself.
-pub fn find_design(needs: Needs) -> Design {
+// Each overlap gets an equal share of the effort, and larger ones than this didn't repay theirs.
+const max_overlap = 5
+
+// Always finds a design, if only one that tests each tube by itself. `effort` limits the local
+// search, in steps that take about a nanosecond each.
+pub fn find_design(needs: Needs, effort: Int) -> Design {
   claim design.accept(needs, result.pools) == some(result)
 
   var best = one_pool_for_each_tube(needs)
   if polynomial.best_pools(needs) is some(pools) and pools.size < best.size { best = pools }
+
+  if needs.max_positives > 0 {
+    for overlap in 1..=max_overlap {
+      if packing.shrink(needs, overlap, best.size - 1, effort / max_overlap) is some(pools) {
+        best = pools
+      }
+    }
+  }
 
   design.accept(needs, best) else panic("the search proposed a design that breaks the rules")
 }

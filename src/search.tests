@@ -1,7 +1,14 @@
 import ./plain { meets_spec }
 
-fn pool_count(tubes: Int, max_positives: Int, max_pool_size: Int) -> Int {
-  find_design(Needs { tubes, max_positives, max_pool_size }).pools.size
+const some_effort = 2_000_000
+
+fn pool_count(
+  tubes: Int,
+  max_positives: Int,
+  max_pool_size: Int,
+  effort: Int = some_effort,
+) -> Int {
+  find_design(Needs { tubes, max_positives, max_pool_size }, effort).pools.size
 }
 
 type FewTubes = Int where 1 <= it <= 70
@@ -12,13 +19,13 @@ test "a small design meets the spec, by trying every way to cover each tube" (
   max_positives: FewPositives,
   max_pool_size: FewTubes,
 ) {
-  pools = find_design(Needs { tubes, max_positives, max_pool_size }).pools
+  pools = find_design(Needs { tubes, max_positives, max_pool_size }, some_effort).pools
   expect meets_spec(pools, tubes, max_positives, max_pool_size) and pools.size <= tubes
 }
 
 test "there's a design for any needs" (needs: Needs) {
   set_time_limit(120s)
-  expect find_design(needs).pools.size <= needs.tubes
+  expect find_design(needs, some_effort).pools.size <= needs.tubes
 }
 
 test "tubes are tested one by one when pooling can't help" {
@@ -29,9 +36,23 @@ test "tubes are tested one by one when pooling can't help" {
 
 test "with no positives expected, each pool is filled" { expect pool_count(100, 0, 16) == 7 }
 
-test "the textbook designs are found" {
-  expect pool_count(125, 2, 25) == 25
-  expect pool_count(512, 3, 64) == 56
-  expect pool_count(729, 4, 81) == 81
-  expect pool_count(10_000, 2, 100) == 303
+test "the textbook designs are found with no search" {
+  expect pool_count(125, 2, 25, effort: 0) == 25
+  expect pool_count(512, 3, 64, effort: 0) == 56
+  expect pool_count(729, 4, 81, effort: 0) == 81
+  expect pool_count(10_000, 2, 100, effort: 0) == 303
+}
+
+// Counting shows that none of these could have fewer pools.
+test "the search finds the best designs there are for some small plates" {
+  expect pool_count(20, 2, 5) == 12
+  expect pool_count(26, 2, 6) == 13
+  expect pool_count(96, 1, 8) == 24
+  expect pool_count(96, 2, 8) == 36
+  expect pool_count(96, 1, 96, effort: 20_000_000) == 9
+}
+
+test "the same needs always get the same design" {
+  needs = Needs { tubes: 60, max_positives: 2, max_pool_size: 12 }
+  expect find_design(needs, some_effort) == find_design(needs, some_effort)
 }
