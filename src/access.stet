@@ -4,6 +4,7 @@ import error
 import server/http
 import server/private_rows { Reader }
 import server/saved_state { Tx }
+import ./design { Needs }
 import ./state { Plan, PlanKey, State }
 
 // Who is asking. The field is private, so that handlers can't read a row themselves.
@@ -30,4 +31,11 @@ pub fn Viewer.plan_key(self, id: Str) -> PlanKey { (@lab(), id) }
 pub fn plan(state: State, viewer: Viewer, id: Str) -> Plan {
   stored = error.found(state.plans.get(viewer.plan_key(id)))
   error.found(stored.read(viewer.reader))
+}
+
+// What a search has to know, which has no caller. Returns none unless the plan is still waiting.
+pub fn waiting_needs(state: State, key: PlanKey) -> Needs? {
+  stored = try state.plans.get(key)
+  found = try stored.read(private_rows.read_as(stored.owner))
+  if found.status is :waiting { found.needs } else { none }
 }

@@ -18,15 +18,22 @@ import server/saved_state
 import ./access
 import ./accounts
 import ./plans
+import ./queue
 import ./state { database }
 
 // A saved row can only be read for its lab, once that has signed in or in a change that's made for
-// it. That takes this claim and those in access.stet. It doesn't hide keys, counts or indexes.
-claim never uses private_rows.read_as except [access.viewer_for, access.writer_for]
+// it. That takes this claim and those in access.stet. It doesn't hide keys, counts or indexes,
+// or the three numbers of a search that's waiting.
+claim never uses private_rows.read_as except [
+  access.viewer_for,
+  access.writer_for,
+  access.waiting_needs,
+]
 
-fn add_routes(edit router: http.Router<Text>) {
+fn add_routes(edit router: http.Router<Text>, search_effort: Int) {
   accounts.add_routes(edit router)
   plans.add_routes(edit router)
+  queue.add_background_work(edit router, search_effort)
   router.health("/healthz", () => true)
 }
 
@@ -35,10 +42,12 @@ fn sign_in(request: http.SignInRequest) -> auth.SignIn<Text> {
 }
 
 // HOSTS lists the names that the server answers to, and DATA is the folder for its data.
+// SEARCH_EFFORT is how many millions of steps a search may take.
 fn main() {
   system.private_file_modes()  // so that this machine's other users can't read what it saves
   host = settings.host("HOST") else "127.0.0.1"
   port = settings.port("PORT") else 8080
+  search_millions = settings.int("SEARCH_EFFORT", 0, 1_000_000) else 5_000
 
   http_config = http.Config {
     max_body: 65_536,
@@ -47,7 +56,7 @@ fn main() {
 
   // Check the settings first, since opening the data may upgrade it, and that can't be undone.
   http_config.validate(host)
-  with saved_state.Store = database.open() {
+  with saved_state.Store = database.open(), queue.Searches = queue.new() {
     // Up to four cores serve requests. They share what's provided above, and each has its own
     // copy of anything that's created inside this call.
     cores.each(config.core_count(port), _ => {
@@ -57,7 +66,7 @@ fn main() {
         http_config,
         sign_in,
         http.coded_errors,
-        add_routes,
+        router => add_routes(edit router, search_millions * 1_000_000),
         store: database.upkeep(),
       )
     })

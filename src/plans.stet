@@ -5,7 +5,7 @@ import server/private_rows { Private }
 import server/verbs { Verbs }
 import ./access
 import ./design { Needs, PositiveCount, TubeCount }
-import ./state { database, Label, Plan }
+import ./state { database, Label, Plan, Status }
 
 pub fn add_routes(edit router: http.Router<Text>) {
   router.write("POST /designs", create)
@@ -26,11 +26,30 @@ data Summary is Json {
   max_positives: Int,
   max_pool_size: Int,
   created_at: Moment,
+  status: Text,
+  pool_count: Int? = none,
 }
 
 fn summarize(id: Str, plan: Plan) -> Summary {
   Needs { tubes, max_positives, max_pool_size } = plan.needs
-  Summary { id, name: plan.name, tubes, max_positives, max_pool_size, created_at: plan.created_at }
+  var summary = Summary {
+    id,
+    name: plan.name,
+    tubes,
+    max_positives,
+    max_pool_size,
+    created_at: plan.created_at,
+    status: status_name(plan.status),
+  }
+
+  if plan.status is :ready(layout) { summary.pool_count = layout.pools.size }
+  summary
+}
+
+table status_name(status: Status) -> Str {
+  :waiting  => "waiting"
+  :ready(_) => "ready"
+  :failed   => "failed"
 }
 
 fn create(caller: SignedIn<Text>, request: Request, new: NewPlan) -> Response {

@@ -3,24 +3,53 @@
 import server/private_rows { Private }
 import server/saved_state { Tx }
 import server/store
-import ./design { Needs }
+import ./design { Design, Needs }
 
 const max_plans_per_lab = 200
 
 pub type Label = Text where it.char_count() <= 200
 
-// A lab's request for a design.
-pub data Plan { name: Label, needs: Needs, created_at: Moment }
+// A search fails only if it runs out of memory or has a bug.
+pub type Status = waiting | ready(Design) | failed
+
+// A lab's request for a design, and what came of it.
+pub data Plan { name: Label, needs: Needs, created_at: Moment, status: Status = :waiting }
 
 // A lab's id, and then the plan's.
 pub type PlanKey = (Text, Text)
 
+// `waiting` has the lab of each plan that still needs a search.
+pub data PlanIndexes { waiting: store.Index<Text> }
+
+pub PlanIndexes is store.Indexes<PlanKey, Private<Plan>> {
+  fn add_keys(edit self, _key: PlanKey, stored: Private<Plan>) {
+    if stored.read_for_index(@waiting).status is :waiting { @waiting.add(stored.owner) }
+  }
+}
+
 // Any module can find, count, save and remove a `Private` row, but can only look inside one through
 // access.stet. So a handler that finds the wrong row can't show it.
-pub type State { pub plans: store.Table<PlanKey, Private<Plan>> = store.Table() }
+pub type State {
+  pub plans: store.Table<PlanKey, Private<Plan>, store.InMemory, PlanIndexes> = store.Table(),
+}
+
 pub State is store.Tables
 
 pub const database = saved_state.Database<State>.new()
+
+fn State.is_waiting(self, key: PlanKey) -> Bool {
+  @plans.all_with_key(it => it.waiting, key.0).keys().has(key)
+}
+
+// Returns each lab's oldest waiting plan, and the oldest of those first.
+pub fn State.next_searches(self) -> List<PlanKey> {
+  var next = List<PlanKey>()
+  while @plans.all_by(it => it.waiting).after(next.last()?.0).limit(1).keys() is [key] {
+    next.push(key)
+  }
+
+  next.sorted_by(((_, id)) => copy id)
+}
 
 // Deletes the rows of a lab that has closed its account. The library calls it as that lab.
 pub fn State.remove_lab(edit self, edit tx: Tx, _lab: Str) {
@@ -40,6 +69,13 @@ pub State is saved_state.Stored {
     only_own_plans = plans.all_changes(before.plans, ((owner, _), _, _) => owner == lab)
       and plans.all_new_values(before.plans, row => row.owner, owner => owner == lab)
     tx.guard_rule("a lab can change only its own designs", only_own_plans)
+
+    // A plate may have been pipetted from it.
+    finished_are_fixed = plans.all_changes(before.plans, (key, old_plan, new_plan) => {
+      old_plan is none or new_plan is none or before.is_waiting(key)
+    })
+
+    tx.guard_rule("a finished design never changes", finished_are_fixed)
 
     tx.guard_rule(
       "a lab has at most 200 designs",

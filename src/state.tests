@@ -10,10 +10,11 @@ fn add_plan(edit state: State, lab: Str, number: Int) {
 }
 
 // Returns whether the rules let `lab` make this edit, starting from a State in which Ann's lab has
-// one plan.
+// one plan that's waiting and one that's done.
 fn is_allowed(lab: Str, make_edit: fn(edit State)) -> Bool {
   var before = State {}
   add_plan(edit before, "ann", 0)
+  set_status(edit before, ("ann", "done"), ready([[0], [1]]))
   var after = copy before, tx = saved_state.fake_tx(lab, Moment.epoch())
   make_edit(edit after)
   saved_state.run_rules(before, after, edit tx)
@@ -27,9 +28,36 @@ test "a lab can change only its own designs" {
   expect not is_allowed("bo", state => state.plans.insert(("bo", "1"), Private("ann", new_plan())))
 }
 
+fn set_status(edit state: State, key: PlanKey, status: Status) {
+  state.plans.put(key, Private(key.0, Plan { ..new_plan(), status }))
+}
+
+fn ready(pools: List<design.Pool>) -> Status {
+  :ready(design.accept(needs, pools) else panic("the design is refused"))
+}
+
+test "a finished design never changes" {
+  expect is_allowed("ann", state => set_status(edit state, ("ann", "0"), ready([[0], [1]])))
+  for status in [ready([[1], [0]]), :waiting, :failed] {
+    expect not is_allowed("ann", state => set_status(edit state, ("ann", "done"), status))
+  }
+}
+
+test "the next searches are each lab's oldest waiting plan, oldest first" {
+  var state = State {}
+  expect state.next_searches().is_empty()
+  for (lab, number) in [("ann", 1), ("bo", 2), ("ann", 3), ("ann", 4), ("annex", 5), ("cy", 6)] {
+    add_plan(edit state, lab, number)
+  }
+
+  set_status(edit state, ("ann", "1"), :failed)
+  set_status(edit state, ("cy", "6"), ready([[0], [1]]))
+  expect state.next_searches() == [("bo", "2"), ("ann", "3"), ("annex", "5")]
+}
+
 test "a lab has at most 200 designs" {
-  expect is_allowed("ann", state => for i in 1..200 { add_plan(edit state, "ann", i) })
-  expect not is_allowed("ann", state => for i in 1..201 { add_plan(edit state, "ann", i) })
+  expect is_allowed("ann", state => for i in 2..200 { add_plan(edit state, "ann", i) })
+  expect not is_allowed("ann", state => for i in 2..201 { add_plan(edit state, "ann", i) })
 }
 
 test "a removed lab's rows are deleted, and nobody else's are" {

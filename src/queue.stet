@@ -1,0 +1,84 @@
+// Runs the searches in the background, with labs taking turns.
+//
+// The work queue is in memory, so the saved plans are the record of what's left to do. One task
+// hands the queue each lab's oldest waiting plan, and hands over the lab's next one when that's
+// done. So a lab goes to the back of the line after each search, and a restart loses nothing.
+import backoff
+import cores
+import error
+import logging
+import system
+import tasks
+import server/http
+import server/private_rows { Private }
+import server/rules
+import server/saved_state { Operator }
+import server/work_queue
+import ./access
+import ./design { Needs }
+import ./search
+import ./state { database, Plan, PlanKey, Status }
+
+const worker_count = 2
+
+pub locked port Searches = work_queue.Queue<PlanKey, ()>
+
+// Each lab has one place in it, apart from those of plans that were deleted while they waited.
+pub fn new() -> work_queue.Queue<PlanKey, ()> { work_queue.new(100_000, reserve: 0) }
+
+pub fn add_background_work(edit router: http.Router<Text>, effort: Int) {
+  router.background(hand_over_searches)
+  database.background(edit router, operator => {
+    tasks.each_index(worker_count, _ => {
+      work_queue.worker(Searches, key => search_and_save(operator, key, effort))
+    })
+  })
+}
+
+fn hand_over_searches() {
+  var handed_over = Set<PlanKey>()
+  while not tasks.is_canceled() {
+    next = database.state().next_searches()
+    for key in next {
+      if not handed_over.has(key) { keep_trying(() => work_queue.add(Searches, key)) }
+    }
+
+    handed_over = Set.of(next)
+
+    change = database.watch(state => state.next_searches() != next)
+    _ = change.key.wait_until(forever, () => change.is_due())
+  }
+}
+
+fn search_and_save(operator: Operator, key: PlanKey, effort: Int) {
+  needs = access.waiting_needs(database.state(), key) else return
+  status = run_search(needs, effort) else return
+
+  (lab, id) = key
+  keep_trying(() => {
+    database.change(rules.no_caller(), (state, tx) => {
+      if access.waiting_needs(state, key) is none { return }  // The lab deleted it meanwhile.
+
+      tx.act_for(operator, lab)
+      plan = access.plan(state, access.writer_for(tx), id)
+      state.plans.put(key, Private(lab, Plan { ..plan, status }))
+    })
+  })
+}
+
+// Returns none if the server is stopping, so that the plan waits for the next start.
+fn run_search(needs: Needs, effort: Int) -> Status? {
+  found = tasks.isolated(() => cores.compute(() => search.find_design(needs, effort))) catch stop {
+    if tasks.is_canceled() { return none }
+
+    logging.error("a search was stopped", [("reason", "{stop.reason}")])
+    return Status.failed
+  }
+
+  Status.ready(try found)
+}
+
+// Giving up on a full queue or a full disk would leave the lab's plans waiting until a restart.
+fn keep_trying(attempt: fn() fails error.Error) {
+  backoff.retry_any_failure(attempt, max_attempts: system.no_limit, max_delay: 10s)
+}

@@ -1,0 +1,83 @@
+import tasks
+import server/scenarios { becomes_true, kill, set_disk_fault, start, wait }
+import ./helpers { ask_for_design, is_ready, ready_design, sign_up, with_server }
+
+with scenarios
+
+// A search takes no simulated time, so a slow disk stands in for a slow search.
+fn slow_down_searches() { set_disk_fault(:slow(1s)) }
+
+// Returns the ids of the plans, oldest first.
+fn build_backlog(lab: scenarios.TestClient, count: Int) -> List<Text> {
+  tasks.map_index(count, _ => ask_for_design(lab, 9, 1, 3).text_at("id")).sorted()
+}
+
+test "a design is searched for in the background, and is kept" {
+  with_server(() => {
+    ann = sign_up("ann")
+    expect ask_for_design(ann, 20, 2, 5).text_at("status") == "waiting"
+    id = ready_design(ann, 20, 2, 5)
+
+    kill()
+    start([])
+    expect ann.get("/designs/{id}").int_at("pool_count") == 12
+  })
+}
+
+test "three labs' backlogs don't hold up a fourth" {
+  with_server(() => {
+    (busy, dee) = (["ann", "bo", "cy"].map(name => sign_up(name)), sign_up("dee"))
+    slow_down_searches()
+    backlogs = tasks.map(busy, lab => build_backlog(lab, 20))
+    _ = ready_design(dee, 9, 1, 3)
+    for at, lab in busy { expect not is_ready(lab, backlogs[at][8]) }
+    for at, lab in busy {
+      expect becomes_true(5m, () => is_ready(lab, backlogs[at][19]))
+    }
+
+    for at, lab in busy { expect backlogs[at].all(id => is_ready(lab, id)) }
+  })
+}
+
+test "a backlog is finished after a restart" {
+  with_server(() => {
+    ann = sign_up("ann")
+    slow_down_searches()
+    ids = build_backlog(ann, 10)
+    expect not is_ready(ann, ids[9])
+    if each(true, false) { kill() }
+    start([])
+    expect becomes_true(1m, () => ids.all(id => is_ready(ann, id)))
+  })
+}
+
+test "a backlog is finished once a full disk has room" {
+  with_server(() => {
+    ann = sign_up("ann")
+    slow_down_searches()
+    ids = build_backlog(ann, 10)
+    set_disk_fault(:full)
+    wait(2m)
+    expect not is_ready(ann, ids[9])
+    set_disk_fault(:ok)
+    expect becomes_true(1m, () => ids.all(id => is_ready(ann, id)))
+  })
+}
+
+// This runs many times, with a crash, a power loss, a full disk or a failed sync at each write.
+test "whatever fails, a request that was acknowledged gets its design" {
+  with_server(() => {
+    labs = [sign_up("ann"), sign_up("bo")]
+    replies = simulate(() => {
+      sent = tasks.map_index(3, i => ask_for_design(labs[i % 2], 9, 1, 3))
+      wait(1s)
+      sent
+    })
+
+    for i, reply in replies {
+      if reply.end is :status(202) {
+        expect becomes_true(1m, () => is_ready(labs[i % 2], reply.text_at("id")))
+      }
+    }
+  })
+}
