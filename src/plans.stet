@@ -9,7 +9,9 @@ import ./state { database, Label, Plan, Status }
 
 pub fn add_routes(edit router: http.Router<Text>) {
   router.write("POST /designs", create)
+  router.read("GET /designs", list)
   router.read("GET /designs/:id", show)
+  router.write("DELETE /designs/:id", delete)
 }
 
 data NewPlan is Json {
@@ -64,6 +66,26 @@ fn create(caller: SignedIn<Text>, request: Request, new: NewPlan) -> Response {
   })
 }
 
+data Summaries is Json { designs: List<Summary> }
+
+// A lab has few enough designs to send them all at once.
+fn list(caller: SignedIn<Text>, request: Request) -> Summaries {
+  database.read(request, state => {
+    viewer = access.viewer_for(caller)
+    keys = state.plans.all().under(viewer.lab()).reversed().keys()
+    Summaries { designs: keys.map(((_, id)) => summarize(id, access.plan(state, viewer, id))) }
+  })
+}
+
 fn show(caller: SignedIn<Text>, request: Request, id: Str) -> Summary {
   database.read(request, state => summarize(id, access.plan(state, access.viewer_for(caller), id)))
+}
+
+fn delete(caller: SignedIn<Text>, request: Request, id: Str) -> Response {
+  database.write(request, caller, (state, tx) => {
+    viewer = access.writer_for(tx)
+    _ = access.plan(state, viewer, id)  // This fails unless the lab has such a plan.
+    state.plans.remove(viewer.plan_key(id))
+    http.empty(204)
+  })
 }

@@ -1,5 +1,6 @@
+import tasks
 import server/scenarios { anonymous, kill, start, stored_rows }
-import ./helpers { ask_for_design, sign_up, with_server }
+import ./helpers { ask_for_design, ready_design, sign_up, with_server }
 
 with scenarios
 
@@ -30,5 +31,28 @@ test "a request is refused if a number is out of range, or nobody is signed in" 
     expect ann.post("/designs", `{"tubes":20}`).status() == 400
     expect ask_for_design(anonymous(), 20, 1, 5).status() == 401
     expect stored_rows("plans").is_empty()
+  })
+}
+
+test "a lab lists its own designs, newest first, and can delete one" {
+  with_server(() => {
+    (ann, bo) = (sign_up("ann"), sign_up("bo"))
+    (older, newer) = (ready_design(ann, 9, 1, 3), ready_design(ann, 20, 2, 5))
+    listed = ann.get("/designs")
+    expect listed.text_at("designs.0.id") == newer and listed.text_at("designs.1.id") == older
+    expect bo.get("/designs").int_at("designs.size") == 0
+
+    expect bo.delete("/designs/{older}").status() == 404
+    expect ann.delete("/designs/{older}").status() == 204
+    expect ann.get("/designs/{older}").status() == 404
+    expect ann.get("/designs").int_at("designs.size") == 1
+  })
+}
+
+test "when two requests race for a lab's last place, only one gets it" {
+  with_server(() => {
+    ann = sign_up("ann")
+    for _ in 0..199 { expect ask_for_design(ann, 1, 1, 1).status() == 202 }
+    expect tasks.map_index(2, _ => ask_for_design(ann, 1, 1, 1).status()).sorted() == [202, 409]
   })
 }

@@ -81,3 +81,20 @@ test "whatever fails, a request that was acknowledged gets its design" {
     }
   })
 }
+
+// With `only: []` there are no faults, and just the order of the server's tasks changes.
+test "a design that's deleted during its search stays deleted, and the next one gets its turn" {
+  with_server(() => {
+    ann = sign_up("ann")
+    slow_down_searches()
+    ids = simulate(only: [], () => {
+      backlog = build_backlog(ann, 3)
+      deletions = tasks.map(backlog[..2], id => ann.delete("/designs/{id}").status())
+      expect deletions == [204, 204]
+      backlog
+    })
+
+    expect becomes_true(1m, () => is_ready(ann, ids[2]))
+    expect ann.get("/designs").int_at("designs.size") == 1
+  })
+}
