@@ -21,12 +21,14 @@ pub fn ask_for_design(
   tubes: Int,
   max_positives: Int,
   max_pool_size: Int,
+  plate_size: Int? = none,
 ) -> Reply {
-  needs = json.object()
+  var needs = json.object()
     .put("name", "{lab.name}'s screen")
     .put("tubes", tubes)
     .put("max_positives", max_positives)
     .put("max_pool_size", max_pool_size)
+  if plate_size is some(size) { needs = needs.put("plate_size", size) }
   lab.post("/designs", needs.finish())
 }
 
@@ -35,8 +37,32 @@ pub fn is_ready(lab: TestClient, id: Str) -> Bool {
 }
 
 // Asks for a design, waits until it's ready, and returns its id.
-pub fn ready_design(lab: TestClient, tubes: Int, max_positives: Int, max_pool_size: Int) -> Text {
-  id = ask_for_design(lab, tubes, max_positives, max_pool_size).text_at("id")
+pub fn ready_design(
+  lab: TestClient,
+  tubes: Int,
+  max_positives: Int,
+  max_pool_size: Int,
+  plate_size: Int? = none,
+) -> Text {
+  id = ask_for_design(lab, tubes, max_positives, max_pool_size, plate_size).text_at("id")
   expect becomes_true(1m, () => is_ready(lab, id))
   id
+}
+
+// The numbers of the tubes in each well, by its plate and name.
+pub type Bench = Map<(Int, Text), List<Int>>
+
+// Does what a technician would with the design's sheets.
+pub fn pipette(lab: TestClient, id: Str) -> Bench {
+  var bench: Bench = Map()
+  for plate in 1..=lab.get("/designs/{id}").int_at("plate_count") {
+    sheet = lab.get("/designs/{id}/plates/{plate}/sheet.csv")
+    for line in sheet.body.lines()[1..] {
+      [tube, on_plate, well] = line.split(',').list() else panic("a line has three cells")
+      expect on_plate == "{plate}"
+      bench.get_or_insert((plate, well), []).push(tube.to_int() else panic("a tube is a number"))
+    }
+  }
+
+  bench
 }

@@ -17,6 +17,7 @@ import server/private_rows
 import server/saved_state
 import ./access
 import ./accounts
+import ./pipetting
 import ./plans
 import ./queue
 import ./state { database }
@@ -33,6 +34,7 @@ claim never uses private_rows.read_as except [
 fn add_routes(edit router: http.Router<Text>, search_effort: Int) {
   accounts.add_routes(edit router)
   plans.add_routes(edit router)
+  pipetting.add_routes(edit router)
   queue.add_background_work(edit router, search_effort)
   router.health("/healthz", () => true)
 }

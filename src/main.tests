@@ -3,13 +3,14 @@ import server/access_test { Customer }
 import server/request_search
 import server/scenarios { anonymous, day, wait }
 import server/two_worlds
-import ./helpers { ask_for_design, log_in, ready_design, sign_up, with_server }
+import ./helpers { ask_for_design, log_in, pipette, ready_design, sign_up, with_server }
 
 with scenarios
 
 fn set_up_lab(name: Str) -> Customer {
   (owner, spare) = (sign_up(name), log_in(name))
-  _ = ready_design(owner, 9, 1, 3)
+  id = ready_design(owner, 9, 1, 3)
+  _ = pipette(owner, id)
   Customer { people: [owner], leavers: [(spare, spare.new_request("POST", "/logout", ""))] }
 }
 

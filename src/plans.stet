@@ -5,6 +5,7 @@ import server/private_rows { Private }
 import server/verbs { Verbs }
 import ./access
 import ./design { Needs, PositiveCount, TubeCount }
+import ./plates { PlateSize }
 import ./state { database, Label, Plan, Status }
 
 pub fn add_routes(edit router: http.Router<Text>) {
@@ -19,6 +20,7 @@ data NewPlan is Json {
   tubes: TubeCount,
   max_positives: PositiveCount,
   max_pool_size: TubeCount,
+  plate_size: PlateSize = 96,
 }
 
 data Summary is Json {
@@ -27,9 +29,11 @@ data Summary is Json {
   tubes: Int,
   max_positives: Int,
   max_pool_size: Int,
+  plate_size: Int,
   created_at: Moment,
   status: Text,
   pool_count: Int? = none,
+  plate_count: Int? = none,
 }
 
 fn summarize(id: Str, plan: Plan) -> Summary {
@@ -40,11 +44,16 @@ fn summarize(id: Str, plan: Plan) -> Summary {
     tubes,
     max_positives,
     max_pool_size,
+    plate_size: plan.plate_size,
     created_at: plan.created_at,
     status: status_name(plan.status),
   }
 
-  if plan.status is :ready(layout) { summary.pool_count = layout.pools.size }
+  if plan.status is :ready(layout) {
+    summary.pool_count = layout.pools.size
+    summary.plate_count = plates.plate_count(layout.pools.size, plan.plate_size)
+  }
+
   summary
 }
 
@@ -55,12 +64,12 @@ table status_name(status: Status) -> Str {
 }
 
 fn create(caller: SignedIn<Text>, request: Request, new: NewPlan) -> Response {
-  NewPlan { name, tubes, max_positives, max_pool_size } = new
+  NewPlan { name, tubes, max_positives, max_pool_size, plate_size } = new
   needs = Needs { tubes, max_positives, max_pool_size }
   database.write(request, caller, (state, tx) => {
     viewer = access.writer_for(tx)
     id = tx.new_id()
-    plan = Plan { name, needs, created_at: tx.now }
+    plan = Plan { name, needs, plate_size, created_at: tx.now }
     state.plans.insert(viewer.plan_key(id), Private(viewer.lab(), plan))
     Accepted(summarize(id, plan)).respond()
   })

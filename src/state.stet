@@ -1,9 +1,11 @@
 // The stored data, and the rules that it follows. Rows are kept in memory, and each change is
 // synced to a log on disk before its response is sent.
+import error
 import server/private_rows { Private }
 import server/saved_state { Tx }
 import server/store
 import ./design { Design, Needs }
+import ./plates { PlateSize }
 
 const max_plans_per_lab = 200
 
@@ -13,7 +15,21 @@ pub type Label = Text where it.char_count() <= 200
 pub type Status = waiting | ready(Design) | failed
 
 // A lab's request for a design, and what came of it.
-pub data Plan { name: Label, needs: Needs, created_at: Moment, status: Status = :waiting }
+pub data Plan {
+  name: Label,
+  needs: Needs,
+  plate_size: PlateSize,
+  created_at: Moment,
+  status: Status = :waiting,
+}
+
+pub fn Plan.ready_design(self) -> read Design {
+  match @status {
+    :ready(layout) => layout
+    :waiting => fail error.conflict("The search hasn't finished yet.", code: "not_ready")
+    :failed => fail error.conflict("The search failed. Ask for the design again.", code: "failed")
+  }
+}
 
 // A lab's id, and then the plan's.
 pub type PlanKey = (Text, Text)

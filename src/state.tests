@@ -3,7 +3,9 @@
 
 const needs = Needs { tubes: 2, max_positives: 1, max_pool_size: 2 }
 
-fn new_plan() -> Plan { Plan { name: "", needs, created_at: Moment.epoch() } }
+fn new_plan() -> Plan {
+  Plan { name: "", needs, plate_size: 96, created_at: Moment.epoch() }
+}
 
 fn add_plan(edit state: State, lab: Str, number: Int) {
   state.plans.put((lab, "{number}"), Private(lab, new_plan()))
