@@ -5,7 +5,7 @@ import server/http
 import server/private_rows { Reader }
 import server/saved_state { Tx }
 import ./design { Needs }
-import ./state { Plan, PlanKey, State }
+import ./state { Batch, BatchKey, Plan, PlanKey, State }
 
 // Who is asking. The field is private, so that handlers can't read a row themselves.
 pub check Viewer { reader: Reader }
@@ -27,9 +27,16 @@ pub fn Viewer.lab(self) -> Str { @reader.owner }
 
 pub fn Viewer.plan_key(self, id: Str) -> PlanKey { (@lab(), id) }
 
+pub fn Viewer.batch_key(self, plan_id: Str, id: Str) -> BatchKey { (@lab(), plan_id, id) }
+
 // Another lab's plan gets 404, as if it didn't exist.
 pub fn plan(state: State, viewer: Viewer, id: Str) -> Plan {
   stored = error.found(state.plans.get(viewer.plan_key(id)))
+  error.found(stored.read(viewer.reader))
+}
+
+pub fn batch(state: State, viewer: Viewer, plan_id: Str, id: Str) -> Batch {
+  stored = error.found(state.batches.get(viewer.batch_key(plan_id, id)))
   error.found(stored.read(viewer.reader))
 }
 

@@ -1,10 +1,12 @@
 // Works out which tubes are positive from the results of their pools.
+import json { Json }
 import ./design { Design, Needs, Pool, Tube }
 
 part proofs/decoding
 
 // What the plate reader found in a pool. An inconclusive one says nothing about its tubes.
 pub type Reading = positive | negative | inconclusive
+pub Reading is Json
 
 pub type Verdict = positive | negative | retest
 

@@ -66,3 +66,19 @@ pub fn pipette(lab: TestClient, id: Str) -> Bench {
 
   bench
 }
+
+// Does what a plate reader's script would, and returns the body that it posts. It lists the wells
+// in the order that they were first pipetted, which isn't the order of the pools.
+pub fn read_plates(bench: Bench, infected: [Int], name: Str = "") -> Text {
+  wells = bench.map(((plate, well), tubes) => {
+    WellRead {
+      plate,
+      well,
+      result: if tubes.any(tube => infected.has(tube)) { "positive" } else { "negative" },
+    }
+  })
+
+  json.object().put("name", name).put("wells", wells).finish()
+}
+
+data WellRead is json.Json { plate: Int, well: Text, result: Text }

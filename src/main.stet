@@ -20,6 +20,7 @@ import ./accounts
 import ./pipetting
 import ./plans
 import ./queue
+import ./results
 import ./state { database }
 
 // A saved row can only be read for its lab, once that has signed in or in a change that's made for
@@ -35,6 +36,7 @@ fn add_routes(edit router: http.Router<Text>, search_effort: Int) {
   accounts.add_routes(edit router)
   plans.add_routes(edit router)
   pipetting.add_routes(edit router)
+  results.add_routes(edit router)
   queue.add_background_work(edit router, search_effort)
   router.health("/healthz", () => true)
 }

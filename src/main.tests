@@ -3,14 +3,18 @@ import server/access_test { Customer }
 import server/request_search
 import server/scenarios { anonymous, day, wait }
 import server/two_worlds
-import ./helpers { ask_for_design, log_in, pipette, ready_design, sign_up, with_server }
+import ./helpers {
+  ask_for_design, log_in, pipette, read_plates, ready_design, sign_up, with_server,
+}
 
 with scenarios
 
 fn set_up_lab(name: Str) -> Customer {
   (owner, spare) = (sign_up(name), log_in(name))
   id = ready_design(owner, 9, 1, 3)
-  _ = pipette(owner, id)
+  results = read_plates(pipette(owner, id), [5], name)
+  _ = owner.post("/designs/{id}/results", results)
+  _ = owner.post("/designs/{id}/results", results.replace("positive", "inconclusive"))
   Customer { people: [owner], leavers: [(spare, spare.new_request("POST", "/logout", ""))] }
 }
 

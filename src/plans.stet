@@ -90,11 +90,13 @@ fn show(caller: SignedIn<Text>, request: Request, id: Str) -> Summary {
   database.read(request, state => summarize(id, access.plan(state, access.viewer_for(caller), id)))
 }
 
+// This deletes the design's results too.
 fn delete(caller: SignedIn<Text>, request: Request, id: Str) -> Response {
   database.write(request, caller, (state, tx) => {
     viewer = access.writer_for(tx)
     _ = access.plan(state, viewer, id)  // This fails unless the lab has such a plan.
     state.plans.remove(viewer.plan_key(id))
+    _ = state.batches.remove_range(:under(viewer.plan_key(id)))
     http.empty(204)
   })
 }

@@ -26,6 +26,12 @@ pub fn well_of(pool: Size, size: PlateSize) -> Well {
 // Returns the well's place on its plate, such as "B7".
 pub fn Well.name(self) -> Text { "{Char(u8('A' + @row))}{@column + 1}" }
 
+// Plate readers also write B7 as "B07" or "b7".
+pub fn usual_name(name: Str) -> Text {
+  upper = name.upper_ascii()
+  if upper.size == 3 and upper[1] == '0' { "{upper[..1]}{upper[2..]}" } else { upper }
+}
+
 pub proof fn pools_never_share_a_well(a: Size, b: Size, size: PlateSize) {
   claim if well_of(a, size) == well_of(b, size) { a == b }
 }

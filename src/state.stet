@@ -4,10 +4,12 @@ import error
 import server/private_rows { Private }
 import server/saved_state { Tx }
 import server/store
+import ./decoding { Decoded, Reading }
 import ./design { Design, Needs }
 import ./plates { PlateSize }
 
 const max_plans_per_lab = 200
+const max_batches_per_lab = 10_000
 
 pub type Label = Text where it.char_count() <= 200
 
@@ -31,8 +33,15 @@ pub fn Plan.ready_design(self) -> read Design {
   }
 }
 
+// One set of tubes that was tested by a design. What they decoded to is saved too, so that a later
+// release can't change what the lab was told.
+pub data Batch { name: Label, posted_at: Moment, readings: List<Reading>, decoded: Decoded }
+
 // A lab's id, and then the plan's.
 pub type PlanKey = (Text, Text)
+
+// The same, and then the batch's.
+pub type BatchKey = (Text, Text, Text)
 
 // `waiting` has the lab of each plan that still needs a search.
 pub data PlanIndexes { waiting: store.Index<Text> }
@@ -47,6 +56,7 @@ pub PlanIndexes is store.Indexes<PlanKey, Private<Plan>> {
 // access.stet. So a handler that finds the wrong row can't show it.
 pub type State {
   pub plans: store.Table<PlanKey, Private<Plan>, store.InMemory, PlanIndexes> = store.Table(),
+  pub batches: store.Table<BatchKey, Private<Batch>> = store.Table(),
 }
 
 pub State is store.Tables
@@ -69,8 +79,9 @@ pub fn State.next_searches(self) -> List<PlanKey> {
 
 // Deletes the rows of a lab that has closed its account. The library calls it as that lab.
 pub fn State.remove_lab(edit self, edit tx: Tx, _lab: Str) {
-  State { plans: _ } = self  // A new table won't compile until it's listed here.
+  State { plans: _, batches: _ } = self  // A new table won't compile until it's listed here.
   _ = @plans.remove_range(:under(tx.user_id))
+  _ = @batches.remove_range(:under(tx.user_id))
 }
 
 pub State is saved_state.Stored {
@@ -79,7 +90,7 @@ pub State is saved_state.Stored {
   // This runs after every change, whichever route or job made it. If a rule is broken, nothing is
   // saved.
   fn rules(before: State, after: State, edit tx: Tx) {
-    State { plans } = after  // A new table won't compile until it's listed here.
+    State { plans, batches } = after  // A new table won't compile until it's listed here.
     lab = tx.user_id
 
     only_own_plans = plans.all_changes(before.plans, ((owner, _), _, _) => owner == lab)
@@ -97,6 +108,32 @@ pub State is saved_state.Stored {
       "a lab has at most 200 designs",
       plans.count_under(lab) <= max_plans_per_lab,
       message: "A lab can keep 200 designs. Delete one first.",
+    )
+
+    only_own_batches = batches.all_changes(before.batches, ((owner, _, _), _, _) => owner == lab)
+      and batches.all_new_values(before.batches, row => row.owner, owner => owner == lab)
+    tx.guard_rule("a lab can change only its own results", only_own_batches)
+
+    batches_are_fixed = batches.all_changes(before.batches, (_, old_batch, new_batch) => {
+      old_batch is none or new_batch is none
+    })
+
+    tx.guard_rule("posted results never change", batches_are_fixed)
+
+    batches_have_plans = batches.all_changes(before.batches, ((owner, id, _), _, new_batch) => {
+      new_batch is none or plans.has((owner, id))
+    })
+
+    none_left_behind = plans.all_changes(before.plans, (key, _, new_plan) => {
+      new_plan is not none or batches.count_under(key) == 0
+    })
+
+    tx.guard_rule("results belong to a design", batches_have_plans and none_left_behind)
+
+    tx.guard_rule(
+      "a lab has at most 10,000 results",
+      batches.count_under(lab) <= max_batches_per_lab,
+      message: "A lab can keep 10,000 results. Delete some first.",
     )
   }
 }

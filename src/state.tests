@@ -11,12 +11,22 @@ fn add_plan(edit state: State, lab: Str, number: Int) {
   state.plans.put((lab, "{number}"), Private(lab, new_plan()))
 }
 
+fn new_batch(name: Str = "") -> Batch {
+  decoded = Decoded { verdicts: [], contradicted: [] }
+  Batch { name, posted_at: Moment.epoch(), readings: [], decoded }
+}
+
+fn add_batch(edit state: State, lab: Str, plan_id: Str, number: Int, name: Str = "") {
+  state.batches.put((lab, plan_id, "{number}"), Private(lab, new_batch(name)))
+}
+
 // Returns whether the rules let `lab` make this edit, starting from a State in which Ann's lab has
-// one plan that's waiting and one that's done.
+// one plan that's waiting and one that's done and has results.
 fn is_allowed(lab: Str, make_edit: fn(edit State)) -> Bool {
   var before = State {}
   add_plan(edit before, "ann", 0)
   set_status(edit before, ("ann", "done"), ready([[0], [1]]))
+  add_batch(edit before, "ann", "done", 0)
   var after = copy before, tx = saved_state.fake_tx(lab, Moment.epoch())
   make_edit(edit after)
   saved_state.run_rules(before, after, edit tx)
@@ -62,9 +72,41 @@ test "a lab has at most 200 designs" {
   expect not is_allowed("ann", state => for i in 2..201 { add_plan(edit state, "ann", i) })
 }
 
+test "a lab can change only its own results" {
+  expect is_allowed("ann", state => state.batches.remove(("ann", "done", "0")))
+  expect not is_allowed("bo", state => state.batches.remove(("ann", "done", "0")))
+  expect not is_allowed("bo", state => add_batch(edit state, "ann", "done", 1))
+  expect not is_allowed(
+    "ann",
+    state => state.batches.insert(("ann", "done", "1"), Private("bo", new_batch())),
+  )
+}
+
+test "posted results never change" {
+  expect not is_allowed("ann", state => add_batch(edit state, "ann", "done", 0, "another name"))
+}
+
+test "results belong to a design" {
+  expect not is_allowed("ann", state => add_batch(edit state, "ann", "unknown", 1))
+  expect not is_allowed("ann", state => state.plans.remove(("ann", "done")))
+}
+
+test "a lab has at most 10,000 results" {
+  expect is_allowed("ann", state => for i in 1..10_000 { add_batch(edit state, "ann", "done", i) })
+  expect not is_allowed(
+    "ann",
+    state => for i in 1..10_001 { add_batch(edit state, "ann", "done", i) },
+  )
+}
+
 test "a removed lab's rows are deleted, and nobody else's are" {
   var state = State {}, tx = saved_state.fake_tx("ann", Moment.epoch())
-  for lab in ["ann", "bo"] { add_plan(edit state, lab, 0) }
+  for lab in ["ann", "bo"] {
+    add_plan(edit state, lab, 0)
+    add_batch(edit state, lab, "0", 0)
+  }
+
   state.remove_lab(edit tx, "ann")
   expect state.plans.size() == 1 and state.plans.has(("bo", "0"))
+  expect state.batches.size() == 1 and state.batches.has(("bo", "0", "0"))
 }

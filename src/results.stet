@@ -1,0 +1,128 @@
+// The routes by which a batch's pool results are posted, decoded and read again.
+import error
+import json { Json }
+import server/http { Created, Reply, Request, Response, SignedIn }
+import server/private_rows { Private }
+import server/verbs { Verbs }
+import ./access
+import ./decoding { Reading, Verdict }
+import ./plates { PlateSize }
+import ./state { Batch, database, Label }
+
+pub fn add_routes(edit router: http.Router<Text>) {
+  // The largest design has 10,000 wells.
+  router.with(http.Options { max_body: 2_000_000 }, group => {
+    group.write("POST /designs/:id/results", post)
+  })
+
+  router.read("GET /designs/:id/results/:batch_id", show)
+}
+
+data WellResult is Json { plate: Int = 1, well: Text, result: Reading }
+data NewResults is Json { name: Label = "", wells: List<WellResult> }
+data NamedWell is Json { plate: Int, well: Text }
+
+// Tubes are numbered from 1, as they are on the sheets.
+data Report is Json {
+  id: Text,
+  name: Text,
+  posted_at: Moment,
+  positive: List<Int>,
+  negative: List<Int>,
+  retest: List<Int>,
+  contradicted_wells: List<NamedWell>,
+}
+
+fn named_well(pool: Size, size: PlateSize) -> NamedWell {
+  well = plates.well_of(pool, size)
+  NamedWell { plate: well.plate, well: well.name() }
+}
+
+fn tubes_called(verdict: Verdict, verdicts: [Verdict]) -> List<Int> {
+  claim every number: Int {
+    result.has(number) == (1 <= number <= verdicts.size and verdicts[number - 1] == verdict)
+  }
+
+  var numbers = List<Int>()
+  for tube, given in verdicts {
+    invariant every number: Int {
+      numbers.has(number) == (1 <= number <= tube and verdicts[number - 1] == verdict)
+    }
+
+    if given == verdict { numbers.push(tube + 1) }
+  }
+
+  numbers
+}
+
+fn report(id: Str, batch: Batch, size: PlateSize) -> Report {
+  var contradicted_wells = List<NamedWell>()
+  for pool, is_contradicted in batch.decoded.contradicted {
+    if is_contradicted { contradicted_wells.push(named_well(pool, size)) }
+  }
+
+  Report {
+    id,
+    name: batch.name,
+    posted_at: batch.posted_at,
+    positive: tubes_called(:positive, batch.decoded.verdicts),
+    negative: tubes_called(:negative, batch.decoded.verdicts),
+    retest: tubes_called(:retest, batch.decoded.verdicts),
+    contradicted_wells,
+  }
+}
+
+// Returns each pool's reading. There has to be exactly one for each, and none for an empty well,
+// since anything else suggests that the plate was pipetted from another design.
+fn readings_by_pool(wells: [WellResult], pool_count: Size, size: PlateSize) -> List<Reading> {
+  var pool_in = Map<NamedWell, Int>()
+  for pool in 0..pool_count { pool_in[named_well(pool, size)] = pool }
+
+  var readings: List<Reading?> = List.filled(pool_count, none)
+  for at, given in wells {
+    pool = pool_in.get(NamedWell { plate: given.plate, well: plates.usual_name(given.well) })
+      else fail error.with_field(
+        error.bad_request("has no pool", code: "unused_well"),
+        "wells[{at}]",
+      )
+    if readings[pool] is not none {
+      fail error.with_field(
+        error.bad_request("is given twice", code: "repeated_well"),
+        "wells[{at}]",
+      )
+    }
+
+    readings[pool] = given.result
+  }
+
+  List.filled_by(pool_count, pool => readings[pool] else fail missing_well(named_well(pool, size)))
+}
+
+// The name is one that we made, so it's safe to log.
+fn missing_well(named: NamedWell) -> error.Error {
+  message = error.any_text("Well {named.well} of plate {named.plate} has no result.")
+  error.bad_request(message, code: "missing_well")
+}
+
+fn post(caller: SignedIn<Text>, request: Request, id: Str, new: NewResults) -> Response {
+  database.write(request, caller, (state, tx) => {
+    viewer = access.writer_for(tx)
+    plan = access.plan(state, viewer, id)
+    layout = plan.ready_design()
+    readings = readings_by_pool(new.wells, layout.pools.size, plan.plate_size)
+    decoded = decoding.decode(layout, readings)
+
+    batch_id = tx.new_id()
+    batch = Batch { name: new.name, posted_at: tx.now, readings, decoded }
+    state.batches.insert(viewer.batch_key(id, batch_id), Private(viewer.lab(), batch))
+    Created(report(batch_id, batch, plan.plate_size)).respond()
+  })
+}
+
+fn show(caller: SignedIn<Text>, request: Request, id: Str, batch_id: Str) -> Report {
+  database.read(request, state => {
+    viewer = access.viewer_for(caller)
+    plan = access.plan(state, viewer, id)
+    report(batch_id, access.batch(state, viewer, id, batch_id), plan.plate_size)
+  })
+}

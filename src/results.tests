@@ -1,0 +1,123 @@
+import tasks
+import server/scenarios { TestClient, kill, set_disk_fault, start, stored_rows }
+import ./helpers { ask_for_design, pipette, read_plates, ready_design, sign_up, with_server }
+
+with scenarios
+
+// The design for 9 tubes and one positive has tubes 1 to 3 in A4, and tubes 1, 4 and 7 in A1.
+fn post_grid(lab: TestClient, id: Str, results: [(Text, Text)]) -> scenarios.Reply {
+  wells =
+    results.map(((well, result)) => json.object().put("well", well).put("result", result).finish())
+  lab.post("/designs/{id}/results", "\{\"wells\":[{wells.join(",")}]}")
+}
+
+fn all_negative() -> List<(Text, Text)> { List.filled_by(6, at => ("A{at + 1}", "negative")) }
+
+test "every pair of positives decodes to itself, from the sheet to the report" {
+  with_server(() => {
+    ann = sign_up("ann")
+    id = ready_design(ann, 20, 2, 5)
+    bench = pipette(ann, id)
+    for first in 1..=20 {
+      for second in first..=20 {
+        infected = Set.of([first, second]).keys()
+        reply = ann.post("/designs/{id}/results", read_plates(bench, infected))
+        healthy = List.filled_by(20, at => at + 1).filter(tube => not infected.has(tube))
+        expect reply.json_at("positive") == json.encode(infected)
+        expect reply.json_at("negative") == json.encode(healthy)
+        expect reply.json_at("retest") == "[]" and reply.json_at("contradicted_wells") == "[]"
+      }
+    }
+  })
+}
+
+test "results from several plates are decoded together, and the report is kept" {
+  with_server(() => {
+    ann = sign_up("ann")
+    id = ready_design(ann, 600, 2, 4, plate_size: each(96, 384))
+    posted = ann.post("/designs/{id}/results", read_plates(pipette(ann, id), [1, 600]))
+    expect posted.status() == 201 and posted.json_at("positive") == "[1,600]"
+    expect posted.int_at("negative.size") == 598
+
+    kill()
+    start([])
+    expect ann.get("/designs/{id}/results/{posted.text_at("id")}").body == posted.body
+  })
+}
+
+test "too many positives, an inconclusive well and a contradiction each lead to retests" {
+  with_server(() => {
+    ann = sign_up("ann")
+    id = ready_design(ann, 9, 1, 3)
+    too_many = ann.post("/designs/{id}/results", read_plates(pipette(ann, id), [1, 5]))
+    expect too_many.json_at("positive") == "[]" and too_many.json_at("retest") == "[1,2,4,5]"
+
+    var results = all_negative()
+    results[0].1 = "inconclusive"
+    results[3].1 = "inconclusive"
+    expect post_grid(ann, id, results).json_at("retest") == "[1]"
+
+    results = all_negative()
+    results[3].1 = "positive"
+    contradiction = post_grid(ann, id, results)
+    expect contradiction.json_at("retest") == "[1,2,3]"
+    expect contradiction.json_at("contradicted_wells") == `[{"plate":1,"well":"A4"}]`
+  })
+}
+
+test "each of the design's wells has to be given once, and no others" {
+  with_server(() => {
+    ann = sign_up("ann")
+    id = ready_design(ann, 9, 1, 3)
+    missing = post_grid(ann, id, all_negative()[..5])
+    expect missing.status() == 400 and missing.contains("Well A6 of plate 1 has no result.")
+
+    for (well, code) in [("a01", "repeated_well"), ("A7", "unused_well"), ("", "unused_well")] {
+      refusal = post_grid(ann, id, all_negative() + [(well, "positive")])
+      expect refusal.text_at("error") == code and refusal.text_at("field") == "wells[6]"
+    }
+
+    expect post_grid(ann, id, all_negative()[..5] + [("A6", "maybe")]).status() == 400
+    expect stored_rows("batches").is_empty()
+  })
+}
+
+test "results are refused until the design is ready" {
+  with_server(() => {
+    ann = sign_up("ann")
+    set_disk_fault(:slow(1s))
+    ids = tasks.map_index(5, _ => ask_for_design(ann, 9, 1, 3).text_at("id")).sorted()
+    expect post_grid(ann, ids[4], all_negative()).text_at("error") == "not_ready"
+  })
+}
+
+test "results that race with their design's deletion aren't left behind" {
+  with_server(() => {
+    ann = sign_up("ann")
+    id = ready_design(ann, 9, 1, 3)
+    expect post_grid(ann, id, all_negative()).status() == 201
+    (posted, deleted) = simulate(only: [], () => {
+      tasks.all(() => post_grid(ann, id, all_negative()), () => ann.delete("/designs/{id}"))
+    })
+
+    expect posted.status() is 201 | 404 and deleted.status() == 204
+    expect stored_rows("batches").is_empty()
+  })
+}
+
+test "whatever fails, acknowledged results are kept, and a retry doesn't save them twice" {
+  with_server(() => {
+    ann = sign_up("ann")
+    id = ready_design(ann, 9, 1, 3)
+    senders = ["a", "b"].map(key => ann.with_header("idempotency-key", key))
+    replies = simulate(() => tasks.map(senders, sender => post_grid(sender, id, all_negative())))
+    for reply in replies {
+      if reply.end is :status(201) {
+        expect ann.get("/designs/{id}/results/{reply.text_at("id")}").body == reply.body
+      }
+    }
+
+    for sender in senders { expect post_grid(sender, id, all_negative()).status() == 201 }
+    expect stored_rows("batches").size == 2
+  })
+}
