@@ -15,7 +15,9 @@ pub fn add_routes(edit router: http.Router<Text>) {
     group.write("POST /designs/:id/results", post)
   })
 
+  router.read("GET /designs/:id/results", list)
   router.read("GET /designs/:id/results/:batch_id", show)
+  router.write("DELETE /designs/:id/results/:batch_id", delete)
 }
 
 data WellResult is Json { plate: Int = 1, well: Text, result: Reading }
@@ -119,10 +121,53 @@ fn post(caller: SignedIn<Text>, request: Request, id: Str, new: NewResults) -> R
   })
 }
 
+type PageSize = Int where 1 <= it <= 200
+data Wanted is http.Query { from: Text = "", limit: PageSize = 50 }
+
+data Summary is Json {
+  id: Text,
+  name: Text,
+  posted_at: Moment,
+  positive_count: Int,
+  retest_count: Int,
+}
+
+data Summaries { results: List<Summary>, next: Text? }
+Summaries is Json { writes_null = true }
+
+fn list(caller: SignedIn<Text>, request: Request, id: Str, wanted: Wanted) -> Summaries {
+  database.read(request, state => {
+    viewer = access.viewer_for(caller)
+    _ = access.plan(state, viewer, id)  // This fails unless the lab has such a plan.
+    newest_first = state.batches.all().under(viewer.plan_key(id)).reversed()
+    page = newest_first.page(wanted.from, wanted.limit, ((_, _, batch_id), _) => {
+      Batch { name, posted_at, decoded, .. } = access.batch(state, viewer, id, batch_id)
+      Summary {
+        id: batch_id,
+        name,
+        posted_at,
+        positive_count: decoded.verdicts.count(verdict => verdict is :positive),
+        retest_count: decoded.verdicts.count(verdict => verdict is :retest),
+      }
+    })
+
+    Summaries { results: page.items, next: page.next }
+  })
+}
+
 fn show(caller: SignedIn<Text>, request: Request, id: Str, batch_id: Str) -> Report {
   database.read(request, state => {
     viewer = access.viewer_for(caller)
     plan = access.plan(state, viewer, id)
     report(batch_id, access.batch(state, viewer, id, batch_id), plan.plate_size)
+  })
+}
+
+fn delete(caller: SignedIn<Text>, request: Request, id: Str, batch_id: Str) -> Response {
+  database.write(request, caller, (state, tx) => {
+    viewer = access.writer_for(tx)
+    _ = access.batch(state, viewer, id, batch_id)  // This fails unless the lab has such a batch.
+    state.batches.remove(viewer.batch_key(id, batch_id))
+    http.empty(204)
   })
 }

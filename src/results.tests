@@ -91,6 +91,30 @@ test "results are refused until the design is ready" {
   })
 }
 
+test "a design's results are listed in pages, newest first, and can be deleted" {
+  with_server(() => {
+    ann = sign_up("ann")
+    (id, other) = (ready_design(ann, 9, 1, 3), ready_design(ann, 9, 1, 3))
+    (path, bench) = ("/designs/{id}/results", pipette(ann, id))
+    monday = ann.post(path, read_plates(bench, [5], "Monday")).text_at("id")
+    _ = ann.post(path, read_plates(bench, [1, 5], "Tuesday"))
+    expect ann.get("/designs/{other}/results").int_at("results.size") == 0
+
+    first = ann.get("{path}?limit=1")
+    expect first.text_at("results.0.name") == "Tuesday"
+      and first.int_at("results.0.retest_count") == 4
+    second = ann.get("{path}?from={first.text_at("next")}")
+    expect second.text_at("results.0.id") == monday
+      and second.int_at("results.0.positive_count") == 1
+    expect second.json_at("next") == "null"
+
+    expect ann.delete("/designs/{other}/results/{monday}").status() == 404
+    expect ann.delete("{path}/{monday}").status() == 204
+    expect ann.get("{path}/{monday}").status() == 404
+    expect ann.get(path).int_at("results.size") == 1
+  })
+}
+
 test "results that race with their design's deletion aren't left behind" {
   with_server(() => {
     ann = sign_up("ann")
