@@ -82,3 +82,13 @@ pub fn read_plates(bench: Bench, infected: [Int], name: Str = "") -> Text {
 }
 
 data WellRead is json.Json { plate: Int, well: Text, result: Text }
+
+// Makes a key, and returns its id and a client that signs in with it.
+pub fn add_reader(lab: TestClient) -> (Text, TestClient) {
+  wanted = json.object().put("label", "{lab.name}'s reader").put("password", "{lab.name} password")
+  key = lab.post("/keys", wanted.finish())
+  (
+    key.text_at("id"),
+    as_user("{lab.name}-reader").with_header("authorization", "Bearer {key.text_at("key")}"),
+  )
+}

@@ -20,6 +20,7 @@ import ./accounts
 import ./pipetting
 import ./plans
 import ./queue
+import ./reader_keys
 import ./results
 import ./state { database }
 
@@ -37,6 +38,7 @@ fn add_routes(edit router: http.Router<Text>, search_effort: Int) {
   plans.add_routes(edit router)
   pipetting.add_routes(edit router)
   results.add_routes(edit router)
+  reader_keys.add_routes(edit router)
   queue.add_background_work(edit router, search_effort)
   router.health("/healthz", () => true)
 }

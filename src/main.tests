@@ -4,7 +4,7 @@ import server/request_search
 import server/scenarios { anonymous, day, wait }
 import server/two_worlds
 import ./helpers {
-  ask_for_design, log_in, pipette, read_plates, ready_design, sign_up, with_server,
+  add_reader, ask_for_design, log_in, pipette, read_plates, ready_design, sign_up, with_server,
 }
 
 with scenarios
@@ -13,9 +13,17 @@ fn set_up_lab(name: Str) -> Customer {
   (owner, spare) = (sign_up(name), log_in(name))
   id = ready_design(owner, 9, 1, 3)
   results = read_plates(pipette(owner, id), [5], name)
-  _ = owner.post("/designs/{id}/results", results)
+  ((_, reader), (spare_key_id, spare_reader)) = (add_reader(owner), add_reader(owner))
+  _ = reader.post("/designs/{id}/results", results)
   _ = owner.post("/designs/{id}/results", results.replace("positive", "inconclusive"))
-  Customer { people: [owner], leavers: [(spare, spare.new_request("POST", "/logout", ""))] }
+  Customer {
+    people: [owner, reader],
+    refused: [(reader, "/* except /designs/:id/results /join /login /healthz")],
+    leavers: [
+      (spare, spare.new_request("POST", "/logout", "")),
+      (spare_reader, owner.new_request("DELETE", "/keys/{spare_key_id}", "")),
+    ],
+  }
 }
 
 test "each route keeps labs apart" {
@@ -32,6 +40,7 @@ test "no sequence of requests breaks a rule" (seed: request_search.Seed) {
 // This runs in two worlds, and Ann asks for her design in only one. Then Bo and a guest try every
 // route, and the test fails if they're sent anything different.
 test "nobody else can tell that Ann asked for a design" {
+  set_time_limit(5m)
   two_worlds.run(with_server, worlds => {
     (ann, bo) = (set_up_lab("ann").people[0], set_up_lab("bo").people[0])
     _ = worlds.secretly(

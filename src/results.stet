@@ -10,8 +10,8 @@ import ./plates { PlateSize }
 import ./state { Batch, database, Label }
 
 pub fn add_routes(edit router: http.Router<Text>) {
-  // The largest design has 10,000 wells.
-  router.with(http.Options { max_body: 2_000_000 }, group => {
+  // The largest design has 10,000 wells. "_" is a session, and "key" is a plate reader's key.
+  router.with(http.Options { max_body: 2_000_000, caller_kinds: ["_", "key"] }, group => {
     group.write("POST /designs/:id/results", post)
   })
 

@@ -1,0 +1,48 @@
+import server/scenarios
+import ./helpers {
+  add_reader, ask_for_design, pipette, read_plates, ready_design, sign_up, with_server,
+}
+
+with scenarios
+
+test "a reader's key posts results for its lab until it's revoked" {
+  with_server(() => {
+    ann = sign_up("ann")
+    id = ready_design(ann, 9, 1, 3)
+    (path, results) = ("/designs/{id}/results", read_plates(pipette(ann, id), [5]))
+    (key_id, reader) = add_reader(ann)
+    expect reader.post(path, results).json_at("positive") == "[5]"
+    expect ann.get(path).int_at("results.size") == 1
+
+    keys = ann.get("/keys")
+    expect keys.text_at("keys.0.id") == key_id and not keys.contains("key_")
+    expect ann.delete("/keys/{key_id}").status() == 204
+    expect reader.post(path, results).status() == 401
+  })
+}
+
+test "a key can do nothing else, and nothing for another lab" {
+  with_server(() => {
+    (ann, bo) = (sign_up("ann"), sign_up("bo"))
+    id = ready_design(ann, 9, 1, 3)
+    (_, reader) = add_reader(ann)
+    for path in ["/keys", "/designs", "/designs/{id}/results"] {
+      expect reader.get(path).status() == 401
+    }
+
+    expect ask_for_design(reader, 9, 1, 3).status() == 401
+    expect reader.delete("/designs/{id}").status() == 401
+
+    (_, stranger) = add_reader(bo)
+    expect stranger.post("/designs/{id}/results", read_plates(pipette(ann, id), [])).status() == 404
+  })
+}
+
+test "making a key needs the lab's password" {
+  with_server(() => {
+    ann = sign_up("ann")
+    expect ann.post("/keys", `{"label":"reader"}`).status() == 400
+    expect ann.post("/keys", `{"label":"reader","password":"not the password"}`).status() == 403
+    expect ann.get("/keys").int_at("keys.size") == 0
+  })
+}
