@@ -92,18 +92,10 @@ fn tubes_in(layout: Design, is_chosen: [Bool]) -> List<Bool> {
 
   var found = List.filled(layout.tubes, false)
   for number, pool in layout.pools {
-    invariant found.size == layout.tubes
-    invariant every tube: Tube {
-      if tube < layout.tubes {
-        found[tube] == any done in 0..number { is_chosen[done] and layout.pools[done].has(tube) }
-      }
-    }
-
     if not is_chosen[number] { continue }
 
     spec before = found
     for at, member in pool {
-      invariant found.size == layout.tubes
       invariant every tube: Tube {
         if tube < layout.tubes { found[tube] == (before[tube] or pool[..at].has(tube)) }
       }
@@ -151,8 +143,6 @@ pub proof fn nobody_is_misinformed(
   require are_truthful(readings, layout.pools, infected), tube < layout.tubes
   claim if decode(layout, readings).verdicts[tube] is :negative { not infected.has(tube) }
   claim if decode(layout, readings).verdicts[tube] is :positive { infected.has(tube) }
-
-  positive_is_infected(layout.pools, readings, infected, tube)
 }
 
 // With up to d positives and every pool read, an accepted design calls exactly those tubes

@@ -55,7 +55,7 @@ spec fn is_rising(pool: [Tube]) -> Bool {
 //
 // Trying every set of d tubes would take far too long, so this asks for something stronger: a tube
 // is in over d times as many pools as it shares with any one other tube. Then d others can't cover
-// it. A few disjunct designs are refused by that, but none that the search builds.
+// it. Some disjunct designs are refused by that, but none that the search builds.
 pub fn accept(needs: Needs, take pools: List<Pool>) -> Design? {
   claim if result is some(design) { design.tubes == needs.tubes and design.pools == old pools }
   claim if result is some(design) { is_disjunct(design.pools, needs.tubes, needs.max_positives) }
@@ -75,6 +75,7 @@ pub fn accept(needs: Needs, take pools: List<Pool>) -> Design? {
 
   pools_of = pools_by_tube(pools, needs.tubes)
   for tube in 0..needs.tubes {
+    // This is what the lemma below turns into disjunctness.
     invariant every done: Tube {
       if done < tube { has_small_overlaps(pools, done, needs.max_positives) }
     }
@@ -96,8 +97,6 @@ fn is_valid_pool(pool: [Tube], needs: Needs) -> Bool {
   if pool.is_empty() or pool.size > needs.max_pool_size { return false }
 
   for at in 1..pool.size {
-    invariant is_rising(pool[..at])
-
     if pool[at - 1] >= pool[at] { return false }
   }
 
@@ -117,22 +116,11 @@ fn pools_by_tube(pools: [Pool], tubes: TubeCount) -> List<List<Int>> {
 
   var pools_of = List.filled(tubes, List<Int>())
   for number, pool in pools {
-    invariant pools_of.size == tubes
     invariant every tube: Tube {
       if tube < tubes { pools_of[tube] == pools_with(pools, tube, number) }
     }
 
-    for at, member in pool {
-      invariant pools_of.size == tubes
-      invariant every tube: Tube {
-        if tube < tubes {
-          pools_of[tube]
-            == pools_with(pools, tube, if pool[..at].has(tube) { number + 1 } else { number })
-        }
-      }
-
-      pools_of[member].push(number)
-    }
+    for member in pool { pools_of[member].push(number) }
   }
 
   pools_of

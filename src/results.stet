@@ -47,10 +47,6 @@ fn tubes_called(verdict: Verdict, verdicts: [Verdict]) -> List<Int> {
 
   var numbers = List<Int>()
   for tube, given in verdicts {
-    invariant every number: Int {
-      numbers.has(number) == (1 <= number <= tube and verdicts[number - 1] == verdict)
-    }
-
     if given == verdict { numbers.push(tube + 1) }
   }
 

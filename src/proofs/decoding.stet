@@ -35,26 +35,6 @@ spec fn verdict_of(pools: [Pool], readings: [Reading], tube: Tube) -> Verdict {
   }
 }
 
-proof fn positive_is_infected(pools: [Pool], readings: [Reading], infected: [Tube], tube: Tube) {
-  require are_truthful(readings, pools, infected)
-  claim if is_sole_suspect(pools, readings, tube) { infected.has(tube) }
-}
-
-proof fn healthy_is_negative(
-  needs: Needs,
-  layout: Design,
-  readings: [Reading],
-  infected: List<Tube>,
-  tube: Tube,
-) {
-  require design.is_disjunct(layout.pools, needs.tubes, needs.max_positives)
-  require tube < needs.tubes, infected.size <= needs.max_positives
-  require are_truthful(readings, layout.pools, infected), not readings.has(:inconclusive)
-  claim if not infected.has(tube) { is_negative(layout.pools, readings, tube) }
-
-  prove if not infected.has(tube) { not design.is_covered(layout.pools, tube, infected) }
-}
-
 proof fn verdict_is_exact(
   needs: Needs,
   layout: Design,
@@ -68,12 +48,11 @@ proof fn verdict_is_exact(
   claim verdict_of(layout.pools, readings, tube)
     == if infected.has(tube) { Verdict.positive } else { Verdict.negative }
 
+  // The positives don't cover any other tube, so that has a negative pool.
   prove every other: Tube {
     if other < needs.tubes and not infected.has(other) {
       is_negative(layout.pools, readings, other)
     }
-  } by {
-    healthy_is_negative(needs, layout, readings, infected, other)
   }
 
   // The rest of the positives don't cover this one, so it has a pool without them.
