@@ -18,3 +18,21 @@
    well means the same pool on the sheet and in the results.
 6. A search that was queued is never forgotten, and another lab's backlog doesn't hold it up.
 7. No other lab can see or change our designs and results.
+
+## Other rules
+- Two searches run at once. A lab's searches run oldest first, and after each one the lab goes to
+  the back of the line.
+- A search that a restart cuts short begins again. One that runs out of memory is marked `failed`.
+- The same request gets the same design, as long as the release and `SEARCH_EFFORT` are the same.
+- If pooling saves no tests, the design puts each tube in a well by itself.
+- `max_positives` may be 0, and the pools are then just filled to the limit.
+- Pools fill each plate row by row from A1. No wells are kept for controls.
+- A sheet or results for a design that isn't ready get 409.
+- A design can be used for any number of batches, and each is decoded by itself. All of a batch's
+  plates are posted together.
+- Results get 400 if they leave a well out, repeat one, or name one that has no pool. A well's name
+  may be in lower case, or have a leading zero, as in `a01`.
+- A report's `contradicted_wells` are the positive wells whose tubes were all cleared by others.
+- A lab may keep 200 designs, 10,000 batches and 100 keys, and gets 409 past that. A name or a label
+  may have 200 characters.
+- A key gets 401 on any route but the one for posting results.

@@ -1,6 +1,13 @@
 // A service that plans how a screening lab pools its tubes, and decodes the pools' results.
 //
 // What must never happen, and what stops it:
+// - A design breaks the spec's rules. Only `design.accept` can make a Design, and its claims rule
+//   that out.
+// - A tube gets the wrong answer from right readings. The lemmas in decoding.stet rule that out.
+// - Results are decoded by another layout than the sheet's. `State.rules` refuses any change to a
+//   finished design, and both routes place pools by `plates.well_of`.
+// - A search is forgotten, or held up by another lab's backlog. queue.stet feeds the work queue
+//   from the saved plans, one for each lab at a time.
 // - A lab reads another's rows. access.stet's claims refuse that, whichever route tries.
 // - A lab changes another's rows. `State.rules` refuses that, whichever route tries.
 // - A lab's rows are kept after it leaves. `State.remove_lab` won't compile until it lists every
