@@ -27,6 +27,11 @@ pub fn decode(layout: Design, readings: [Reading]) -> Decoded {
     }
   }
 
+  claim result.contradicted.size == readings.size
+  claim every number in 0..readings.size {
+    result.contradicted[number] == is_contradicted(layout.pools, readings, number)
+  }
+
   cleared = tubes_in(layout, readings.map(reading => reading is :negative))
   prove every tube: Tube {
     if tube < layout.tubes { cleared[tube] == is_cleared(layout.pools, readings, tube) }
@@ -107,6 +112,13 @@ fn tubes_in(layout: Design, is_chosen: [Bool]) -> List<Bool> {
   found
 }
 
+// Whether this pool is positive, though each of its tubes is also in one that's negative.
+pub spec fn is_contradicted(pools: [Pool], readings: [Reading], number: Int) -> Bool {
+  readings.get(number) is some(:positive)
+    and pools.get(number) is some(pool)
+    and every tube in pool { is_cleared(pools, readings, tube) }
+}
+
 // Whether no reading is wrong, when `infected` are the tubes that really are positive.
 pub spec fn are_truthful(readings: [Reading], pools: [Pool], infected: [Tube]) -> Bool {
   readings.size == pools.size and every number, pool in pools {
@@ -129,6 +141,25 @@ pub proof fn no_positive_pool_is_dismissed(layout: Design, readings: [Reading], 
   require readings[number] is :positive, layout.pools[number].size > 0
   claim any tube in layout.pools[number] {
     decode(layout, readings).verdicts[tube] is not :negative
+  }
+}
+
+// A pool is contradicted only if some reading is wrong, so a lab is never sent after a fault that
+// isn't there.
+pub proof fn right_readings_contradict_nothing(
+  layout: Design,
+  readings: [Reading],
+  infected: [Tube],
+) {
+  require are_truthful(readings, layout.pools, infected)
+  claim not decode(layout, readings).contradicted.has(true)
+}
+
+// Every tube of a contradicted pool is retested, since any of them may be the positive one.
+pub proof fn contradicted_pools_are_retested(layout: Design, readings: [Reading], number: Size) {
+  require readings.size == layout.pools.size, number < readings.size
+  claim if decode(layout, readings).contradicted[number] {
+    every tube in layout.pools[number] { decode(layout, readings).verdicts[tube] is :retest }
   }
 }
 

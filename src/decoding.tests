@@ -63,3 +63,13 @@ test "a positive whose other pool is misread as negative is retested" {
   expect decoded.marks() == "---???---"
   expect decoded.contradicted == [false, true, false, false, false, false]
 }
+
+test "each contradicted pool is marked, and a positive that's found elsewhere still stands" {
+  layout = accepted(grid_with_diagonals, 2)
+  var readings = read_pools(layout, [0])
+  readings[7] = :positive
+  readings[8] = :positive
+  decoded = decode(layout, readings)
+  expect decoded.marks() == "+???-???-"
+  expect decoded.contradicted == [false, false, false, false, false, false, false, true, true]
+}

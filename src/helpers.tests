@@ -69,13 +69,15 @@ pub fn pipette(lab: TestClient, id: Str) -> Bench {
 
 // Does what a plate reader's script would, and returns the body that it posts. It lists the wells
 // in the order that they were first pipetted, which isn't the order of the pools.
-pub fn read_plates(bench: Bench, infected: [Int], name: Str = "") -> Text {
+pub fn read_plates(
+  bench: Bench,
+  infected: [Int],
+  name: Str = "",
+  false_positives: [(Int, Text)] = [],
+) -> Text {
   wells = bench.map(((plate, well), tubes) => {
-    WellRead {
-      plate,
-      well,
-      result: if tubes.any(tube => infected.has(tube)) { "positive" } else { "negative" },
-    }
+    is_positive = tubes.any(tube => infected.has(tube)) or false_positives.has((plate, well))
+    WellRead { plate, well, result: if is_positive { "positive" } else { "negative" } }
   })
 
   json.object().put("name", name).put("wells", wells).finish()

@@ -65,6 +65,23 @@ test "too many positives, an inconclusive well and a contradiction each lead to 
   })
 }
 
+test "every contradicted well is named, whichever plate it's on" {
+  with_server(() => {
+    ann = sign_up("ann")
+    (plate_size, last_well) = each((96, "H12"), (384, "P24"))
+    id = ready_design(ann, 600, 2, 4, plate_size: plate_size)
+    bench = pipette(ann, id)
+    misread: List<(Int, Text)> = [(1, "B1"), (1, last_well), (2, "A1"), (2, "C10")]
+    posted = ann.post("/designs/{id}/results", read_plates(bench, [], false_positives: misread))
+
+    named = misread.map(((plate, well)) => "\{\"plate\":{plate},\"well\":\"{well}\"}")
+    expect posted.json_at("contradicted_wells") == "[{named.join(",")}]"
+    expect posted.json_at("positive") == "[]"
+    doubted = Set.of(misread.flat_map(well => copy bench[well])).keys().sorted()
+    expect posted.json_at("retest") == json.encode(doubted)
+  })
+}
+
 test "each of the design's wells has to be given once, and no others" {
   with_server(() => {
     ann = sign_up("ann")
