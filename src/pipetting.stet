@@ -6,7 +6,7 @@ import server/sheets
 import server/verbs { Verbs }
 import ./access
 import ./design { Design, Tube }
-import ./plates { PlateSize, Well }
+import ./plates { PlateSize }
 import ./state { database }
 
 pub fn add_routes(edit router: http.Router<Text>) {
@@ -25,20 +25,68 @@ fn download(caller: SignedIn<Text>, request: Request, id: Str, plate: Int) -> Re
   })
 }
 
-// There's a line for each transfer, in the order of the tubes, so that each is opened just once.
-fn sheet_for(layout: Design, size: PlateSize, plate: Int) -> csv.Writer {
-  var transfers = List<(Tube, Well)>()
+// Some of a tube goes in a pool.
+data Transfer { tube: Tube, pool: Size }
+
+// How many times the design has this transfer on this plate.
+spec fn times_wanted(transfer: Transfer, layout: Design, size: PlateSize, plate: Int) -> Int {
+  pool = layout.pools.get(transfer.pool) else return 0
+  if plates.plate_of(transfer.pool, size) == plate { pool.count_of(transfer.tube) } else { 0 }
+}
+
+// These are in the order of the tubes, so that each is opened just once.
+fn transfers_for(layout: Design, size: PlateSize, plate: Int) -> List<Transfer> {
+  claim every transfer: Transfer {
+    result.count_of(transfer) == times_wanted(transfer, layout, size, plate)
+  }
+
+  claim every at in 1..result.size { result[at - 1].tube <= result[at].tube }
+
+  var transfers = List<Transfer>()
   for number, pool in layout.pools {
-    well = plates.well_of(number, size)
-    if well.plate == plate {
-      for tube in pool { transfers.push((tube, well)) }
+    invariant every transfer: Transfer {
+      transfers.count_of(transfer)
+        == if transfer.pool < number { times_wanted(transfer, layout, size, plate) } else { 0 }
+    }
+
+    if plates.well_of(number, size).plate != plate { continue }
+
+    spec before = transfers
+    for at, tube in pool {
+      invariant every transfer: Transfer {
+        transfers.count_of(transfer)
+          == before.count_of(transfer)
+            + if transfer.pool == number { pool[..at].count_of(transfer.tube) } else { 0 }
+      }
+
+      transfers.push(Transfer { tube, pool: number })
     }
   }
 
-  transfers.sort_by_int(((tube, _)) => tube)
+  transfers.sort_by_int(transfer => transfer.tube)
+  transfers
+}
+
+spec fn line_for(transfer: Transfer, size: PlateSize) -> [u8] {
+  signed_decimal(transfer.tube + 1)
+    + [',']
+    + signed_decimal(plates.plate_of(transfer.pool, size))
+    + [',']
+    + plates.name_of(transfer.pool, size)
+    + "\r\n".bytes
+}
+
+fn sheet_for(layout: Design, size: PlateSize, plate: Int) -> csv.Writer {
+  claim result.pending_text()
+    == "tube,plate,well\r\n".bytes
+      + transfers_for(layout, size, plate).flat_map(transfer => line_for(transfer, size))
 
   var sheet = csv.Writer.for_programs(',')
   sheet.write_row(["tube", "plate", "well"])
-  for (tube, well) in transfers { sheet.write_row(["{tube + 1}", "{plate}", well.name()]) }
+  for Transfer { tube, pool } in transfers_for(layout, size, plate) {
+    named = plates.well_of(pool, size)
+    sheet.write_row(["{tube + 1}", "{named.plate}", named.well])
+  }
+
   sheet
 }

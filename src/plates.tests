@@ -1,6 +1,6 @@
 fn place_of(pool: Size, size: PlateSize) -> Text {
   well = well_of(pool, size)
-  "{well.plate}:{well.name()}"
+  "{well.plate}:{well.well}"
 }
 
 expect [0, 11, 12, 95, 96].map(pool => place_of(pool, 96))

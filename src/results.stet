@@ -6,7 +6,7 @@ import server/private_rows { Private }
 import server/verbs { Verbs }
 import ./access
 import ./decoding { Reading, Verdict }
-import ./plates { PlateSize }
+import ./plates { NamedWell, PlateSize, well_of }
 import ./state { Batch, database, Label }
 
 pub fn add_routes(edit router: http.Router<Text>) {
@@ -22,7 +22,6 @@ pub fn add_routes(edit router: http.Router<Text>) {
 
 data WellResult is Json { plate: Int = 1, well: Text, result: Reading }
 data NewResults is Json { name: Label = "", wells: List<WellResult> }
-data NamedWell is Json { plate: Int, well: Text }
 
 // Tubes are numbered from 1, as they are on the sheets.
 data Report is Json {
@@ -33,11 +32,6 @@ data Report is Json {
   negative: List<Int>,
   retest: List<Int>,
   contradicted_wells: List<NamedWell>,
-}
-
-fn named_well(pool: Size, size: PlateSize) -> NamedWell {
-  well = plates.well_of(pool, size)
-  NamedWell { plate: well.plate, well: well.name() }
 }
 
 fn tubes_called(verdict: Verdict, verdicts: [Verdict]) -> List<Int> {
@@ -56,7 +50,7 @@ fn tubes_called(verdict: Verdict, verdicts: [Verdict]) -> List<Int> {
 fn report(id: Str, batch: Batch, size: PlateSize) -> Report {
   var contradicted_wells = List<NamedWell>()
   for pool, is_contradicted in batch.decoded.contradicted {
-    if is_contradicted { contradicted_wells.push(named_well(pool, size)) }
+    if is_contradicted { contradicted_wells.push(well_of(pool, size)) }
   }
 
   Report {
@@ -74,7 +68,7 @@ fn report(id: Str, batch: Batch, size: PlateSize) -> Report {
 // since anything else suggests that the plate was pipetted from another design.
 fn readings_by_pool(wells: [WellResult], pool_count: Size, size: PlateSize) -> List<Reading> {
   var pool_in = Map<NamedWell, Int>()
-  for pool in 0..pool_count { pool_in[named_well(pool, size)] = pool }
+  for pool in 0..pool_count { pool_in[well_of(pool, size)] = pool }
 
   var readings: List<Reading?> = List.filled(pool_count, none)
   for at, given in wells {
@@ -93,7 +87,7 @@ fn readings_by_pool(wells: [WellResult], pool_count: Size, size: PlateSize) -> L
     readings[pool] = given.result
   }
 
-  List.filled_by(pool_count, pool => readings[pool] else fail missing_well(named_well(pool, size)))
+  List.filled_by(pool_count, pool => readings[pool] else fail missing_well(well_of(pool, size)))
 }
 
 // The name is one that we made, so it's safe to log.
