@@ -27,6 +27,44 @@ pub fn usual_name(name: Str) -> Text {
   if upper.size == 3 and upper[1] == '0' { "{upper[..1]}{upper[2..]}" } else { upper }
 }
 
+// Finds which pool is in a well.
+pub type WellIndex {
+  pub readonly pool_count: Size,
+  pub readonly size: PlateSize,
+  pool_in: Map<NamedWell, Size>,
+}
+  claim every named, pool in @pool_in {
+    pool < @pool_count
+      and named.plate == plate_of(pool, @size)
+      and named.well == name_of(pool, @size)
+  }
+
+  claim every pool in 0..@pool_count {
+    every named: NamedWell {
+      if named.plate == plate_of(pool, @size) and named.well == name_of(pool, @size) {
+        @pool_in.get(named) == some(pool)
+      }
+    }
+  }
+
+pub fn WellIndex.new(pool_count: Size, size: PlateSize) -> WellIndex {
+  claim result.pool_count == pool_count and result.size == size
+
+  var pool_in = Map<NamedWell, Size>()
+  for pool in 0..pool_count { pool_in[well_of(pool, size)] = pool }
+  WellIndex { pool_count, size, pool_in }
+}
+
+// Returns none if the well has no pool.
+pub fn WellIndex.find(self, plate: Int, name: Str) -> Size? {
+  claim if result is some(pool) { pool < @pool_count }
+  claim every pool in 0..@pool_count {
+    (result == some(pool)) == names_pool(plate, name, pool, @size)
+  }
+
+  @pool_in.get(NamedWell { plate, well: usual_name(name) })
+}
+
 // The claims about sheets, results and reports all say where a pool is by these two.
 pub spec fn plate_of(pool: Int, size: PlateSize) -> Int { pool / size + 1 }
 

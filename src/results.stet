@@ -34,7 +34,15 @@ data Report is Json {
   contradicted_wells: List<NamedWell>,
 }
 
+// The numbers of the tubes that got this verdict, in rising order.
+spec fn numbers_of(verdict: Verdict, verdicts: [Verdict]) -> [Int] {
+  range_list(0, verdicts.size)
+    .filter(tube => verdicts.get(tube) == some(verdict))
+    .map(tube => tube + 1)
+}
+
 fn tubes_called(verdict: Verdict, verdicts: [Verdict]) -> List<Int> {
+  claim result == numbers_of(verdict, verdicts)
   claim every number: Int {
     result.has(number) == (1 <= number <= verdicts.size and verdicts[number - 1] == verdict)
   }
@@ -48,6 +56,19 @@ fn tubes_called(verdict: Verdict, verdicts: [Verdict]) -> List<Int> {
 }
 
 fn report(id: Str, batch: Batch, size: PlateSize) -> Report {
+  claim result.id == id and result.name == batch.name and result.posted_at == batch.posted_at
+  claim result.positive == numbers_of(:positive, batch.decoded.verdicts)
+  claim result.negative == numbers_of(:negative, batch.decoded.verdicts)
+  claim result.retest == numbers_of(:retest, batch.decoded.verdicts)
+  claim every named: NamedWell {
+    result.contradicted_wells.has(named)
+      == any pool, is_contradicted in batch.decoded.contradicted {
+        is_contradicted
+          and named.plate == plates.plate_of(pool, size)
+          and named.well == plates.name_of(pool, size)
+      }
+  }
+
   var contradicted_wells = List<NamedWell>()
   for pool, is_contradicted in batch.decoded.contradicted {
     if is_contradicted { contradicted_wells.push(well_of(pool, size)) }
@@ -64,19 +85,76 @@ fn report(id: Str, batch: Batch, size: PlateSize) -> Report {
   }
 }
 
+spec fn is_for(given: WellResult, pool: Int, size: PlateSize) -> Bool {
+  plates.names_pool(given.plate, given.well, pool, size)
+}
+
+// Whether these are the design's wells, each once, and no others.
+spec fn lists_each_well_once(wells: [WellResult], pool_count: Int, size: PlateSize) -> Bool {
+  (every given in wells {
+    any pool in 0..pool_count { is_for(given, pool, size) }
+  })
+    and (every pool in 0..pool_count {
+      any given in wells { is_for(given, pool, size) }
+    })
+    and every pool in 0..pool_count {
+      every j in 0..wells.size {
+        every i in 0..j {
+          not (is_for(wells[i], pool, size) and is_for(wells[j], pool, size))
+        }
+      }
+    }
+}
+
+// Whether each result that was posted for a pool's well is that pool's reading.
+spec fn are_readings_of(readings: [Reading], wells: [WellResult], size: PlateSize) -> Bool {
+  every pool, reading in readings {
+    every given in wells {
+      if is_for(given, pool, size) { reading == given.result }
+    }
+  }
+}
+
 // Returns each pool's reading. There has to be exactly one for each, and none for an empty well,
 // since anything else suggests that the plate was pipetted from another design.
 fn readings_by_pool(wells: [WellResult], pool_count: Size, size: PlateSize) -> List<Reading> {
-  var pool_in = Map<NamedWell, Int>()
-  for pool in 0..pool_count { pool_in[well_of(pool, size)] = pool }
+  claim succeeds == lists_each_well_once(wells, pool_count, size)
+  claim if succeeds {
+    result.size == pool_count and are_readings_of(result, wells, size)
+  }
 
+  pool_in = plates.WellIndex(pool_count, size)
   var readings: List<Reading?> = List.filled(pool_count, none)
   for at, given in wells {
-    pool = pool_in.get(NamedWell { plate: given.plate, well: plates.usual_name(given.well) })
-      else fail error.with_field(
-        error.bad_request("has no pool", code: "unused_well"),
-        "wells[{at}]",
-      )
+    invariant readings.size == pool_count
+    invariant every i in 0..at {
+      any pool in 0..pool_count { is_for(wells[i], pool, size) }
+    }
+
+    invariant every pool in 0..pool_count {
+      if readings[pool] is not none {
+        any i in 0..at { is_for(wells[i], pool, size) }
+      }
+    }
+
+    invariant every pool in 0..pool_count {
+      every i in 0..at {
+        if is_for(wells[i], pool, size) { readings[pool] == some(wells[i].result) }
+      }
+    }
+
+    invariant every pool in 0..pool_count {
+      every j in 0..at {
+        every i in 0..j {
+          not (is_for(wells[i], pool, size) and is_for(wells[j], pool, size))
+        }
+      }
+    }
+
+    pool = pool_in.find(given.plate, given.well) else fail error.with_field(
+      error.bad_request("has no pool", code: "unused_well"),
+      "wells[{at}]",
+    )
     if readings[pool] is not none {
       fail error.with_field(
         error.bad_request("is given twice", code: "repeated_well"),

@@ -82,6 +82,32 @@ test "every contradicted well is named, whichever plate it's on" {
   })
 }
 
+test "wells may be named in lower case, or with a leading zero" {
+  with_server(() => {
+    ann = sign_up("ann")
+    id = ready_design(ann, 600, 2, 4, plate_size: each(96, 384))
+    (is_lower, is_padded) = each((true, false), (false, true), (true, true))
+    respelled = Map.of_pairs(pipette(ann, id).map(((plate, well), tubes) => {
+      name = if is_padded { "{well[..1]}{well[1..].pad_start(2, '0')}" } else { copy well }
+      ((plate, if is_lower { name.lower_ascii() } else { name }), copy tubes)
+    }))
+
+    posted = ann.post("/designs/{id}/results", read_plates(respelled, [1, 600]))
+    expect posted.status() == 201 and posted.json_at("positive") == "[1,600]"
+    expect posted.int_at("negative.size") == 598
+  })
+}
+
+test "a well is refused if it's on a plate that the design doesn't have" {
+  with_server(() => {
+    ann = sign_up("ann")
+    id = ready_design(ann, 9, 1, 3)
+    body = read_plates(pipette(ann, id), [5]).replace(`"plate":1`, "\"plate\":{each(-1, 0, 2)}")
+    refusal = ann.post("/designs/{id}/results", body)
+    expect refusal.status() == 400 and refusal.text_at("error") == "unused_well"
+  })
+}
+
 test "each of the design's wells has to be given once, and no others" {
   with_server(() => {
     ann = sign_up("ann")
