@@ -88,21 +88,23 @@ pub State is saved_state.Stored {
   keeps_members = true
 
   // This runs after every change, whichever route or job made it. If a rule is broken, nothing is
-  // saved.
+  // saved. All but the two quotas are also proved, so no route or job can break them.
   fn rules(before: State, after: State, edit tx: Tx) {
     State { plans, batches } = after  // A new table won't compile until it's listed here.
     lab = tx.user_id
 
     only_own_plans = plans.all_changes(before.plans, ((owner, _), _, _) => owner == lab)
       and plans.all_new_values(before.plans, row => row.owner, owner => owner == lab)
-    tx.guard_rule("a lab can change only its own designs", only_own_plans)
+    kept_only_own_plans = tx.keeps_rule("a lab can change only its own designs", only_own_plans)
+    proved require kept_only_own_plans
 
     // A plate may have been pipetted from it.
     finished_are_fixed = plans.all_changes(before.plans, (key, old_plan, new_plan) => {
       old_plan is none or new_plan is none or before.is_waiting(key)
     })
 
-    tx.guard_rule("a finished design never changes", finished_are_fixed)
+    kept_finished_are_fixed = tx.keeps_rule("a finished design never changes", finished_are_fixed)
+    proved require kept_finished_are_fixed
 
     tx.guard_rule(
       "a lab has at most 200 designs",
@@ -112,13 +114,15 @@ pub State is saved_state.Stored {
 
     only_own_batches = batches.all_changes(before.batches, ((owner, _, _), _, _) => owner == lab)
       and batches.all_new_values(before.batches, row => row.owner, owner => owner == lab)
-    tx.guard_rule("a lab can change only its own results", only_own_batches)
+    kept_only_own_batches = tx.keeps_rule("a lab can change only its own results", only_own_batches)
+    proved require kept_only_own_batches
 
     batches_are_fixed = batches.all_changes(before.batches, (_, old_batch, new_batch) => {
       old_batch is none or new_batch is none
     })
 
-    tx.guard_rule("posted results never change", batches_are_fixed)
+    kept_batches_are_fixed = tx.keeps_rule("posted results never change", batches_are_fixed)
+    proved require kept_batches_are_fixed
 
     batches_have_plans = batches.all_changes(before.batches, ((owner, id, _), _, new_batch) => {
       new_batch is none or plans.has((owner, id))
@@ -128,7 +132,9 @@ pub State is saved_state.Stored {
       new_plan is not none or batches.count_under(key) == 0
     })
 
-    tx.guard_rule("results belong to a design", batches_have_plans and none_left_behind)
+    kept_batches_have_plans =
+      tx.keeps_rule("results belong to a design", batches_have_plans and none_left_behind)
+    proved require kept_batches_have_plans
 
     tx.guard_rule(
       "a lab has at most 10,000 results",
