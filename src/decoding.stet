@@ -176,8 +176,8 @@ pub proof fn nobody_is_misinformed(
   claim if decode(layout, readings).verdicts[tube] is :positive { infected.has(tube) }
 }
 
-// With up to d positives and every pool read, an accepted design calls exactly those tubes
-// positive, and all the rest negative.
+// With up to d positives and every pool read, a design that meets its needs calls exactly those
+// tubes positive, and all the rest negative.
 pub proof fn few_positives_decode_exactly(
   needs: Needs,
   layout: Design,
@@ -185,7 +185,7 @@ pub proof fn few_positives_decode_exactly(
   infected: List<Tube>,
   tube: Tube,
 ) {
-  require design.accept(needs, layout.pools) == some(layout), tube < needs.tubes
+  require design.meets(layout, needs), tube < needs.tubes
   require infected.size <= needs.max_positives
   require are_truthful(readings, layout.pools, infected), not readings.has(:inconclusive)
   claim decode(layout, readings).verdicts[tube]

@@ -51,25 +51,30 @@ spec fn is_rising(pool: [Tube]) -> Bool {
   }
 }
 
+// Whether this design keeps all of the spec's rules for these needs.
+pub spec fn meets(layout: Design, needs: Needs) -> Bool {
+  opaque
+  layout.tubes == needs.tubes
+    and is_disjunct(layout.pools, needs.tubes, needs.max_positives)
+    and is_every_tube_pooled(layout.pools, needs.tubes)
+    and every pool in layout.pools { 1 <= pool.size <= needs.max_pool_size and is_rising(pool) }
+}
+
+spec fn is_every_tube_pooled(pools: [Pool], tubes: Int) -> Bool {
+  every tube: Tube {
+    if tube < tubes {
+      any pool in pools { pool.has(tube) }
+    }
+  }
+}
+
 // Returns none unless these pools are sure to meet the lab's needs.
 //
 // Trying every set of d tubes would take far too long, so this asks for something stronger: a tube
 // is in over d times as many pools as it shares with any one other tube. Then d others can't cover
 // it. Some disjunct designs are refused by that, but none that the search builds.
 pub fn accept(needs: Needs, take pools: List<Pool>) -> Design? {
-  claim if result is some(design) { design.tubes == needs.tubes and design.pools == old pools }
-  claim if result is some(design) { is_disjunct(design.pools, needs.tubes, needs.max_positives) }
-  claim if result is some(design) {
-    every tube: Tube {
-      if tube < needs.tubes {
-        any pool in design.pools { pool.has(tube) }
-      }
-    }
-  }
-
-  claim if result is some(design) {
-    every pool in design.pools { 1 <= pool.size <= needs.max_pool_size and is_rising(pool) }
-  }
+  claim if result is some(design) { design.pools == old pools and meets(design, needs) }
 
   if not pools.all(pool => is_valid_pool(pool, needs)) { return none }
 

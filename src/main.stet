@@ -38,6 +38,7 @@ claim never uses private_rows.read_as except [
   access.viewer_for,
   access.writer_for,
   access.waiting_needs,
+  state.State.rules,
 ]
 
 fn add_routes(edit router: http.Router<Text>, search_effort: Int) {

@@ -16,10 +16,12 @@ import server/saved_state { Operator }
 import server/work_queue
 import ./access
 import ./design { Needs }
-import ./search
+import ./search { Found }
 import ./state { database, Plan, PlanKey, Status }
 
 const worker_count = 2
+
+type Outcome = found(Found) | stopped
 
 pub locked port Searches = work_queue.Queue<PlanKey, ()>
 
@@ -52,7 +54,7 @@ fn hand_over_searches() {
 
 fn search_and_save(operator: Operator, key: PlanKey, effort: Int) {
   needs = access.waiting_needs(database.state(), key) else return
-  status = run_search(needs, effort) else return
+  outcome = run_search(needs, effort) else return
 
   (lab, id) = key
   keep_trying(() => {
@@ -61,21 +63,31 @@ fn search_and_save(operator: Operator, key: PlanKey, effort: Int) {
 
       tx.act_for(operator, lab)
       plan = access.plan(state, access.writer_for(tx), id)
-      state.plans.put(key, Private(lab, Plan { ..plan, status }))
+      state.plans.put(key, Private(lab, Plan { ..plan, status: status_for(plan, outcome) }))
     })
   })
 }
 
+fn status_for(plan: Plan, outcome: Outcome) -> Status {
+  claim if result is :ready(layout) { design.meets(layout, plan.needs) }
+
+  if outcome is :found(found) and found.needs == plan.needs {
+    :ready(found.layout)
+  } else {
+    :failed
+  }
+}
+
 // Returns none if the server is stopping, so that the plan waits for the next start.
-fn run_search(needs: Needs, effort: Int) -> Status? {
+fn run_search(needs: Needs, effort: Int) -> Outcome? {
   found = tasks.isolated(() => cores.compute(() => search.find_design(needs, effort))) catch stop {
     if tasks.is_canceled() { return none }
 
     logging.error("a search was stopped", [("reason", "{stop.reason}")])
-    return Status.failed
+    return Outcome.stopped
   }
 
-  Status.ready(try found)
+  Outcome.found(try found)
 }
 
 // Giving up on a full queue or a full disk would leave the lab's plans waiting until a restart.

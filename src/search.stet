@@ -7,10 +7,14 @@ import ./polynomial
 // Each overlap gets an equal share of the effort, and larger ones than this didn't repay theirs.
 const max_overlap = 5
 
+// A design, and the needs that it was found for.
+pub type Found { pub readonly needs: Needs, pub readonly layout: Design }
+  claim design.meets(@layout, @needs)
+
 // Always finds a design, if only one that tests each tube by itself. `effort` limits the local
 // search, in steps that take about a nanosecond each.
-pub fn find_design(needs: Needs, effort: Int) -> Design {
-  claim design.accept(needs, result.pools) == some(result)
+pub fn find_design(needs: Needs, effort: Int) -> Found {
+  claim result.needs == needs
 
   var best = one_pool_for_each_tube(needs)
   if polynomial.best_pools(needs) is some(pools) and pools.size < best.size { best = pools }
@@ -23,7 +27,9 @@ pub fn find_design(needs: Needs, effort: Int) -> Design {
     }
   }
 
-  design.accept(needs, best) else panic("the search proposed a design that breaks the rules")
+  layout =
+    design.accept(needs, best) else panic("the search proposed a design that breaks the rules")
+  Found { needs, layout }
 }
 
 // Tubes that are in just one pool can share it only if no positives are expected.

@@ -8,7 +8,7 @@ fn pool_count(
   max_pool_size: Int,
   effort: Int = some_effort,
 ) -> Int {
-  find_design(Needs { tubes, max_positives, max_pool_size }, effort).pools.size
+  find_design(Needs { tubes, max_positives, max_pool_size }, effort).layout.pools.size
 }
 
 type FewTubes = Int where 1 <= it <= 70
@@ -19,13 +19,13 @@ test "a small design meets the spec, by trying every way to cover each tube" (
   max_positives: FewPositives,
   max_pool_size: FewTubes,
 ) {
-  pools = find_design(Needs { tubes, max_positives, max_pool_size }, some_effort).pools
+  pools = find_design(Needs { tubes, max_positives, max_pool_size }, some_effort).layout.pools
   expect meets_spec(pools, tubes, max_positives, max_pool_size) and pools.size <= tubes
 }
 
 test "there's a design for any needs" (needs: Needs) {
   set_time_limit(120s)
-  expect find_design(needs, some_effort).pools.size <= needs.tubes
+  expect find_design(needs, some_effort).layout.pools.size <= needs.tubes
 }
 
 test "tubes are tested one by one when pooling can't help" {

@@ -33,6 +33,12 @@ pub fn Plan.ready_design(self) -> read Design {
   }
 }
 
+// The part of `design.meets` that's quick enough to test in a change.
+fn Plan.has_fitting_design(self) -> Bool {
+  :ready(layout) = @status else return true
+  layout.tubes == @needs.tubes and layout.pools.all(pool => pool.size <= @needs.max_pool_size)
+}
+
 // One set of tubes that was tested by a design. What they decoded to is saved too, so that a later
 // release can't change what the lab was told.
 pub data Batch { name: Label, posted_at: Moment, readings: List<Reading>, decoded: Decoded }
@@ -63,10 +69,6 @@ pub State is store.Tables
 
 pub const database = saved_state.Database<State>.new()
 
-fn State.is_waiting(self, key: PlanKey) -> Bool {
-  @plans.all_with_key(it => it.waiting, key.0).keys().has(key)
-}
-
 // Returns each lab's oldest waiting plan, and the oldest of those first.
 pub fn State.next_searches(self) -> List<PlanKey> {
   var next = List<PlanKey>()
@@ -76,6 +78,22 @@ pub fn State.next_searches(self) -> List<PlanKey> {
 
   next.sorted_by(((_, id)) => copy id)
 }
+
+spec fn State.plan_at(self, key: PlanKey) -> Plan? {
+  stored = try @plans.row(key)
+  stored.read(private_rows.read_as(stored.owner))
+}
+
+// Whether every finished design meets the needs of its own plan.
+spec fn State.are_designs_right(self) -> Bool {
+  every key: PlanKey {
+    if @plan_at(key) is some(plan) and plan.status is :ready(layout) {
+      design.meets(layout, plan.needs)
+    }
+  }
+}
+
+pub proof fn a_new_state_is_right() { claim State {}.are_designs_right() }
 
 // Deletes the rows of a lab that has closed its account. The library calls it as that lab.
 pub fn State.remove_lab(edit self, edit tx: Tx, _lab: Str) {
@@ -92,6 +110,7 @@ pub State is saved_state.Stored {
   fn rules(before: State, after: State, edit tx: Tx) {
     State { plans, batches } = after  // A new table won't compile until it's listed here.
     lab = tx.user_id
+    reader = private_rows.read_as(lab)
 
     only_own_plans = plans.all_changes(before.plans, ((owner, _), _, _) => owner == lab)
       and plans.all_new_values(before.plans, row => row.owner, owner => owner == lab)
@@ -99,12 +118,32 @@ pub State is saved_state.Stored {
     proved require kept_only_own_plans
 
     // A plate may have been pipetted from it.
-    finished_are_fixed = plans.all_changes(before.plans, (key, old_plan, new_plan) => {
-      old_plan is none or new_plan is none or before.is_waiting(key)
+    finished_are_fixed = plans.all_changes(before.plans, (_, old_row, new_row) => {
+      was = old_row else return true
+      new_row is none or was.read(reader)?.status is some(:waiting)
     })
 
     kept_finished_are_fixed = tx.keeps_rule("a finished design never changes", finished_are_fixed)
     proved require kept_finished_are_fixed
+
+    requests_are_fixed = plans.all_changes(before.plans, (_, old_row, new_row) => {
+      was = old_row else return true
+      now = new_row else return true
+      was.read(reader)?.needs == now.read(reader)?.needs
+        and was.read(reader)?.plate_size == now.read(reader)?.plate_size
+    })
+
+    kept_requests_are_fixed =
+      tx.keeps_rule("what a lab asked for never changes", requests_are_fixed)
+    proved require kept_requests_are_fixed
+
+    designs_fit = plans.all_changes(before.plans, (_, _, new_row) => {
+      now = new_row else return true
+      now.read(reader) is some(plan) and plan.has_fitting_design()
+    })
+
+    kept_designs_fit = tx.keeps_rule("a design fits its plan", designs_fit)
+    proved require kept_designs_fit
 
     tx.guard_rule(
       "a lab has at most 200 designs",
@@ -141,5 +180,10 @@ pub State is saved_state.Stored {
       batches.count_under(lab) <= max_batches_per_lab,
       message: "A lab can keep 10,000 results. Delete some first.",
     )
+
+    // These would take too long to test in a change, so they're only proved.
+    if not tx.skips_proof {
+      proved require if before.are_designs_right() { after.are_designs_right() }
+    }
   }
 }

@@ -20,9 +20,9 @@ fn add_batch(edit state: State, lab: Str, plan_id: Str, number: Int, name: Str =
   state.batches.put((lab, plan_id, "{number}"), Private(lab, new_batch(name)))
 }
 
-// Returns whether the rules let `lab` make this edit, starting from a State in which Ann's lab has
-// one plan that's waiting and one that's done and has results.
-fn is_allowed(lab: Str, make_edit: fn(edit State)) -> Bool {
+// Returns the first rule that `lab` would break by this edit, starting from a State in which Ann's
+// lab has one plan that's waiting and one that's done and has results.
+fn broken_rule(lab: Str, make_edit: fn(edit State)) -> Text? {
   var before = State {}
   add_plan(edit before, "ann", 0)
   set_status(edit before, ("ann", "done"), ready([[0], [1]]))
@@ -30,14 +30,22 @@ fn is_allowed(lab: Str, make_edit: fn(edit State)) -> Bool {
   var after = copy before, tx = saved_state.fake_tx(lab, Moment.epoch())
   make_edit(edit after)
   saved_state.run_rules(before, after, edit tx)
-  tx.broken_rule is none
+  tx.broken_rule.map(refusal => "{refusal.text()}")
+}
+
+fn is_allowed(lab: Str, make_edit: fn(edit State)) -> Bool { broken_rule(lab, make_edit) is none }
+
+// This names the rule, so that another can't refuse the edit in its place.
+fn breaks(rule: Str, lab: Str, make_edit: fn(edit State)) -> Bool {
+  broken_rule(lab, make_edit) is some(broken) and broken == rule
 }
 
 test "a lab can change only its own designs" {
+  rule = "a lab can change only its own designs"
   expect is_allowed("ann", state => state.plans.remove(("ann", "0")))
-  expect not is_allowed("bo", state => state.plans.remove(("ann", "0")))
-  expect not is_allowed("bo", state => add_plan(edit state, "ann", 1))
-  expect not is_allowed("bo", state => state.plans.insert(("bo", "1"), Private("ann", new_plan())))
+  expect breaks(rule, "bo", state => state.plans.remove(("ann", "0")))
+  expect breaks(rule, "bo", state => add_plan(edit state, "ann", 1))
+  expect breaks(rule, "bo", state => state.plans.insert(("bo", "1"), Private("ann", new_plan())))
 }
 
 fn set_status(edit state: State, key: PlanKey, status: Status) {
@@ -49,9 +57,30 @@ fn ready(pools: List<design.Pool>) -> Status {
 }
 
 test "a finished design never changes" {
+  rule = "a finished design never changes"
   expect is_allowed("ann", state => set_status(edit state, ("ann", "0"), ready([[0], [1]])))
   for status in [ready([[1], [0]]), :waiting, :failed] {
-    expect not is_allowed("ann", state => set_status(edit state, ("ann", "done"), status))
+    expect breaks(rule, "ann", state => set_status(edit state, ("ann", "done"), status))
+  }
+}
+
+test "what a lab asked for never changes" {
+  rule = "what a lab asked for never changes"
+  for changed in [
+    Plan { ..new_plan(), needs: Needs { ..needs, max_positives: 0 } },
+    Plan { ..new_plan(), plate_size: 384 },
+  ] {
+    expect breaks(rule, "ann", state => state.plans.put(("ann", "0"), Private("ann", changed)))
+  }
+}
+
+test "a design has its plan's tubes, and keeps to its limit" {
+  wanted = Needs { tubes: 2, max_positives: 0, max_pool_size: 2 }
+  layout = design.accept(wanted, [[0, 1]]) else panic("the design is refused")
+  for asked in [wanted, Needs { ..wanted, tubes: 3 }, Needs { ..wanted, max_pool_size: 1 }] {
+    row = Private("ann", Plan { ..new_plan(), needs: asked, status: :ready(layout) })
+    broken = broken_rule("ann", state => state.plans.put(("ann", "1"), row))
+    expect broken == if asked == wanted { none } else { some("a design fits its plan") }
   }
 }
 
@@ -68,32 +97,39 @@ test "the next searches are each lab's oldest waiting plan, oldest first" {
 }
 
 test "a lab has at most 200 designs" {
+  rule = "A lab can keep 200 designs. Delete one first."
   expect is_allowed("ann", state => for i in 2..200 { add_plan(edit state, "ann", i) })
-  expect not is_allowed("ann", state => for i in 2..201 { add_plan(edit state, "ann", i) })
+  expect breaks(rule, "ann", state => for i in 2..201 { add_plan(edit state, "ann", i) })
 }
 
 test "a lab can change only its own results" {
+  rule = "a lab can change only its own results"
   expect is_allowed("ann", state => state.batches.remove(("ann", "done", "0")))
-  expect not is_allowed("bo", state => state.batches.remove(("ann", "done", "0")))
-  expect not is_allowed("bo", state => add_batch(edit state, "ann", "done", 1))
-  expect not is_allowed(
+  expect breaks(rule, "bo", state => state.batches.remove(("ann", "done", "0")))
+  expect breaks(rule, "bo", state => add_batch(edit state, "ann", "done", 1))
+  expect breaks(
+    rule,
     "ann",
     state => state.batches.insert(("ann", "done", "1"), Private("bo", new_batch())),
   )
 }
 
 test "posted results never change" {
-  expect not is_allowed("ann", state => add_batch(edit state, "ann", "done", 0, "another name"))
+  rule = "posted results never change"
+  expect breaks(rule, "ann", state => add_batch(edit state, "ann", "done", 0, "another name"))
 }
 
 test "results belong to a design" {
-  expect not is_allowed("ann", state => add_batch(edit state, "ann", "unknown", 1))
-  expect not is_allowed("ann", state => state.plans.remove(("ann", "done")))
+  rule = "results belong to a design"
+  expect breaks(rule, "ann", state => add_batch(edit state, "ann", "unknown", 1))
+  expect breaks(rule, "ann", state => state.plans.remove(("ann", "done")))
 }
 
 test "a lab has at most 10,000 results" {
+  rule = "A lab can keep 10,000 results. Delete some first."
   expect is_allowed("ann", state => for i in 1..10_000 { add_batch(edit state, "ann", "done", i) })
-  expect not is_allowed(
+  expect breaks(
+    rule,
     "ann",
     state => for i in 1..10_001 { add_batch(edit state, "ann", "done", i) },
   )
