@@ -20,17 +20,7 @@ pub data Decoded {
 // pool, since the wrong reading may be the one that cleared them.
 pub fn decode(layout: Design, readings: [Reading]) -> Decoded {
   require readings.size == layout.pools.size
-  claim result.verdicts.size == layout.tubes
-  claim every tube: Tube {
-    if tube < layout.tubes {
-      result.verdicts[tube] == verdict_of(layout.pools, readings, tube)
-    }
-  }
-
-  claim result.contradicted.size == readings.size
-  claim every number in 0..readings.size {
-    result.contradicted[number] == is_contradicted(layout.pools, readings, number)
-  }
+  claim is_decoding(result, layout, readings)
 
   cleared = tubes_in(layout, readings.map(reading => reading is :negative))
   prove every tube: Tube {
@@ -110,6 +100,22 @@ fn tubes_in(layout: Design, is_chosen: [Bool]) -> List<Bool> {
   }
 
   found
+}
+
+// Whether `decoded` is what these readings of this design come to.
+pub spec fn is_decoding(decoded: Decoded, layout: Design, readings: [Reading]) -> Bool {
+  opaque
+  readings.size == layout.pools.size
+    and decoded.verdicts.size == layout.tubes
+    and decoded.contradicted.size == readings.size
+    and (every tube: Tube {
+      if tube < layout.tubes {
+        decoded.verdicts[tube] == verdict_of(layout.pools, readings, tube)
+      }
+    })
+    and every number in 0..readings.size {
+      decoded.contradicted[number] == is_contradicted(layout.pools, readings, number)
+    }
 }
 
 // Whether this pool is positive, though each of its tubes is also in one that's negative.

@@ -43,6 +43,14 @@ fn Plan.has_fitting_design(self) -> Bool {
 // release can't change what the lab was told.
 pub data Batch { name: Label, posted_at: Moment, readings: List<Reading>, decoded: Decoded }
 
+// The part of `decoding.is_decoding` that's quick enough to test in a change.
+fn Batch.fits(self, plan: Plan) -> Bool {
+  plan.status is :ready(layout)
+    and @readings.size == layout.pools.size
+    and @decoded.contradicted.size == layout.pools.size
+    and @decoded.verdicts.size == layout.tubes
+}
+
 // A lab's id, and then the plan's.
 pub type PlanKey = (Text, Text)
 
@@ -93,7 +101,25 @@ spec fn State.are_designs_right(self) -> Bool {
   }
 }
 
-pub proof fn a_new_state_is_right() { claim State {}.are_designs_right() }
+spec fn State.batch_at(self, key: BatchKey) -> Batch? {
+  stored = try @batches.row(key)
+  stored.read(private_rows.read_as(stored.owner))
+}
+
+// Whether every batch's verdicts are what its readings come to, by the design of its own plan.
+spec fn State.are_batches_right(self) -> Bool {
+  every key: BatchKey {
+    if @batch_at(key) is some(batch) {
+      @plan_at((key.0, key.1)) is some(plan)
+        and plan.status is :ready(layout)
+        and decoding.is_decoding(batch.decoded, layout, batch.readings)
+    }
+  }
+}
+
+pub proof fn a_new_state_is_right() {
+  claim State {}.are_designs_right() and State {}.are_batches_right()
+}
 
 // Deletes the rows of a lab that has closed its account. The library calls it as that lab.
 pub fn State.remove_lab(edit self, edit tx: Tx, _lab: Str) {
@@ -175,6 +201,15 @@ pub State is saved_state.Stored {
       tx.keeps_rule("results belong to a design", batches_have_plans and none_left_behind)
     proved require kept_batches_have_plans
 
+    batches_fit = batches.all_changes(before.batches, ((owner, id, _), _, new_row) => {
+      now = new_row else return true
+      plan_row = plans.get((owner, id)) else return false
+      plan_row.read(reader) is some(plan) and now.read(reader) is some(batch) and batch.fits(plan)
+    })
+
+    kept_batches_fit = tx.keeps_rule("results fit a finished design", batches_fit)
+    proved require kept_batches_fit
+
     tx.guard_rule(
       "a lab has at most 10,000 results",
       batches.count_under(lab) <= max_batches_per_lab,
@@ -184,6 +219,7 @@ pub State is saved_state.Stored {
     // These would take too long to test in a change, so they're only proved.
     if not tx.skips_proof {
       proved require if before.are_designs_right() { after.are_designs_right() }
+      proved require if before.are_batches_right() { after.are_batches_right() }
     }
   }
 }

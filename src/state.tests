@@ -12,8 +12,8 @@ fn add_plan(edit state: State, lab: Str, number: Int) {
 }
 
 fn new_batch(name: Str = "") -> Batch {
-  decoded = Decoded { verdicts: [], contradicted: [] }
-  Batch { name, posted_at: Moment.epoch(), readings: [], decoded }
+  decoded = Decoded { verdicts: [:positive, :negative], contradicted: [false, false] }
+  Batch { name, posted_at: Moment.epoch(), readings: [:positive, :negative], decoded }
 }
 
 fn add_batch(edit state: State, lab: Str, plan_id: Str, number: Int, name: Str = "") {
@@ -123,6 +123,21 @@ test "results belong to a design" {
   rule = "results belong to a design"
   expect breaks(rule, "ann", state => add_batch(edit state, "ann", "unknown", 1))
   expect breaks(rule, "ann", state => state.plans.remove(("ann", "done")))
+}
+
+test "results fit a finished design" {
+  rule = "results fit a finished design"
+  expect breaks(rule, "ann", state => add_batch(edit state, "ann", "0", 1))
+
+  var batch = new_batch()
+  match each(0..3) {
+    0 => batch.readings.push(:negative)
+    1 => batch.decoded.verdicts.push(:negative)
+    else => batch.decoded.contradicted.push(false)
+  }
+
+  row = Private("ann", batch)
+  expect breaks(rule, "ann", state => state.batches.insert(("ann", "done", "1"), row))
 }
 
 test "a lab has at most 10,000 results" {
