@@ -29,6 +29,17 @@ pub fn Viewer.plan_key(self, id: Str) -> PlanKey { (@lab(), id) }
 
 pub fn Viewer.batch_key(self, plan_id: Str, id: Str) -> BatchKey { (@lab(), plan_id, id) }
 
+// The viewer's own plan and batch with these ids, for claims to speak of.
+pub spec fn own_plan(state: State, viewer: Viewer, id: Str) -> Plan? {
+  stored = try state.plans.row((viewer.reader.owner, id))
+  stored.read(viewer.reader)
+}
+
+pub spec fn own_batch(state: State, viewer: Viewer, plan_id: Str, id: Str) -> Batch? {
+  stored = try state.batches.row((viewer.reader.owner, plan_id, id))
+  stored.read(viewer.reader)
+}
+
 // Another lab's plan gets 404, as if it didn't exist.
 pub fn plan(state: State, viewer: Viewer, id: Str) -> Plan {
   stored = error.found(state.plans.get(viewer.plan_key(id)))

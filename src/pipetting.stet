@@ -4,26 +4,43 @@ import error
 import server/http { Request, Response, SignedIn }
 import server/sheets
 import server/verbs { Verbs }
-import ./access
+import ./access { Viewer }
 import ./design { Design, Tube }
 import ./plates { PlateSize }
-import ./state { database }
+import ./state { database, State }
 
 pub fn add_routes(edit router: http.Router<Text>) {
   router.read("GET /designs/:id/plates/:plate/sheet.csv", download)
 }
 
 fn download(caller: SignedIn<Text>, request: Request, id: Str, plate: Int) -> Response {
-  database.read(request, state => {
-    plan = access.plan(state, access.viewer_for(caller), id)
-    layout = plan.ready_design()
-    if not 1 <= plate <= plates.plate_count(layout.pools.size, plan.plate_size) {
-      fail error.not_found()
-    }
-
-    sheets.download("design-{id}-plate-{plate}.csv", sheet_for(layout, plan.plate_size, plate))
-  })
+  database.read(request, state => sheet_reply(state, access.viewer_for(caller), id, plate))
 }
+
+pub fn sheet_reply(state: State, viewer: Viewer, id: Str, plate: Int) -> Response {
+  // Each plate of a lab's finished design has a sheet, which is made from that design.
+  claim if access.own_plan(state, viewer, id) is some(plan)
+      and plan.status is :ready(layout)
+      and 1 <= plate <= plates.plate_count(layout.pools.size, plan.plate_size) {
+    succeeds
+      and identical(
+        result,
+        sheets.download(file_name(id, plate), sheet_for(layout, plan.plate_size, plate)),
+      )
+  } else {
+    fails
+  }
+
+  plan = access.plan(state, viewer, id)
+  layout = plan.ready_design()
+  if not 1 <= plate <= plates.plate_count(layout.pools.size, plan.plate_size) {
+    fail error.not_found()
+  }
+
+  sheets.download(file_name(id, plate), sheet_for(layout, plan.plate_size, plate))
+}
+
+fn file_name(id: Str, plate: Int) -> Text { "design-{id}-plate-{plate}.csv" }
 
 // Some of a tube goes in a pool.
 data Transfer { tube: Tube, pool: Size }

@@ -4,10 +4,10 @@ import json { Json }
 import server/http { Created, Reply, Request, Response, SignedIn }
 import server/private_rows { Private }
 import server/verbs { Verbs }
-import ./access
+import ./access { Viewer }
 import ./decoding { Reading, Verdict }
 import ./plates { NamedWell, PlateSize, well_of }
-import ./state { Batch, database, Label }
+import ./state { Batch, database, Label, State }
 
 pub fn add_routes(edit router: http.Router<Text>) {
   // The largest design has 10,000 wells. "_" is a session, and "key" is a plate reader's key.
@@ -20,11 +20,11 @@ pub fn add_routes(edit router: http.Router<Text>) {
   router.write("DELETE /designs/:id/results/:batch_id", delete)
 }
 
-data WellResult is Json { plate: Int = 1, well: Text, result: Reading }
-data NewResults is Json { name: Label = "", wells: List<WellResult> }
+pub data WellResult is Json { plate: Int = 1, well: Text, result: Reading }
+pub data NewResults is Json { name: Label = "", wells: List<WellResult> }
 
 // Tubes are numbered from 1, as they are on the sheets.
-data Report is Json {
+pub data Report is Json {
   id: Text,
   name: Text,
   posted_at: Moment,
@@ -176,17 +176,43 @@ fn missing_well(named: NamedWell) -> error.Error {
 
 fn post(caller: SignedIn<Text>, request: Request, id: Str, new: NewResults) -> Response {
   database.write(request, caller, (state, tx) => {
-    viewer = access.writer_for(tx)
-    plan = access.plan(state, viewer, id)
-    layout = plan.ready_design()
-    readings = readings_by_pool(new.wells, layout.pools.size, plan.plate_size)
-    decoded = decoding.decode(layout, readings)
-
     batch_id = tx.new_id()
-    batch = Batch { name: new.name, posted_at: tx.now, readings, decoded }
-    state.batches.insert(viewer.batch_key(id, batch_id), Private(viewer.lab(), batch))
-    Created(report(batch_id, batch, plan.plate_size)).respond()
+    Created(add_batch(edit state, access.writer_for(tx), id, batch_id, tx.now, new)).respond()
   })
+}
+
+pub fn add_batch(
+  edit state: State,
+  viewer: Viewer,
+  id: Str,
+  batch_id: Str,
+  now: Moment,
+  new: NewResults,
+) -> Report {
+  // Results are accepted just when they have each well of one of the lab's finished designs.
+  claim succeeds
+    == (access.own_plan(old state, viewer, id) is some(plan)
+      and plan.status is :ready(layout)
+      and lists_each_well_once(new.wells, layout.pools.size, plan.plate_size))
+
+  // What's saved is what was posted, and the reply is its report.
+  claim if succeeds {
+    access.own_plan(state, viewer, id) is some(plan)
+      and access.own_batch(state, viewer, id, batch_id) is some(batch)
+      and plan.status is :ready(layout)
+      and are_readings_of(batch.readings, new.wells, plan.plate_size)
+      and decoding.is_decoding(batch.decoded, layout, batch.readings)
+      and result == report(batch_id, batch, plan.plate_size)
+  }
+
+  plan = access.plan(state, viewer, id)
+  layout = plan.ready_design()
+  readings = readings_by_pool(new.wells, layout.pools.size, plan.plate_size)
+  decoded = decoding.decode(layout, readings)
+
+  batch = Batch { name: new.name, posted_at: now, readings, decoded }
+  state.batches.insert(viewer.batch_key(id, batch_id), Private(viewer.lab(), batch))
+  report(batch_id, batch, plan.plate_size)
 }
 
 type PageSize = Int where 1 <= it <= 200
@@ -224,11 +250,20 @@ fn list(caller: SignedIn<Text>, request: Request, id: Str, wanted: Wanted) -> Su
 }
 
 fn show(caller: SignedIn<Text>, request: Request, id: Str, batch_id: Str) -> Report {
-  database.read(request, state => {
-    viewer = access.viewer_for(caller)
-    plan = access.plan(state, viewer, id)
-    report(batch_id, access.batch(state, viewer, id, batch_id), plan.plate_size)
-  })
+  database.read(request, state => saved_report(state, access.viewer_for(caller), id, batch_id))
+}
+
+pub fn saved_report(state: State, viewer: Viewer, id: Str, batch_id: Str) -> Report {
+  // It's the report that was sent when the results were posted.
+  claim if access.own_plan(state, viewer, id) is some(plan)
+      and access.own_batch(state, viewer, id, batch_id) is some(batch) {
+    succeeds and result == report(batch_id, batch, plan.plate_size)
+  } else {
+    fails
+  }
+
+  plan = access.plan(state, viewer, id)
+  report(batch_id, access.batch(state, viewer, id, batch_id), plan.plate_size)
 }
 
 fn delete(caller: SignedIn<Text>, request: Request, id: Str, batch_id: Str) -> Response {

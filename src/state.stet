@@ -93,7 +93,7 @@ spec fn State.plan_at(self, key: PlanKey) -> Plan? {
 }
 
 // Whether every finished design meets the needs of its own plan.
-spec fn State.are_designs_right(self) -> Bool {
+pub spec fn State.are_designs_right(self) -> Bool {
   every key: PlanKey {
     if @plan_at(key) is some(plan) and plan.status is :ready(layout) {
       design.meets(layout, plan.needs)
@@ -155,8 +155,10 @@ pub State is saved_state.Stored {
     requests_are_fixed = plans.all_changes(before.plans, (_, old_row, new_row) => {
       was = old_row else return true
       now = new_row else return true
-      was.read(reader)?.needs == now.read(reader)?.needs
-        and was.read(reader)?.plate_size == now.read(reader)?.plate_size
+      was.read(reader) is some(asked)
+        and now.read(reader) is some(plan)
+        and plan.needs == asked.needs
+        and plan.plate_size == asked.plate_size
     })
 
     kept_requests_are_fixed =
