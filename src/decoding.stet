@@ -133,59 +133,79 @@ pub spec fn are_truthful(readings: [Reading], pools: [Pool], infected: [Tube]) -
   }
 }
 
+// These hold of what `decode` returns, and of every saved batch.
+
 // Whatever the readings, a tube is called negative only if one of its pools tested negative.
-pub proof fn negative_needs_a_negative_pool(layout: Design, readings: [Reading], tube: Tube) {
-  require readings.size == layout.pools.size, tube < layout.tubes
-  claim if decode(layout, readings).verdicts[tube] is :negative {
+pub proof fn negative_needs_a_negative_pool(
+  decoded: Decoded,
+  layout: Design,
+  readings: [Reading],
+  tube: Tube,
+) {
+  require is_decoding(decoded, layout, readings), tube < layout.tubes
+  claim if decoded.verdicts[tube] is :negative {
     any number, pool in layout.pools { pool.has(tube) and readings[number] is :negative }
   }
 }
 
 // Whatever the readings, a positive pool never has all of its tubes called negative.
-pub proof fn no_positive_pool_is_dismissed(layout: Design, readings: [Reading], number: Size) {
-  require readings.size == layout.pools.size, number < readings.size
+pub proof fn no_positive_pool_is_dismissed(
+  decoded: Decoded,
+  layout: Design,
+  readings: [Reading],
+  number: Size,
+) {
+  require is_decoding(decoded, layout, readings), number < readings.size
   require readings[number] is :positive, layout.pools[number].size > 0
-  claim any tube in layout.pools[number] {
-    decode(layout, readings).verdicts[tube] is not :negative
-  }
+  claim any tube in layout.pools[number] { decoded.verdicts[tube] is not :negative }
 }
 
 // A pool is contradicted only if some reading is wrong, so a lab is never sent after a fault that
 // isn't there.
 pub proof fn right_readings_contradict_nothing(
+  decoded: Decoded,
   layout: Design,
   readings: [Reading],
   infected: [Tube],
 ) {
+  require is_decoding(decoded, layout, readings)
   require are_truthful(readings, layout.pools, infected)
-  claim not decode(layout, readings).contradicted.has(true)
+  claim not decoded.contradicted.has(true)
 }
 
 // Every tube of a contradicted pool is retested, since any of them may be the positive one.
-pub proof fn contradicted_pools_are_retested(layout: Design, readings: [Reading], number: Size) {
-  require readings.size == layout.pools.size, number < readings.size
-  claim if decode(layout, readings).contradicted[number] {
-    every tube in layout.pools[number] { decode(layout, readings).verdicts[tube] is :retest }
+pub proof fn contradicted_pools_are_retested(
+  decoded: Decoded,
+  layout: Design,
+  readings: [Reading],
+  number: Size,
+) {
+  require is_decoding(decoded, layout, readings), number < readings.size
+  claim if decoded.contradicted[number] {
+    every tube in layout.pools[number] { decoded.verdicts[tube] is :retest }
   }
 }
 
 // However many tubes are positive, and however many pools are inconclusive, nobody gets a wrong
 // answer unless a reading is wrong.
 pub proof fn nobody_is_misinformed(
+  decoded: Decoded,
   layout: Design,
   readings: [Reading],
   infected: [Tube],
   tube: Tube,
 ) {
+  require is_decoding(decoded, layout, readings)
   require are_truthful(readings, layout.pools, infected), tube < layout.tubes
-  claim if decode(layout, readings).verdicts[tube] is :negative { not infected.has(tube) }
-  claim if decode(layout, readings).verdicts[tube] is :positive { infected.has(tube) }
+  claim if decoded.verdicts[tube] is :negative { not infected.has(tube) }
+  claim if decoded.verdicts[tube] is :positive { infected.has(tube) }
 }
 
 // With up to d positives and every pool read, a design that meets its needs calls exactly those
 // tubes positive, and all the rest negative.
 pub proof fn few_positives_decode_exactly(
   needs: Needs,
+  decoded: Decoded,
   layout: Design,
   readings: [Reading],
   infected: List<Tube>,
@@ -193,8 +213,9 @@ pub proof fn few_positives_decode_exactly(
 ) {
   require design.meets(layout, needs), tube < needs.tubes
   require infected.size <= needs.max_positives
+  require is_decoding(decoded, layout, readings)
   require are_truthful(readings, layout.pools, infected), not readings.has(:inconclusive)
-  claim decode(layout, readings).verdicts[tube]
+  claim decoded.verdicts[tube]
     == if infected.has(tube) { Verdict.positive } else { Verdict.negative }
 
   verdict_is_exact(needs, layout, readings, infected, tube)

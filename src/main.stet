@@ -29,6 +29,7 @@ import ./plans
 import ./queue
 import ./reader_keys
 import ./results
+import ./screening
 import ./state { database }
 
 // A saved row can only be read for its lab, once that has signed in or in a change that's made for

@@ -6,6 +6,7 @@ import server/private_rows { Private }
 import server/verbs { Verbs }
 import ./access { Viewer }
 import ./decoding { Reading, Verdict }
+import ./design { Design }
 import ./plates { NamedWell, PlateSize, well_of }
 import ./state { Batch, database, Label, State }
 
@@ -34,18 +35,15 @@ pub data Report is Json {
   contradicted_wells: List<NamedWell>,
 }
 
-// The numbers of the tubes that got this verdict, in rising order.
-spec fn numbers_of(verdict: Verdict, verdicts: [Verdict]) -> [Int] {
-  range_list(0, verdicts.size)
-    .filter(tube => verdicts.get(tube) == some(verdict))
-    .map(tube => tube + 1)
+// Whether `numbers` are just those of the tubes that got this verdict, in rising order.
+spec fn lists_tubes(numbers: [Int], verdict: Verdict, verdicts: [Verdict]) -> Bool {
+  (every number: Int {
+    numbers.has(number) == (1 <= number <= verdicts.size and verdicts[number - 1] == verdict)
+  }) and every at in 1..numbers.size { numbers[at - 1] < numbers[at] }
 }
 
 fn tubes_called(verdict: Verdict, verdicts: [Verdict]) -> List<Int> {
-  claim result == numbers_of(verdict, verdicts)
-  claim every number: Int {
-    result.has(number) == (1 <= number <= verdicts.size and verdicts[number - 1] == verdict)
-  }
+  claim lists_tubes(result, verdict, verdicts)
 
   var numbers = List<Int>()
   for tube, given in verdicts {
@@ -55,11 +53,12 @@ fn tubes_called(verdict: Verdict, verdicts: [Verdict]) -> List<Int> {
   numbers
 }
 
-fn report(id: Str, batch: Batch, size: PlateSize) -> Report {
+pub fn report(id: Str, batch: Batch, size: PlateSize) -> Report {
   claim result.id == id and result.name == batch.name and result.posted_at == batch.posted_at
-  claim result.positive == numbers_of(:positive, batch.decoded.verdicts)
-  claim result.negative == numbers_of(:negative, batch.decoded.verdicts)
-  claim result.retest == numbers_of(:retest, batch.decoded.verdicts)
+  claim lists_tubes(result.positive, :positive, batch.decoded.verdicts)
+  claim lists_tubes(result.negative, :negative, batch.decoded.verdicts)
+  claim lists_tubes(result.retest, :retest, batch.decoded.verdicts)
+  claim result.contradicted_wells.size == batch.decoded.contradicted.count_of(true)
   claim every named: NamedWell {
     result.contradicted_wells.has(named)
       == any pool, is_contradicted in batch.decoded.contradicted {
@@ -85,7 +84,7 @@ fn report(id: Str, batch: Batch, size: PlateSize) -> Report {
   }
 }
 
-spec fn is_for(given: WellResult, pool: Int, size: PlateSize) -> Bool {
+pub spec fn is_for(given: WellResult, pool: Int, size: PlateSize) -> Bool {
   plates.names_pool(given.plate, given.well, pool, size)
 }
 
@@ -113,6 +112,18 @@ spec fn are_readings_of(readings: [Reading], wells: [WellResult], size: PlateSiz
       if is_for(given, pool, size) { reading == given.result }
     }
   }
+}
+
+// Whether `batch` is what these wells come to, by this design.
+pub spec fn is_batch_of(
+  batch: Batch,
+  wells: [WellResult],
+  layout: Design,
+  size: PlateSize,
+) -> Bool {
+  lists_each_well_once(wells, layout.pools.size, size)
+    and are_readings_of(batch.readings, wells, size)
+    and decoding.is_decoding(batch.decoded, layout, batch.readings)
 }
 
 // Returns each pool's reading. There has to be exactly one for each, and none for an empty well,
@@ -200,8 +211,7 @@ pub fn add_batch(
     access.own_plan(state, viewer, id) is some(plan)
       and access.own_batch(state, viewer, id, batch_id) is some(batch)
       and plan.status is :ready(layout)
-      and are_readings_of(batch.readings, new.wells, plan.plate_size)
-      and decoding.is_decoding(batch.decoded, layout, batch.readings)
+      and is_batch_of(batch, new.wells, layout, plan.plate_size)
       and result == report(batch_id, batch, plan.plate_size)
   }
 
