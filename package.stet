@@ -7,3 +7,6 @@ limits src/main.stet
   // `including` lets an operator link a subfolder to another disk, which they name in MORE_DATA.
   may edit ($DATA or data) including $MORE_DATA
   nobody may use saved_state.Tx.skip_proof
+  // These read or change a lab's rows without that lab's session.
+  only src/queue may use src/access.waiting_needs, saved_state.Tx.act_for
+  only src/state may use private_rows.Private.read_for_index

@@ -26,6 +26,7 @@ import ./access
 import ./accounts
 import ./pipetting
 import ./plans
+import ./privacy
 import ./queue
 import ./reader_keys
 import ./results

@@ -1,4 +1,4 @@
-// Tests of the whole server. The first three find each route by themselves.
+// Tests of the whole server. The first four find each route by themselves.
 import server/access_test { Customer }
 import server/request_search
 import server/scenarios { anonymous, day, wait }
@@ -47,6 +47,20 @@ test "nobody else can tell that Ann asked for a design" {
       owner: ann,
       outsiders: [bo, anonymous()],
       () => ask_for_design(ann, 8, 1, 4),
+    )
+  })
+}
+
+test "nobody else can tell that Ann posted results" {
+  set_time_limit(5m)
+  two_worlds.run(with_server, worlds => {
+    (ann, bo) = (set_up_lab("ann").people[0], set_up_lab("bo").people[0])
+    id = ann.get("/designs").text_at("designs.0.id")
+    results = read_plates(pipette(ann, id), [2], "secret")
+    _ = worlds.secretly(
+      owner: ann,
+      outsiders: [bo, anonymous()],
+      () => ann.post("/designs/{id}/results", results),
     )
   })
 }

@@ -3,10 +3,10 @@ import json { Json }
 import server/http { Accepted, Reply, Request, Response, SignedIn }
 import server/private_rows { Private }
 import server/verbs { Verbs }
-import ./access
+import ./access { Viewer }
 import ./design { Needs, PositiveCount, TubeCount }
 import ./plates { PlateSize }
-import ./state { database, Label, Plan, Status }
+import ./state { database, Label, Plan, State, Status }
 
 pub fn add_routes(edit router: http.Router<Text>) {
   router.write("POST /designs", create)
@@ -23,7 +23,7 @@ data NewPlan is Json {
   plate_size: PlateSize = 96,
 }
 
-data Summary is Json {
+pub data Summary is Json {
   id: Text,
   name: Text,
   tubes: Int,
@@ -82,21 +82,28 @@ fn list(caller: SignedIn<Text>, request: Request) -> Summaries {
   database.read(request, state => {
     viewer = access.viewer_for(caller)
     keys = state.plans.all().under(viewer.lab()).reversed().keys()
-    Summaries { designs: keys.map(((_, id)) => summarize(id, access.plan(state, viewer, id))) }
+    Summaries { designs: keys.map(((_, id)) => summary_of(state, viewer, id)) }
   })
 }
 
 fn show(caller: SignedIn<Text>, request: Request, id: Str) -> Summary {
-  database.read(request, state => summarize(id, access.plan(state, access.viewer_for(caller), id)))
+  database.read(request, state => summary_of(state, access.viewer_for(caller), id))
+}
+
+pub fn summary_of(state: State, viewer: Viewer, id: Str) -> Summary {
+  summarize(id, access.plan(state, viewer, id))
+}
+
+fn delete(caller: SignedIn<Text>, request: Request, id: Str) -> Response {
+  database.write(request, caller, (state, tx) => {
+    delete_plan(edit state, access.writer_for(tx), id)
+    http.empty(204)
+  })
 }
 
 // This deletes the design's results too.
-fn delete(caller: SignedIn<Text>, request: Request, id: Str) -> Response {
-  database.write(request, caller, (state, tx) => {
-    viewer = access.writer_for(tx)
-    _ = access.plan(state, viewer, id)  // This fails unless the lab has such a plan.
-    state.plans.remove(viewer.plan_key(id))
-    _ = state.batches.remove_range(:under(viewer.plan_key(id)))
-    http.empty(204)
-  })
+pub fn delete_plan(edit state: State, viewer: Viewer, id: Str) {
+  _ = access.plan(state, viewer, id)  // This fails unless the lab has such a plan.
+  state.plans.remove(viewer.plan_key(id))
+  _ = state.batches.remove_range(:under(viewer.plan_key(id)))
 }

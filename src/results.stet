@@ -278,9 +278,12 @@ pub fn saved_report(state: State, viewer: Viewer, id: Str, batch_id: Str) -> Rep
 
 fn delete(caller: SignedIn<Text>, request: Request, id: Str, batch_id: Str) -> Response {
   database.write(request, caller, (state, tx) => {
-    viewer = access.writer_for(tx)
-    _ = access.batch(state, viewer, id, batch_id)  // This fails unless the lab has such a batch.
-    state.batches.remove(viewer.batch_key(id, batch_id))
+    delete_batch(edit state, access.writer_for(tx), id, batch_id)
     http.empty(204)
   })
+}
+
+pub fn delete_batch(edit state: State, viewer: Viewer, id: Str, batch_id: Str) {
+  _ = access.batch(state, viewer, id, batch_id)  // This fails unless the lab has such a batch.
+  state.batches.remove(viewer.batch_key(id, batch_id))
 }

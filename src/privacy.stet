@@ -1,0 +1,88 @@
+// Proves that what a lab is sent doesn't depend on any other lab's designs or results. Nothing
+// calls this code.
+//
+// A proof can't compare two walks of a table, so the two lists are left to main.tests.
+import error
+import server/http { Response }
+import server/private_rows { Private }
+import ./access { Viewer }
+import ./pipetting
+import ./plans
+import ./results { NewResults }
+import ./state { Batch, BatchKey, Plan, PlanKey, State }
+
+// Each request for one design or batch, with its parameters. Add a case for each new one.
+pub type Asked =
+  | show_design(id: Text)
+  | delete_design(id: Text)
+  | sheet(id: Text, plate: Int)
+  | post_results(id: Text, batch_id: Text, now: Moment, new: NewResults)
+  | show_results(id: Text, batch_id: Text)
+  | delete_results(id: Text, batch_id: Text)
+
+type Outcome =
+  | summary(plans.Summary)
+  | sheet(Response)
+  | report(results.Report)
+  | deleted
+  | refused(error.Error)
+
+fn reply_to(edit state: State, viewer: Viewer, asked: Asked) -> Outcome {
+  match asked {
+    :show_design(id) => :summary(plans.summary_of(state, viewer, id))
+    :delete_design(id) => {
+      plans.delete_plan(edit state, viewer, id)
+      :deleted
+    }
+    :sheet(id, plate) => :sheet(pipetting.sheet_reply(state, viewer, id, plate))
+    :post_results(id, batch_id, now, new) =>
+      :report(results.add_batch(edit state, viewer, id, batch_id, now, new))
+    :show_results(id, batch_id) => :report(results.saved_report(state, viewer, id, batch_id))
+    :delete_results(id, batch_id) => {
+      results.delete_batch(edit state, viewer, id, batch_id)
+      :deleted
+    }
+  }
+}
+
+fn outcome_of(state: State, viewer: Viewer, asked: Asked) -> Outcome {
+  var trial = copy state
+
+  // allow(lost-edit): only the reply is compared
+  reply_to(edit trial, viewer, asked) catch refusal { :refused(refusal) }
+}
+
+// `fails nothing` makes sure that refusals are compared too.
+pub fn other_labs_designs_change_no_reply(
+  edit state: State,
+  viewer: Viewer,
+  asked: Asked,
+  key: PlanKey,
+  row: Private<Plan>?,
+) -> ProofOnly<Bool> fails nothing {
+  claim result
+
+  if key.0 == viewer.lab() { return proof_only(true) }
+
+  before = outcome_of(state, viewer, asked)
+  if row is some(stored) { state.plans.put(key, stored) } else { state.plans.remove(key) }
+  after = outcome_of(state, viewer, asked)
+  proof_only(identical(before, after))
+}
+
+pub fn other_labs_results_change_no_reply(
+  edit state: State,
+  viewer: Viewer,
+  asked: Asked,
+  key: BatchKey,
+  row: Private<Batch>?,
+) -> ProofOnly<Bool> fails nothing {
+  claim result
+
+  if key.0 == viewer.lab() { return proof_only(true) }
+
+  before = outcome_of(state, viewer, asked)
+  if row is some(stored) { state.batches.put(key, stored) } else { state.batches.remove(key) }
+  after = outcome_of(state, viewer, asked)
+  proof_only(identical(before, after))
+}
