@@ -24,6 +24,7 @@ import server/private_rows
 import server/saved_state
 import ./access
 import ./accounts
+import ./design { Needs }
 import ./pipetting
 import ./plans
 import ./privacy
@@ -31,6 +32,7 @@ import ./queue
 import ./reader_keys
 import ./results
 import ./screening
+import ./search { Found }
 import ./state { database }
 
 // A saved row can only be read for its lab, once that has signed in or in a change that's made for
@@ -43,13 +45,13 @@ claim never uses private_rows.read_as except [
   state.State.rules,
 ]
 
-fn add_routes(edit router: http.Router<Text>, search_effort: Int) {
+fn add_routes(edit router: http.Router<Text>, searcher: queue.Searcher) {
   accounts.add_routes(edit router)
   plans.add_routes(edit router)
   pipetting.add_routes(edit router)
   results.add_routes(edit router)
   reader_keys.add_routes(edit router)
-  queue.add_background_work(edit router, search_effort)
+  queue.add_background_work(edit router, searcher)
   router.health("/healthz", () => true)
 }
 
@@ -57,13 +59,16 @@ fn sign_in(request: http.SignInRequest) -> auth.SignIn<Text> {
   members.identify_caller(request, database.members())
 }
 
+fn main() { serve(search.find_design) }
+
 // HOSTS lists the names that the server answers to, and DATA is the folder for its data.
 // SEARCH_EFFORT is how many millions of steps a search may take.
-fn main() {
+pub fn serve(take find_design: fn(Needs, Int) -> Found) {
   system.private_file_modes()  // so that this machine's other users can't read what it saves
   host = settings.host("HOST") else "127.0.0.1"
   port = settings.port("PORT") else 8080
   search_millions = settings.int("SEARCH_EFFORT", 0, 1_000_000) else 5_000
+  searcher = queue.Searcher { find_design, effort: search_millions * 1_000_000 }
 
   http_config = http.Config {
     max_body: 65_536,
@@ -82,7 +87,7 @@ fn main() {
         http_config,
         sign_in,
         http.coded_errors,
-        router => add_routes(edit router, search_millions * 1_000_000),
+        router => add_routes(edit router, searcher),
         store: database.upkeep(),
       )
     })

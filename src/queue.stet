@@ -21,6 +21,9 @@ import ./state { database, Plan, PlanKey, Status }
 
 const worker_count = 2
 
+// The function is a field so that a test can put in one that fails.
+pub data Searcher { find_design: fn(Needs, Int) -> Found, effort: Int }
+
 type Outcome = found(Found) | stopped
 
 pub locked port Searches = work_queue.Queue<PlanKey, ()>
@@ -28,11 +31,11 @@ pub locked port Searches = work_queue.Queue<PlanKey, ()>
 // Each lab has one place in it, apart from those of plans that were deleted while they waited.
 pub fn new() -> work_queue.Queue<PlanKey, ()> { work_queue.new(100_000, reserve: 0) }
 
-pub fn add_background_work(edit router: http.Router<Text>, effort: Int) {
+pub fn add_background_work(edit router: http.Router<Text>, searcher: Searcher) {
   router.background(hand_over_searches)
   database.background(edit router, operator => {
     tasks.each_index(worker_count, _ => {
-      work_queue.worker(Searches, key => search_and_save(operator, key, effort))
+      work_queue.worker(Searches, key => search_and_save(operator, key, searcher))
     })
   })
 }
@@ -52,9 +55,9 @@ fn hand_over_searches() {
   }
 }
 
-fn search_and_save(operator: Operator, key: PlanKey, effort: Int) {
+fn search_and_save(operator: Operator, key: PlanKey, searcher: Searcher) {
   needs = access.waiting_needs(database.state(), key) else return
-  outcome = run_search(needs, effort) else return
+  outcome = run_search(needs, searcher) else return
 
   (lab, id) = key
   keep_trying(() => {
@@ -79,8 +82,10 @@ fn status_for(plan: Plan, outcome: Outcome) -> Status {
 }
 
 // Returns none if the server is stopping, so that the plan waits for the next start.
-fn run_search(needs: Needs, effort: Int) -> Outcome? {
-  found = tasks.isolated(() => cores.compute(() => search.find_design(needs, effort))) catch stop {
+fn run_search(needs: Needs, searcher: Searcher) -> Outcome? {
+  found = tasks.isolated(
+    () => cores.compute(() => searcher.find_design(needs, searcher.effort))
+  ) catch stop {
     if tasks.is_canceled() { return none }
 
     logging.error("a search was stopped", [("reason", "{stop.reason}")])
