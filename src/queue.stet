@@ -5,7 +5,6 @@
 // done. So a lab goes to the back of the line after each search, and a restart loses nothing.
 import backoff
 import cores
-import error
 import logging
 import system
 import tasks
@@ -35,7 +34,7 @@ pub fn add_background_work(edit router: http.Router<Text>, searcher: Searcher) {
   router.background(hand_over_searches)
   database.background(edit router, operator => {
     tasks.each_index(worker_count, _ => {
-      work_queue.worker(Searches, key => search_and_save(operator, key, searcher))
+      work_queue.worker(Searches, key => take_turn(operator, key, searcher))
     })
   })
 }
@@ -55,19 +54,34 @@ fn hand_over_searches() {
   }
 }
 
+// A plan is handed over just once, so this mustn't end while it's waiting, unless the server is
+// stopping. Saving a design can run out of memory as well as finding it, so both are isolated.
+fn take_turn(operator: Operator, key: PlanKey, searcher: Searcher) {
+  tasks.isolated(() => search_and_save(operator, key, searcher)) catch tasks.StopReport(stop) {
+    if tasks.is_canceled() { return }
+
+    logging.error("a search was stopped", [("reason", "{stop.reason}")])
+    keep_trying(() => tasks.isolated(() => save(operator, key, :stopped)))
+  }
+}
+
 fn search_and_save(operator: Operator, key: PlanKey, searcher: Searcher) {
   needs = access.waiting_needs(database.state(), key) else return
-  outcome = run_search(needs, searcher) else return
 
+  // This is none if the server is stopping, and the plan then waits for the next start.
+  found = cores.compute(() => searcher.find_design(needs, searcher.effort)) else return
+  outcome = Outcome.found(found)
+  keep_trying(() => save(operator, key, outcome))
+}
+
+fn save(operator: Operator, key: PlanKey, outcome: Outcome) {
   (lab, id) = key
-  keep_trying(() => {
-    database.change(rules.no_caller(), (state, tx) => {
-      if access.waiting_needs(state, key) is none { return }  // The lab deleted it meanwhile.
+  database.change(rules.no_caller(), (state, tx) => {
+    if access.waiting_needs(state, key) is none { return }  // The lab deleted it meanwhile.
 
-      tx.act_for(operator, lab)
-      plan = access.plan(state, access.writer_for(tx), id)
-      state.plans.put(key, Private(lab, Plan { ..plan, status: status_for(plan, outcome) }))
-    })
+    tx.act_for(operator, lab)
+    plan = access.plan(state, access.writer_for(tx), id)
+    state.plans.put(key, Private(lab, Plan { ..plan, status: status_for(plan, outcome) }))
   })
 }
 
@@ -81,21 +95,9 @@ fn status_for(plan: Plan, outcome: Outcome) -> Status {
   }
 }
 
-// Returns none if the server is stopping, so that the plan waits for the next start.
-fn run_search(needs: Needs, searcher: Searcher) -> Outcome? {
-  found = tasks.isolated(
-    () => cores.compute(() => searcher.find_design(needs, searcher.effort))
-  ) catch stop {
-    if tasks.is_canceled() { return none }
-
-    logging.error("a search was stopped", [("reason", "{stop.reason}")])
-    return Outcome.stopped
-  }
-
-  Outcome.found(try found)
-}
-
 // Giving up on a full queue or a full disk would leave the lab's plans waiting until a restart.
-fn keep_trying(attempt: fn() fails error.Error) {
-  backoff.retry_any_failure(attempt, max_attempts: system.no_limit, max_delay: 10s)
+fn keep_trying<E>(attempt: fn() fails E) {
+  backoff.retry_any_failure(attempt, max_attempts: system.no_limit, max_delay: 10s) catch _ {
+    // It only gives up when the server is stopping.
+  }
 }
