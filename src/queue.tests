@@ -12,6 +12,17 @@ fn build_backlog(lab: scenarios.TestClient, count: Int) -> List<Text> {
   tasks.map_index(count, _ => ask_for_design(lab, 9, 1, 3).text_at("id")).sorted()
 }
 
+// Returns how many of the lab's designs are ready, which have to be its oldest.
+fn ready_count(lab: scenarios.TestClient) -> Int {
+  listed = lab.get("/designs")
+  newest_first = List.filled_by(listed.int_at("designs.size"), at => {
+    listed.text_at("designs.{at}.status") == "ready"
+  })
+
+  expect newest_first.is_sorted()
+  newest_first.count(is_done => is_done)
+}
+
 test "a design is searched for in the background, and is kept" {
   with_server(() => {
     ann = sign_up("ann")
@@ -24,12 +35,52 @@ test "a design is searched for in the background, and is kept" {
   })
 }
 
+test "two labs' searches run at once, and each lab then goes to the back of the line" {
+  with_server(() => {
+    labs = ["ann", "bo", "cy", "dee", "ed"][..each(1..=5)].map(name => sign_up(name))
+    slow_down_searches()
+    _ = tasks.map(labs, lab => build_backlog(lab, 6))
+
+    // A round is one write to the disk. Labs that finish in the same one may line up either way.
+    wait(500ms)
+    var done = labs.map(lab => ready_count(lab)), last_round = copy done, round = 1
+    expect done.all(count => count <= 1)
+    while done.any(count => count < 6) {
+      wait(1s)
+      round += 1
+      counts = labs.map(lab => ready_count(lab))
+      in_line = List.filled_by(labs.size, at => at).filter(at => done[at] < 6)
+      served = in_line.filter(at => counts[at] == done[at] + 1)
+      passed_over = in_line.filter(at => counts[at] == done[at])
+      expect served.size == min(in_line.size, 2) and served.size + passed_over.size == in_line.size
+      for at in served {
+        expect passed_over.all(other => last_round[at] <= last_round[other])
+      }
+
+      for at in served { last_round[at] = round }
+      done = counts
+    }
+  })
+}
+
 test "three labs' backlogs don't hold up a fourth" {
   with_server(() => {
     (busy, dee) = (["ann", "bo", "cy"].map(name => sign_up(name)), sign_up("dee"))
     slow_down_searches()
     backlogs = tasks.map(busy, lab => build_backlog(lab, 20))
-    _ = ready_design(dee, 9, 1, 3)
+
+    // Wherever they are in the round, each finishes at most one more search ahead of Dee's.
+    wait(each(0s, 1s, 2s, 3s))
+    dees_id = ask_for_design(dee, 9, 1, 3).text_at("id")
+    when_asked = busy.map(lab => ready_count(lab))
+    expect becomes_true(1m, () => {
+      counts = busy.map(lab => ready_count(lab))
+      if is_ready(dee, dees_id) { return true }
+
+      for at, count in counts { expect count <= when_asked[at] + 1 }
+      false
+    })
+
     for at, lab in busy { expect not is_ready(lab, backlogs[at][8]) }
     for at, lab in busy {
       expect becomes_true(5m, () => is_ready(lab, backlogs[at][19]))
