@@ -1,7 +1,8 @@
 // Tests of the whole server. The first four find each route by themselves.
+import json
 import server/access_test { Customer }
 import server/request_search
-import server/scenarios { anonymous, day, wait }
+import server/scenarios { anonymous, becomes_true, day, stored_rows, wait }
 import server/two_worlds
 import ./helpers {
   add_reader, ask_for_design, log_in, pipette, read_plates, ready_design, sign_up, with_server,
@@ -71,5 +72,34 @@ test "an old session needs the password to delete the account" {
     wait(day)
     expect ann.delete("/me").status() == 403
     expect ann.call("DELETE", "/me", `{"password":"ann password"}`).status() == 204
+  })
+}
+
+test "a lab that leaves takes its designs, results and keys with it" {
+  with_server(() => {
+    (ann, bo) = (set_up_lab("ann").people, set_up_lab("bo").people)
+    path = "/designs/{ann[0].get("/designs").text_at("designs.0.id")}/results"
+    expect ann[0].delete("/me").status() == 204
+    expect becomes_true(1m, () => stored_rows("plans").size == 1)
+    expect stored_rows("batches").size == 2
+    expect ann[1].post(path, `{"wells":[]}`).status() == 401
+    expect bo[0].get("/designs").int_at("designs.size") == 1
+  })
+}
+
+test "a name or a label may have 200 characters" {
+  with_server(() => {
+    ann = sign_up("ann")
+    id = ready_design(ann, 9, 1, 3)
+    length = each(200, 201)
+    name = "é".repeat(length)
+    needs = json.object().put("tubes", 9).put("max_positives", 1).put("max_pool_size", 3)
+    statuses = [
+      ann.post("/designs", needs.put("name", name).finish()).status(),
+      ann.post("/designs/{id}/results", read_plates(pipette(ann, id), [], name)).status(),
+      ann.post("/keys", json.object().put("label", name).put("password", "ann password").finish())
+        .status(),
+    ]
+    expect statuses == if length == 200 { [202, 201, 201] } else { [400, 400, 400] }
   })
 }

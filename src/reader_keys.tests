@@ -46,3 +46,11 @@ test "making a key needs the lab's password" {
     expect ann.get("/keys").int_at("keys.size") == 0
   })
 }
+
+test "a lab may keep 100 keys" {
+  with_server(() => {
+    ann = sign_up("ann")
+    for _ in 0..100 { _ = add_reader(ann) }
+    expect ann.post("/keys", `{"label":"one more","password":"ann password"}`).status() == 409
+  })
+}
