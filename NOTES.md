@@ -21,13 +21,14 @@
 
 ## Other rules
 - Two searches run at once. A lab's searches run oldest first, and after each one the lab goes to
-  the back of the line.
-- A search that a restart cuts short begins again. One that runs out of memory is marked `failed`.
+  the back of the line. Labs whose searches finish together may line up either way.
+- A search that a restart cuts short begins again. One that runs out of memory, even while its
+  design is being saved, is marked `failed`. It isn't tried again, and the lab's next one runs.
 - The same request gets the same design, as long as the release and `SEARCH_EFFORT` are the same.
 - If pooling saves no tests, the design puts each tube in a well by itself.
 - `max_positives` may be 0, and the pools are then just filled to the limit.
 - Pools fill each plate row by row from A1. No wells are kept for controls.
-- A sheet or results for a design that isn't ready get 409.
+- A sheet or results for a design that's waiting or has failed get 409.
 - A design can be used for any number of batches, and each is decoded by itself. All of a batch's
   plates are posted together.
 - Results get 400 if they leave a well out, repeat one, or name one that has no pool. A well's name

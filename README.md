@@ -67,19 +67,45 @@ an `error` code and a `message`.
 before it's saved. It's proved that in a design that passes, no tube's pools are all covered by
 those of up to d other tubes, every tube is in a pool, and no pool is over the limit.
 
-**Proved:**
-- The decoder calls a tube negative only if one of its pools tested negative, and never calls all
-  the tubes of a positive pool negative.
-- With at most d positives and every pool read correctly, it calls exactly those tubes positive, and
+**Proved of the saved data,** for every route and job:
+- A ready design keeps those three rules for the numbers that are saved with it. Neither those
+  numbers, nor the plate size, nor a finished design ever changes.
+- A saved batch belongs to a ready design, has the verdicts that its readings give by that design,
+  and never changes.
+- A lab changes only its own designs and results.
+
+**Proved of sheets and reports:**
+- Each pool has a well of its own, on one of the design's plates. However a well's name is spelled,
+  it can't stand for another pool than it does on the sheet.
+- Each plate of a ready design has a sheet, with one line for each tube of each pool on that plate,
+  and no other lines but the heading.
+- Results are accepted if they give each of a ready design's wells once and no others, and otherwise
+  refused. Each well's result is saved as its own pool's reading.
+- A report calls a tube negative only if a well that holds it was posted as negative, and never
+  calls all the tubes of a positive well negative.
+- With at most d positives and every well read correctly, it calls exactly those tubes positive, and
   all the rest negative.
-- With any number of positives or inconclusive pools, it gives no tube a wrong answer unless a
+- With any number of positives or inconclusive wells, it gives no tube a wrong answer unless a
   reading is wrong. It may ask for retests.
-- Each pool has a row and a column of its own, on one of the design's plates.
+- Its contradicted wells are just the positive ones whose tubes are all in negative ones too. Their
+  tubes are all retested, and right readings contradict no well.
+- The reply or the refusal to a request about one design or one batch doesn't depend on any other
+  lab's designs or results.
 
-**Checked on every change:** a lab changes only its own rows, and finished designs and posted
-results are never edited.
+**Where the proofs stop.** They take the store's word for its tables. They don't look at rows that
+were saved by an earlier release, and nothing checks those again. The proofs of sheets and reports
+start from a request that has been read, and from the lab that it's said to come from, and end at a
+sheet's text or a report's fields. They leave out how long a reply takes, and a request that runs out
+of memory or disk.
 
-**Only tested:** that the search always finds a design, and how few pools it uses, which isn't
-always the fewest possible; writing the sheets, matching posted wells to pools, and the report as
-it's sent; that labs take turns, and searches survive a crash or a full disk; and that labs and keys
-are kept to their own data.
+**Checked on every change:** the limits of 200 designs and 10,000 batches, which may refuse a
+request that's otherwise right.
+
+**Only tested:**
+- That the search finds a design, and how few pools it uses, which isn't always the fewest possible.
+- That labs take turns, that searches survive a crash or a full disk, and that one which runs out of
+  memory or panics is marked `failed` and doesn't hold up the next.
+- Signing in, what a key may do, and that each route acts for the lab that called it.
+- Reading requests and writing JSON, that a design is saved with the numbers that were sent, and a
+  design's `pool_count` and `plate_count`.
+- What the lists of designs, results and keys have, and that they give away nothing of another lab.

@@ -1,15 +1,18 @@
 // A service that plans how a screening lab pools its tubes, and decodes the pools' results.
 //
 // What must never happen, and what stops it:
-// - A design breaks the spec's rules. Only `design.accept` can make a Design, and its claims rule
-//   that out.
-// - A tube gets the wrong answer from right readings. The lemmas in decoding.stet rule that out.
-// - Results are decoded by another layout than the sheet's. `State.rules` refuses any change to a
-//   finished design, and both routes place pools by `plates.well_of`.
+// - A design breaks the spec's rules. `design.accept` checks each one, and `State.rules` proves
+//   that a saved one meets the needs of its own plan.
+// - A tube gets the wrong answer from right readings. The lemmas in decoding.stet rule that out,
+//   and screening.stet carries them from the posted wells to the report.
+// - Results are decoded by another layout than the sheet's. `State.rules` proves that a finished
+//   design never changes, and that a batch is decoded by its own plan's. The claims about sheets,
+//   results and reports all place pools by `plates.plate_of` and `plates.name_of`.
 // - A search is forgotten, or held up by another lab's backlog. queue.stet feeds the work queue
-//   from the saved plans, one for each lab at a time.
-// - A lab reads another's rows. access.stet's claims refuse that, whichever route tries.
-// - A lab changes another's rows. `State.rules` refuses that, whichever route tries.
+//   from the saved plans, one for each lab at a time, and marks one that's stopped as failed.
+// - A lab reads another's rows. access.stet's claims refuse that, whichever route tries, and
+//   privacy.stet proves that no reply about one design or batch depends on them.
+// - A lab changes another's rows. `State.rules` proves that no route does.
 // - A lab's rows are kept after it leaves. `State.remove_lab` won't compile until it lists every
 //   table.
 
@@ -37,7 +40,7 @@ import ./state { database }
 
 // A saved row can only be read for its lab, once that has signed in or in a change that's made for
 // it. That takes this claim and those in access.stet. It doesn't hide keys, counts or indexes,
-// or the three numbers of a search that's waiting.
+// or from queue.stet the three numbers of a search that's waiting.
 claim never uses private_rows.read_as except [
   access.viewer_for,
   access.writer_for,
