@@ -89,8 +89,8 @@ those of up to d other tubes, every tube is in a pool, and no pool is over the l
   reading is wrong. It may ask for retests.
 - Its contradicted wells are just the positive ones whose tubes are all in negative ones too. Their
   tubes are all retested, and right readings contradict no well.
-- The reply or the refusal to a request about one design or one batch doesn't depend on any other
-  lab's designs or results.
+- What a lab is sent when it reads or deletes a design or a batch, downloads a sheet or posts
+  results doesn't depend on any other lab's designs or results, even if it's a refusal.
 
 **Where the proofs stop.** They take the store's word for its tables. They don't look at rows that
 were saved by an earlier release, and nothing checks those again. The proofs of sheets and reports

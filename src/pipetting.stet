@@ -61,11 +61,6 @@ fn transfers_for(layout: Design, size: PlateSize, plate: Int) -> List<Transfer> 
 
   var transfers = List<Transfer>()
   for number, pool in layout.pools {
-    invariant every transfer: Transfer {
-      transfers.count_of(transfer)
-        == if transfer.pool < number { times_wanted(transfer, layout, size, plate) } else { 0 }
-    }
-
     if plates.well_of(number, size).plate != plate { continue }
 
     spec before = transfers

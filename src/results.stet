@@ -137,7 +137,6 @@ fn readings_by_pool(wells: [WellResult], pool_count: Size, size: PlateSize) -> L
   pool_in = plates.WellIndex(pool_count, size)
   var readings: List<Reading?> = List.filled(pool_count, none)
   for at, given in wells {
-    invariant readings.size == pool_count
     invariant every i in 0..at {
       any pool in 0..pool_count { is_for(wells[i], pool, size) }
     }

@@ -84,6 +84,7 @@ pub proof fn few_positives_are_reported_exactly(
     )
   }
 
+  // So no well is contradicted, and no tube is left to retest.
   decoding.right_readings_contradict_nothing(batch.decoded, layout, batch.readings, infected)
   prove if report.retest.first() is some(number) { report.retest.has(number) }
 }
