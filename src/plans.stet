@@ -6,7 +6,7 @@ import server/verbs { Verbs }
 import ./access { Viewer }
 import ./design { Needs, PositiveCount, TubeCount }
 import ./plates { PlateSize }
-import ./state { database, Label, Plan, State, Status }
+import ./state { BatchKey, database, Label, Plan, PlanKey, State, Status }
 
 pub fn add_routes(edit router: http.Router<Text>) {
   router.write("POST /designs", create)
@@ -103,6 +103,16 @@ fn delete(caller: SignedIn<Text>, request: Request, id: Str) -> Response {
 
 // This deletes the design's results too.
 pub fn delete_plan(edit state: State, viewer: Viewer, id: Str) {
+  // Every other design is left as it was, and so are its results.
+  claim every key: PlanKey {
+    key == viewer.plan_key(id) or identical(state.plans.row(key), (old state).plans.row(key))
+  }
+
+  claim every key: BatchKey {
+    (key.0, key.1) == viewer.plan_key(id)
+      or identical(state.batches.row(key), (old state).batches.row(key))
+  }
+
   _ = access.plan(state, viewer, id)  // This fails unless the lab has such a plan.
   state.plans.remove(viewer.plan_key(id))
   _ = state.batches.remove_range(:under(viewer.plan_key(id)))

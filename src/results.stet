@@ -8,7 +8,7 @@ import ./access { Viewer }
 import ./decoding { Reading, Verdict }
 import ./design { Design }
 import ./plates { NamedWell, PlateSize, well_of }
-import ./state { Batch, database, Label, State }
+import ./state { Batch, BatchKey, database, Label, State }
 
 pub fn add_routes(edit router: http.Router<Text>) {
   // The largest design has 10,000 wells. "_" is a session, and "key" is a plate reader's key.
@@ -283,6 +283,12 @@ fn delete(caller: SignedIn<Text>, request: Request, id: Str, batch_id: Str) -> R
 }
 
 pub fn delete_batch(edit state: State, viewer: Viewer, id: Str, batch_id: Str) {
+  // Every other batch is left as it was.
+  claim every key: BatchKey {
+    key == viewer.batch_key(id, batch_id)
+      or identical(state.batches.row(key), (old state).batches.row(key))
+  }
+
   _ = access.batch(state, viewer, id, batch_id)  // This fails unless the lab has such a batch.
   state.batches.remove(viewer.batch_key(id, batch_id))
 }

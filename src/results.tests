@@ -158,6 +158,20 @@ test "a design's results are listed in pages, newest first, and can be deleted" 
   })
 }
 
+test "deleting a design leaves the results of the lab's other designs" {
+  with_server(() => {
+    ann = sign_up("ann")
+    ids = List.filled_by(3, _ => ready_design(ann, 9, 1, 3))
+    reports = ids.map(id => post_grid(ann, id, all_negative()))
+    expect ann.delete("/designs/{ids[1]}").status() == 204
+    expect stored_rows("batches").size == 2
+    for at in [0, 2] {
+      expect ann.get("/designs/{ids[at]}/results/{reports[at].text_at("id")}").body
+        == reports[at].body
+    }
+  })
+}
+
 test "results that race with their design's deletion aren't left behind" {
   with_server(() => {
     ann = sign_up("ann")
