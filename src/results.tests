@@ -1,5 +1,5 @@
 import tasks
-import server/scenarios { TestClient, kill, set_disk_fault, start, stored_rows }
+import server/scenarios { TestClient, becomes_true, kill, set_disk_fault, start, stored_rows }
 import ./helpers { ask_for_design, pipette, read_plates, ready_design, sign_up, with_server }
 
 with scenarios
@@ -169,6 +169,31 @@ test "deleting a design leaves the results of the lab's other designs" {
       expect ann.get("/designs/{ids[at]}/results/{reports[at].text_at("id")}").body
         == reports[at].body
     }
+  })
+}
+
+fn post_many(lab: TestClient, id: Str, count: Int) {
+  _ = tasks.map_index(count, max_tasks: 50, _ => post_grid(lab, id, all_negative()))
+}
+
+test "results that are too many for one change are deleted with their design, or their lab" {
+  set_time_limit(120s)
+  with_server(() => {
+    ann = sign_up("ann")
+    (id, _) = (ready_design(ann, 9, 1, 3), ready_design(ann, 9, 1, 3))
+    count = each(250, 251, 501)
+    post_many(ann, id, count)
+    expect stored_rows("batches").size == count
+
+    if each(true, false) {
+      expect ann.delete("/designs/{id}").status() == 204
+      expect stored_rows("plans").size == 1
+    } else {
+      expect ann.delete("/me").status() == 204
+      expect becomes_true(1m, () => stored_rows("plans").is_empty())
+    }
+
+    expect stored_rows("batches").is_empty()
   })
 }
 

@@ -11,6 +11,9 @@ import ./plates { PlateSize }
 const max_plans_per_lab = 200
 const max_batches_per_lab = 10_000
 
+// A server whose memory is full still runs small changes, and deleting is how room is made.
+const max_batches_removed = 250
+
 pub type Label = Text where it.char_count() <= 200
 
 // A search fails only if it runs out of memory or has a bug.
@@ -132,7 +135,7 @@ pub State is saved_state.Stored {
   keeps_members = true
 
   // This runs after every change, whichever route or job made it. If a rule is broken, nothing is
-  // saved. All but the two quotas are also proved, so no route or job can break them.
+  // saved. All but the limits on numbers are also proved, so no route or job can break them.
   fn rules(before: State, after: State, edit tx: Tx) {
     State { plans, batches } = after  // A new table won't compile until it's listed here.
     lab = tx.user_id
@@ -216,6 +219,12 @@ pub State is saved_state.Stored {
       "a lab has at most 10,000 results",
       batches.count_under(lab) <= max_batches_per_lab,
       message: "A lab can keep 10,000 results. Delete some first.",
+    )
+
+    tx.guard_rule(
+      "a change removes at most one design and 250 results",
+      before.plans.size() - plans.size() <= 1
+        and before.batches.size() - batches.size() <= max_batches_removed,
     )
 
     // These would take too long to test in a change, so they're only proved.

@@ -150,6 +150,19 @@ test "a lab has at most 10,000 results" {
   )
 }
 
+test "a change removes at most one design and 250 results" {
+  (plan_count, batch_count) = (each(1, 2), each(250, 251))
+  var before = State {}, tx = saved_state.fake_tx("ann", Moment.epoch())
+  for i in 0..plan_count { add_plan(edit before, "ann", i) }
+  for i in 0..batch_count { add_batch(edit before, "ann", "0", i) }
+
+  var after = copy before
+  _ = after.plans.remove_range(:under("ann"))
+  _ = after.batches.remove_range(:under("ann"))
+  saved_state.run_rules(before, after, edit tx)
+  expect (tx.broken_rule is none) == (plan_count == 1 and batch_count == 250)
+}
+
 test "a removed lab's rows are deleted, and nobody else's are" {
   var state = State {}, tx = saved_state.fake_tx("ann", Moment.epoch())
   for lab in ["ann", "bo"] {
