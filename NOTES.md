@@ -36,4 +36,7 @@
 - A report's `contradicted_wells` are the positive wells whose tubes were all cleared by others.
 - A lab may keep 200 designs, 10,000 batches and 100 keys, and gets 409 past that. A name or a label
   may have 200 characters.
+- A lab can delete its results, or leave, even when they've filled the server's memory. So a
+  design's results go 250 at a time, and the design goes last. If that's cut short, the design stays
+  with the rest of them until it's deleted again.
 - A key gets 401 on any route but the one for posting results.

@@ -13,8 +13,9 @@
 // - A lab reads another's rows. access.stet's claims refuse that, whichever route tries, and
 //   privacy.stet proves that no reply about one design or batch depends on them.
 // - A lab changes another's rows. `State.rules` proves that no route does.
-// - A lab's rows are kept after it leaves. `State.remove_lab` won't compile until it lists every
-//   table.
+// - A lab's rows are kept after it leaves. `State.remove_part_of_lab` won't compile until it lists
+//   every table.
+// - A lab can't make room when memory is full. `State.rules` keeps each deletion small.
 
 import cores
 import settings

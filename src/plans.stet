@@ -95,14 +95,23 @@ pub fn summary_of(state: State, viewer: Viewer, id: Str) -> Summary {
 }
 
 fn delete(caller: SignedIn<Text>, request: Request, id: Str) -> Response {
-  database.write(request, caller, (state, tx) => {
-    delete_plan(edit state, access.writer_for(tx), id)
+  response = database.write(request, caller, (state, tx) => {
+    start_deleting(edit state, access.writer_for(tx), id)
     http.empty(204)
   })
+
+  // This runs on a repeat too, and so finishes a deletion that was cut short.
+  while database.state().plans.has(access.viewer_for(caller).plan_key(id)) {
+    database.change(caller, (state, tx) => {
+      state.remove_part_of_plan(access.writer_for(tx).plan_key(id))
+    })
+  }
+
+  response
 }
 
-// This deletes the design's results too.
-pub fn delete_plan(edit state: State, viewer: Viewer, id: Str) {
+// Deletes the design and its results, or just some of the results if there are many.
+pub fn start_deleting(edit state: State, viewer: Viewer, id: Str) {
   // Every other design is left as it was, and so are its results.
   claim every key: PlanKey {
     key == viewer.plan_key(id) or identical(state.plans.row(key), (old state).plans.row(key))
@@ -114,6 +123,5 @@ pub fn delete_plan(edit state: State, viewer: Viewer, id: Str) {
   }
 
   _ = access.plan(state, viewer, id)  // This fails unless the lab has such a plan.
-  state.plans.remove(viewer.plan_key(id))
-  _ = state.batches.remove_range(:under(viewer.plan_key(id)))
+  state.remove_part_of_plan(viewer.plan_key(id))
 }

@@ -31,7 +31,7 @@ fn reply_to(edit state: State, viewer: Viewer, asked: Asked) -> Outcome {
   match asked {
     :show_design(id) => :summary(plans.summary_of(state, viewer, id))
     :delete_design(id) => {
-      plans.delete_plan(edit state, viewer, id)
+      plans.start_deleting(edit state, viewer, id)
       :deleted
     }
     :sheet(id, plate) => :sheet(pipetting.sheet_reply(state, viewer, id, plate))

@@ -197,6 +197,35 @@ test "results that are too many for one change are deleted with their design, or
   })
 }
 
+test "a deletion that's refused takes nothing, and one that's cut short is finished by a retry" {
+  set_time_limit(120s)
+  with_server(() => {
+    ann = sign_up("ann")
+    (id, other) = (ready_design(ann, 9, 1, 3), ready_design(ann, 9, 1, 3))
+    post_many(ann, id, 501)
+    careless = ann.with_header("idempotency-key", "used")
+    expect careless.delete("/designs/{other}").status() == 204
+    expect careless.delete("/designs/{id}").text_at("error") == "key_reused"
+    expect stored_rows("batches").size == 501
+
+    careful = ann.with_header("idempotency-key", "new")
+    set_disk_fault(:slow(1s))
+    _ = tasks.all(
+      () => careful.delete("/designs/{id}"),
+      () => {
+        expect becomes_true(1m, () => stored_rows("batches").size < 501)
+        kill()
+      },
+    )
+
+    set_disk_fault(:ok)
+    start([])
+    expect stored_rows("plans").size == 1
+    expect careful.delete("/designs/{id}").status() == 204
+    expect stored_rows("plans").is_empty() and stored_rows("batches").is_empty()
+  })
+}
+
 test "results that race with their design's deletion aren't left behind" {
   with_server(() => {
     ann = sign_up("ann")

@@ -124,11 +124,28 @@ pub proof fn a_new_state_is_right() {
   claim State {}.are_designs_right() and State {}.are_batches_right()
 }
 
-// Deletes the rows of a lab that has closed its account. The library calls it as that lab.
-pub fn State.remove_lab(edit self, edit tx: Tx, _lab: Str) {
+// Removes as many of a plan's batches as one change may, and the plan along with the last of them.
+pub fn State.remove_part_of_plan(edit self, key: PlanKey) {
+  // Every other plan is left as it was, and so are its batches.
+  claim every other: PlanKey {
+    other == key or identical(@plans.row(other), (old self).plans.row(other))
+  }
+
+  claim every other: BatchKey {
+    (other.0, other.1) == key or identical(@batches.row(other), (old self).batches.row(other))
+  }
+
+  _ = @batches.remove_range(:under(key), limit: max_batches_removed)
+  if @batches.count_under(key) == 0 { @plans.remove(key) }
+}
+
+// Removes some of the rows of a lab that has closed its account. The library calls it as that lab,
+// until it returns false.
+pub fn State.remove_part_of_lab(edit self, edit tx: Tx, _lab: Str) -> Bool {
   State { plans: _, batches: _ } = self  // A new table won't compile until it's listed here.
-  _ = @plans.remove_range(:under(tx.user_id))
-  _ = @batches.remove_range(:under(tx.user_id))
+  [(_, id)] = @plans.all().under(tx.user_id).limit(1).keys() else return false
+  @remove_part_of_plan((tx.user_id, id))
+  true
 }
 
 pub State is saved_state.Stored {

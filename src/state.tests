@@ -170,7 +170,7 @@ test "a removed lab's rows are deleted, and nobody else's are" {
     add_batch(edit state, lab, "0", 0)
   }
 
-  state.remove_lab(edit tx, "ann")
+  while state.remove_part_of_lab(edit tx, "ann") {}
   expect state.plans.size() == 1 and state.plans.has(("bo", "0"))
   expect state.batches.size() == 1 and state.batches.has(("bo", "0", "0"))
 }
