@@ -38,3 +38,10 @@ for make_room in [delete_design, leave]:
             assert becomes_true(10, lambda: send("POST", f"{bos}/results", bo, RESULTS)[0] == 201), (
                 f"there's no room after {make_room.__name__}"
             )
+
+# The largest design takes more memory than a full server lets a request have.
+with running(STET_MEMORY="64M", SEARCH_EFFORT="0"):
+    ann = sign_up("ann")
+    largest = ready_design(ann, 10_000, 98)
+    fill_memory(ann, ready_design(ann, 10_000, 0))
+    assert becomes_true(10, lambda: delete_design(ann, largest)), "the largest design is kept"
