@@ -89,7 +89,7 @@ fn status_for(plan: Plan, outcome: Outcome) -> Status {
   claim if result is :ready(layout) { design.meets(layout, plan.needs) }
 
   if outcome is :found(found) and found.needs == plan.needs {
-    :ready(found.layout)
+    :ready(Frozen.of(found.layout))
   } else {
     :failed
   }

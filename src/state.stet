@@ -16,8 +16,9 @@ const max_batches_removed = 250
 
 pub type Label = Text where it.char_count() <= 200
 
-// A search fails only if it runs out of memory or has a bug.
-pub type Status = waiting | ready(Design) | failed
+// A search fails only if it runs out of memory or has a bug. A design can take megabytes, so it's
+// Frozen, or each read of its row would copy it, even to delete it.
+pub type Status = waiting | ready(Frozen<Design>) | failed
 
 // A lab's request for a design, and what came of it.
 pub data Plan {

@@ -53,7 +53,7 @@ fn set_status(edit state: State, key: PlanKey, status: Status) {
 }
 
 fn ready(pools: List<design.Pool>) -> Status {
-  :ready(design.accept(needs, pools) else panic("the design is refused"))
+  :ready(Frozen.of(design.accept(needs, pools) else panic("the design is refused")))
 }
 
 test "a finished design never changes" {
@@ -78,7 +78,7 @@ test "a design has its plan's tubes, and keeps to its limit" {
   wanted = Needs { tubes: 2, max_positives: 0, max_pool_size: 2 }
   layout = design.accept(wanted, [[0, 1]]) else panic("the design is refused")
   for asked in [wanted, Needs { ..wanted, tubes: 3 }, Needs { ..wanted, max_pool_size: 1 }] {
-    row = Private("ann", Plan { ..new_plan(), needs: asked, status: :ready(layout) })
+    row = Private("ann", Plan { ..new_plan(), needs: asked, status: :ready(Frozen.of(layout)) })
     broken = broken_rule("ann", state => state.plans.put(("ann", "1"), row))
     expect broken == if asked == wanted { none } else { some("a design fits its plan") }
   }
