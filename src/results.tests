@@ -1,6 +1,8 @@
 import tasks
 import server/scenarios { TestClient, becomes_true, kill, set_disk_fault, start, stored_rows }
-import ./helpers { ask_for_design, pipette, read_plates, ready_design, sign_up, with_server }
+import ./helpers {
+  add_reader, ask_for_design, pipette, read_plates, ready_design, sign_up, with_server,
+}
 
 with scenarios
 
@@ -254,5 +256,22 @@ test "whatever fails, acknowledged results are kept, and a retry doesn't save th
 
     for sender in senders { expect post_grid(sender, id, all_negative()).status() == 201 }
     expect stored_rows("batches").size == 2
+  })
+}
+
+test "a repeat gets its report, but deleted results are neither kept nor sent again" {
+  with_server(() => {
+    ann = sign_up("ann")
+    id = ready_design(ann, 2_000, 0, 2_000)
+    (path, results) = ("/designs/{id}/results", read_plates(pipette(ann, id), [], "ward 7"))
+    reader = add_reader(ann).1.with_header("idempotency-key", "k")
+    (first, repeat) = (reader.post(path, results), reader.post(path, results))
+    expect first.int_at("negative.size") == 2_000
+    expect repeat.status() == 201 and repeat.body == first.body
+
+    expect ann.delete(each("{path}/{first.text_at("id")}", "/designs/{id}")).status() == 204
+    expect reader.post(path, results).status() == 404
+    expect stored_rows("batches").is_empty()
+    expect not stored_rows().any(row => row.value.contains("ward 7"))
   })
 }
