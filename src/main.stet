@@ -76,7 +76,8 @@ pub fn serve(take find_design: fn(Needs, Int) -> Found) {
 
   http_config = http.Config {
     max_body: 65_536,
-    logged_params: ["id"],  // The log shows each write's :id, so it mustn't be a secret.
+    max_kept_response: 2_000,  // These are kept for a day, and no quota counts them.
+    logged_params: ["id"],     // The log shows each write's :id, so it mustn't be a secret.
   }
 
   // Check the settings first, since opening the data may upgrade it, and that can't be undone.

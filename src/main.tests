@@ -103,3 +103,21 @@ test "a name or a label may have 200 characters" {
     expect statuses == if length == 200 { [202, 201, 201] } else { [400, 400, 400] }
   })
 }
+
+// JSON takes six bytes for each character of this name.
+test "the longest replies are sent again on a repeat, though little is kept for it" {
+  with_server(() => {
+    ann = sign_up("ann")
+    (id, name) = (ready_design(ann, 2_000, 0, 2_000), "\u{1}".repeat(200))
+    needs = json.object().put("tubes", 9).put("max_positives", 1).put("max_pool_size", 3)
+    (path, body) = each(
+      ("/designs", needs.put("name", name).finish()),
+      ("/designs/{id}/results", read_plates(pipette(ann, id), [], name)),
+    )
+
+    sender = ann.with_header("idempotency-key", "k")
+    (first, repeat) = (sender.post(path, body), sender.post(path, body))
+    expect first.text_at("name") == name
+    expect repeat.status() == first.status() and repeat.body == first.body
+  })
+}
