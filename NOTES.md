@@ -33,6 +33,7 @@
   plates are posted together.
 - Results get 400 if they leave a well out, repeat one, or name one that has no pool. A well's name
   may be in lower case, or have a leading zero, as in `a01`.
+- A repeated post of results gets the saved batch's report, or 404 once that has been deleted.
 - A report's `contradicted_wells` are the positive wells whose tubes were all cleared by others.
 - A lab may keep 200 designs, 10,000 batches and 100 keys, and gets 409 past that. A name or a label
   may have 200 characters.

@@ -35,8 +35,10 @@ fn reply_to(edit state: State, viewer: Viewer, asked: Asked) -> Outcome {
       :deleted
     }
     :sheet(id, plate) => :sheet(pipetting.sheet_reply(state, viewer, id, plate))
-    :post_results(id, batch_id, now, new) =>
-      :report(results.add_batch(edit state, viewer, id, batch_id, now, new))
+    :post_results(id, batch_id, now, new) => {
+      results.add_batch(edit state, viewer, id, batch_id, now, new)
+      :report(results.saved_report(state, viewer, id, batch_id))
+    }
     :show_results(id, batch_id) => :report(results.saved_report(state, viewer, id, batch_id))
     :delete_results(id, batch_id) => {
       results.delete_batch(edit state, viewer, id, batch_id)

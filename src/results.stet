@@ -184,11 +184,20 @@ fn missing_well(named: NamedWell) -> error.Error {
   error.bad_request(message, code: "missing_well")
 }
 
+// What the store keeps for repeats of a post. A report would be too large, and would outlast its
+// batch.
+data Receipt is Json { id: Text }
+
 fn post(caller: SignedIn<Text>, request: Request, id: Str, new: NewResults) -> Response {
-  database.write(request, caller, (state, tx) => {
+  kept = database.write(request, caller, (state, tx) => {
     batch_id = tx.new_id()
-    Created(add_batch(edit state, access.writer_for(tx), id, batch_id, tx.now, new)).respond()
+    add_batch(edit state, access.writer_for(tx), id, batch_id, tx.now, new)
+    Created(Receipt { id: batch_id }).respond()
   })
+
+  body = kept.bytes() else panic("a receipt is a plain response")
+  receipt = json.decode<Receipt>(body) catch _ { panic("a receipt reads back") }
+  Created(saved_report(database.state(), access.viewer_for(caller), id, receipt.id)).respond()
 }
 
 pub fn add_batch(
@@ -198,20 +207,19 @@ pub fn add_batch(
   batch_id: Str,
   now: Moment,
   new: NewResults,
-) -> Report {
+) {
   // Results are accepted just when they have each well of one of the lab's finished designs.
   claim succeeds
     == (access.own_plan(old state, viewer, id) is some(plan)
       and plan.status is :ready(layout)
       and lists_each_well_once(new.wells, layout.pools.size, plan.plate_size))
 
-  // What's saved is what was posted, and the reply is its report.
+  // What's saved is what was posted.
   claim if succeeds {
     access.own_plan(state, viewer, id) is some(plan)
       and access.own_batch(state, viewer, id, batch_id) is some(batch)
       and plan.status is :ready(layout)
       and is_batch_of(batch, new.wells, layout, plan.plate_size)
-      and result == report(batch_id, batch, plan.plate_size)
   }
 
   plan = access.plan(state, viewer, id)
@@ -221,7 +229,6 @@ pub fn add_batch(
 
   batch = Batch { name: new.name, posted_at: now, readings, decoded }
   state.batches.insert(viewer.batch_key(id, batch_id), Private(viewer.lab(), batch))
-  report(batch_id, batch, plan.plate_size)
 }
 
 type PageSize = Int where 1 <= it <= 200
@@ -263,7 +270,7 @@ fn show(caller: SignedIn<Text>, request: Request, id: Str, batch_id: Str) -> Rep
 }
 
 pub fn saved_report(state: State, viewer: Viewer, id: Str, batch_id: Str) -> Report {
-  // It's the report that was sent when the results were posted.
+  // Each of a lab's batches has a report, which is made from what was saved.
   claim if access.own_plan(state, viewer, id) is some(plan)
       and access.own_batch(state, viewer, id, batch_id) is some(batch) {
     succeeds and result == report(batch_id, batch, plan.plate_size)

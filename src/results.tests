@@ -275,3 +275,16 @@ test "a repeat gets its report, but deleted results are neither kept nor sent ag
     expect not stored_rows().any(row => row.value.contains("ward 7"))
   })
 }
+
+test "a repeat that comes while the first post is being saved gets the same report" {
+  with_server(() => {
+    ann = sign_up("ann")
+    id = ready_design(ann, 9, 1, 3)
+    sender = ann.with_header("idempotency-key", "k")
+    set_disk_fault(:slow(1s))
+    replies =
+      simulate(only: [], () => tasks.map_index(2, _ => post_grid(sender, id, all_negative())))
+    expect replies.all(reply => reply.status() == 201) and replies[0].body == replies[1].body
+    expect stored_rows("batches").size == 1
+  })
+}
