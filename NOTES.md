@@ -22,6 +22,7 @@
 ## Other rules
 - Two searches run at once. A lab's searches run oldest first, and after each one the lab goes to
   the back of the line. Labs whose searches finish together may line up either way.
+- Deleting a design, or leaving, stops its search.
 - A search that a restart cuts short begins again. One that runs out of memory, even while its
   design is being saved, is marked `failed`. It isn't tried again, and the lab's next one runs.
 - The same request gets the same design, as long as the release and `SEARCH_EFFORT` are the same.

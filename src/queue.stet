@@ -68,10 +68,19 @@ fn take_turn(operator: Operator, key: PlanKey, searcher: Searcher) {
 fn search_and_save(operator: Operator, key: PlanKey, searcher: Searcher) {
   needs = access.waiting_needs(database.state(), key) else return
 
-  // This is none if the server is stopping, and the plan then waits for the next start.
-  found = cores.compute(() => searcher.find_design(needs, searcher.effort)) else return
+  // This is none if the plan is deleted, or if the server is stopping, when the plan waits for the
+  // next start.
+  found = tasks.cancel_when(
+    () => cores.compute(() => searcher.find_design(needs, searcher.effort)),
+    () => wait_until_deleted(key),
+  ) else return
+
   outcome = Outcome.found(found)
   keep_trying(() => save(operator, key, outcome))
+}
+
+fn wait_until_deleted(key: PlanKey) {
+  while tasks.sleep(100ms) is :woke and database.state().plans.has(key) {}
 }
 
 fn save(operator: Operator, key: PlanKey, outcome: Outcome) {
