@@ -15,8 +15,13 @@ import ./state { database }
 
 with scenarios
 
+const dropping_time = 3s
+
 fn drop_jobs() {
-  tasks.limit_waits(10s, () => work_queue.worker(queue.Searches, _ => Log.line("dropped a job")))
+  tasks.limit_waits(
+    dropping_time,
+    () => work_queue.worker(queue.Searches, _ => Log.line("dropped a job")),
+  )
 }
 
 fn add_routes(edit router: http.Router<Text>) {
@@ -45,10 +50,31 @@ fn main() {
 
 test "a search that the queue drops is run after all" {
   scenarios.run(main, () => {
-    ann = sign_up("ann")
+    labs = ["ann", "bo", "cy", "dee"][..each(1..=4)].map(name => sign_up(name))
     since = scenarios.checkpoint()
-    ids = List.filled_by(3, _ => ask_for_design(ann, 9, 1, 3).text_at("id"))
+    backlogs =
+      tasks.map(labs, lab => List.filled_by(3, _ => ask_for_design(lab, 9, 1, 3).text_at("id")))
     expect becomes_true(10s, () => since.was_logged("dropped a job"))
-    expect becomes_true(2m, () => ids.all(id => is_ready(ann, id)))
+    for at, lab in labs {
+      expect becomes_true(2m, () => backlogs[at].all(id => is_ready(lab, id)))
+    }
+  })
+}
+
+test "a search that was dropped doesn't have to wait for other labs' backlogs" {
+  scenarios.run(main, () => {
+    (ann, busy) = (sign_up("ann"), ["bo", "cy", "dee"].map(name => sign_up(name)))
+    since = scenarios.checkpoint()
+    id = ask_for_design(ann, 9, 1, 3).text_at("id")
+    expect becomes_true(1s, () => since.was_logged("dropped a job"))
+
+    scenarios.wait(dropping_time)
+    scenarios.set_disk_fault(:slow(1s))
+    backlogs = tasks.map(busy, lab => {
+      tasks.map_index(30, _ => ask_for_design(lab, 9, 1, 3).text_at("id")).sorted()
+    })
+
+    expect becomes_true(2m, () => is_ready(ann, id))
+    for at, lab in busy { expect not is_ready(lab, backlogs[at][29]) }
   })
 }
