@@ -23,8 +23,10 @@
 - Two searches run at once. A lab's searches run oldest first, and after each one the lab goes to
   the back of the line. Labs whose searches finish together may line up either way.
 - Deleting a design, or leaving, stops its search.
-- A search that a restart cuts short begins again. One that runs out of memory, even while its
-  design is being saved, is marked `failed`. It isn't tried again, and the lab's next one runs.
+- A search that a restart cuts short begins again, and one that the queue drops goes to the back of
+  the line. One that runs out of memory, even while its design is being saved, is marked `failed`.
+  It isn't tried again, and the lab's next one runs. A design that a full store or disk refuses
+  keeps its worker, and stays `waiting` until there's room.
 - The same request gets the same design, as long as the release and `SEARCH_EFFORT` are the same.
 - If pooling saves no tests, the design puts each tube in a well by itself.
 - `max_positives` may be 0, and the pools are then just filled to the limit.

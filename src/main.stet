@@ -9,7 +9,8 @@
 //   design never changes, and that a batch is decoded by its own plan's. The claims about sheets,
 //   results and reports all place pools by `plates.plate_of` and `plates.name_of`.
 // - A search is forgotten, or held up by another lab's backlog. queue.stet feeds the work queue
-//   from the saved plans, one for each lab at a time, and marks one that's stopped as failed.
+//   from the saved plans, one for each lab at a time. It marks one that's stopped as failed, hands
+//   over again one that's dropped, and cancels one whose plan is deleted.
 // - A lab reads another's rows. access.stet's claims refuse that, whichever route tries, and
 //   privacy.stet proves that no reply about one design or batch depends on them.
 // - A lab changes another's rows. `State.rules` proves that no route does.

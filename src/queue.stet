@@ -3,6 +3,7 @@
 // The work queue is in memory, so the saved plans are the record of what's left to do. One task
 // hands the queue each lab's oldest waiting plan, and hands over the lab's next one when that's
 // done. So a lab goes to the back of the line after each search, and a restart loses nothing.
+// Another task hands them over again now and then, in case the queue has dropped one.
 import backoff
 import cores
 import logging
@@ -12,6 +13,7 @@ import server/http
 import server/private_rows { Private }
 import server/rules
 import server/saved_state { Operator }
+import server/slots
 import server/work_queue
 import ./access
 import ./design { Needs }
@@ -19,6 +21,7 @@ import ./search { Found }
 import ./state { database, Plan, PlanKey, Status }
 
 const worker_count = 2
+const one_for_each_plan = slots.Limit { name: "searches", max_per_key: 1 }
 
 // The function is a field so that a test can put in one that fails.
 pub data Searcher { find_design: fn(Needs, Int) -> Found, effort: Int }
@@ -27,14 +30,18 @@ type Outcome = found(Found) | stopped
 
 pub locked port Searches = work_queue.Queue<PlanKey, ()>
 
-// Each lab has one place in it, apart from those of plans that were deleted while they waited.
+// Each lab has one place in it that counts. The rest are repeats and deleted plans, which are
+// skipped.
 pub fn new() -> work_queue.Queue<PlanKey, ()> { work_queue.new(100_000, reserve: 0) }
 
 pub fn add_background_work(edit router: http.Router<Text>, searcher: Searcher) {
   router.background(hand_over_searches)
+  router.background(repeat_searches)
   database.background(edit router, operator => {
     tasks.each_index(worker_count, _ => {
-      work_queue.worker(Searches, key => take_turn(operator, key, searcher))
+      work_queue.worker(Searches, key => {
+        _ = slots.try_run(one_for_each_plan, key.1, () => take_turn(operator, key, searcher))
+      })
     })
   })
 }
@@ -54,8 +61,20 @@ fn hand_over_searches() {
   }
 }
 
-// A plan is handed over just once, so this mustn't end while it's waiting, unless the server is
-// stopping. Saving a design can run out of memory as well as finding it, so both are isolated.
+// At the memory limit any task may be stopped, and the queue then drops its job. A repeat comes up
+// after its plan's first place, so unless that was dropped, the plan is running or done by then.
+fn repeat_searches() {
+  while tasks.sleep(10s) is :woke {
+    next = database.state().next_searches()
+
+    // Repeats mustn't pile up while the line is slow.
+    if Searches.waiting() < next.size {
+      for key in next { work_queue.add(Searches, key) }
+    }
+  }
+}
+
+// Saving a design can run out of memory as well as finding it, so both are isolated.
 fn take_turn(operator: Operator, key: PlanKey, searcher: Searcher) {
   tasks.isolated(() => search_and_save(operator, key, searcher)) catch tasks.StopReport(stop) {
     if tasks.is_canceled() { return }

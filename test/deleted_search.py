@@ -40,3 +40,7 @@ with running(SEARCH_EFFORT="1000000"):
         for at, give_up in enumerate(pair):
             give_up(sign_up(f"lab{number}x{at}"))
         ready_design(bo, 9, 1)
+
+    # By now Ann's plan has been handed to the queue again, which mustn't start a second search.
+    time.sleep(5)
+    ready_design(bo, 9, 1)
