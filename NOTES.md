@@ -8,6 +8,11 @@
   so its tubes are retested too, and not called negative.
 - **What if there aren't d other tubes?** "Any d other tubes" is read as "up to d", so asking for as
   many positives as tubes gives each tube a pool of its own.
+- **How much may one lab use?** Anyone may sign up, each account gets its own turns, and the quotas
+  count rows and not bytes. So a few accounts can fill the server's memory, and every lab's writes
+  then get 507. The alternatives are sign-up by invitation, or a quota in bytes.
+- **Should saved designs be checked again?** A design is checked once, by the release that found it.
+  Checking them all at each start would take up to a second for each large one.
 
 ## Rules that must always hold
 1. In a design that we're given, no tube's pools are all covered by those of up to d other tubes.
@@ -36,7 +41,8 @@
   plates are posted together.
 - Results get 400 if they leave a well out, repeat one, or name one that has no pool. A well's name
   may be in lower case, or have a leading zero, as in `a01`.
-- A repeated post of results gets the saved batch's report, or 404 once that has been deleted.
+- A repeated post of results gets the saved batch's report, or 404 once that has been deleted. A
+  repeated request for a design gets the first reply for a day, even after the design is deleted.
 - A report's `contradicted_wells` are the positive wells whose tubes were all cleared by others.
 - A lab may keep 200 designs, 10,000 batches and 100 keys, and gets 409 past that. A name or a label
   may have 200 characters.

@@ -16,6 +16,7 @@ turns the plate reader's results into positive tubes, negative tubes and tubes t
 | `HOSTS` | | The names that it answers to |
 | `DATA` | data | The folder for its data |
 | `SEARCH_EFFORT` | 5000 | Millions of steps for each search. The default takes up to about 10 seconds |
+| `STET_MEMORY` | the machine's | Its memory limit. All data is in memory, and a lab that fills its quotas with the largest designs and results takes about 900 MB |
 
 ## An example
 
@@ -74,6 +75,9 @@ those of up to d other tubes, every tube is in a pool, and no pool is over the l
   and never changes.
 - A lab changes only its own designs and results.
 
+**Proved of deletions:** deleting a design takes no other design, and no other design's results.
+Deleting a batch takes no other batch.
+
 **Proved of sheets and reports:**
 - Each pool has a well of its own, on one of the design's plates. However a well's name is spelled,
   it can't stand for another pool than it does on the sheet.
@@ -93,18 +97,20 @@ those of up to d other tubes, every tube is in a pool, and no pool is over the l
   results doesn't depend on any other lab's designs or results, even if it's a refusal.
 
 **Where the proofs stop.** They take the store's word for its tables. They don't look at rows that
-were saved by an earlier release, and nothing checks those again. The proofs of sheets and reports
-start from a request that has been read, and from the lab that it's said to come from, and end at a
-sheet's text or a report's fields. They leave out how long a reply takes, and a request that runs out
-of memory or disk.
+were saved by an earlier release, and nothing checks those again. The proofs of deletions, sheets
+and reports start from a request that has been read, and from the lab that it's said to come from,
+and end at a sheet's text or a report's fields. They leave out how long a reply takes, and a request
+that runs out of memory or disk.
 
 **Checked on every change:** the limits of 200 designs and 10,000 batches, which may refuse a
-request that's otherwise right.
+request that's otherwise right, and that no change removes more than one design and 250 batches.
 
 **Only tested:**
 - That the search finds a design, and how few pools it uses, which isn't always the fewest possible.
-- That labs take turns, that searches survive a crash or a full disk, and that one which runs out of
-  memory or panics is marked `failed` and doesn't hold up the next.
+- That labs take turns, that searches survive a crash, a full disk or a job that the queue drops,
+  and that one which runs out of memory or panics is marked `failed` and doesn't hold up the next.
+- That a deletion finishes, even when memory is full, and stops the design's search.
+- That a post of results, or a repeat of it, is answered with the batch that it saved.
 - Signing in, what a key may do, and that each route acts for the lab that called it.
 - Reading requests and writing JSON, that a design is saved with the numbers that were sent, and a
   design's `pool_count` and `plate_count`.
