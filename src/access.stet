@@ -5,7 +5,7 @@ import server/http
 import server/private_rows { Reader }
 import server/saved_state { Tx }
 import ./design { Needs }
-import ./state { Batch, BatchKey, Plan, PlanKey, State }
+import ./state { Batch, BatchKey, Plan, PlanKey, Run, RunKey, State }
 
 // Who is asking. The field is private, so that handlers can't read a row themselves.
 pub check Viewer { reader: Reader }
@@ -29,7 +29,9 @@ pub fn Viewer.plan_key(self, id: Str) -> PlanKey { (@lab(), id) }
 
 pub fn Viewer.batch_key(self, plan_id: Str, id: Str) -> BatchKey { (@lab(), plan_id, id) }
 
-// The viewer's own plan and batch with these ids, for claims to speak of.
+pub fn Viewer.run_key(self, plan_id: Str, id: Str) -> RunKey { (@lab(), plan_id, id) }
+
+// The viewer's own plan, batch and run with these ids, for claims to speak of.
 pub spec fn own_plan(state: State, viewer: Viewer, id: Str) -> Plan? {
   stored = try state.plans.row((viewer.reader.owner, id))
   stored.read(viewer.reader)
@@ -37,6 +39,11 @@ pub spec fn own_plan(state: State, viewer: Viewer, id: Str) -> Plan? {
 
 pub spec fn own_batch(state: State, viewer: Viewer, plan_id: Str, id: Str) -> Batch? {
   stored = try state.batches.row((viewer.reader.owner, plan_id, id))
+  stored.read(viewer.reader)
+}
+
+pub spec fn own_run(state: State, viewer: Viewer, plan_id: Str, id: Str) -> Run? {
+  stored = try state.runs.row((viewer.reader.owner, plan_id, id))
   stored.read(viewer.reader)
 }
 
@@ -48,6 +55,11 @@ pub fn plan(state: State, viewer: Viewer, id: Str) -> Plan {
 
 pub fn batch(state: State, viewer: Viewer, plan_id: Str, id: Str) -> Batch {
   stored = error.found(state.batches.get(viewer.batch_key(plan_id, id)))
+  error.found(stored.read(viewer.reader))
+}
+
+pub fn run(state: State, viewer: Viewer, plan_id: Str, id: Str) -> Run {
+  stored = error.found(state.runs.get(viewer.run_key(plan_id, id)))
   error.found(stored.read(viewer.reader))
 }
 

@@ -94,3 +94,15 @@ pub fn add_reader(lab: TestClient) -> (Text, TestClient) {
     as_user("{lab.name}-reader").with_header("authorization", "Bearer {key.text_at("key")}"),
   )
 }
+
+// The barcodes from S1 up to `count`.
+pub fn numbered(count: Int) -> List<Text> { List.filled_by(count, at => "S{at + 1}") }
+
+pub fn start_run(lab: TestClient, id: Str, barcodes: [Text], name: Str = "") -> Reply {
+  lab.post("/designs/{id}/runs", json.object().put("name", name).put("samples", barcodes).finish())
+}
+
+// Starts a run of the samples from S1 up to `count`, and returns its path.
+pub fn new_run(lab: TestClient, id: Str, count: Int) -> Text {
+  "/designs/{id}/runs/{start_run(lab, id, numbered(count)).text_at("id")}"
+}

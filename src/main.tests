@@ -5,7 +5,8 @@ import server/request_search
 import server/scenarios { anonymous, becomes_true, day, stored_rows, wait }
 import server/two_worlds
 import ./helpers {
-  add_reader, ask_for_design, log_in, pipette, read_plates, ready_design, sign_up, with_server,
+  add_reader, ask_for_design, log_in, pipette, read_plates, ready_design, sign_up, start_run,
+  with_server,
 }
 
 with scenarios
@@ -17,6 +18,7 @@ fn set_up_lab(name: Str) -> Customer {
   ((_, reader), (spare_key_id, spare_reader)) = (add_reader(owner), add_reader(owner))
   _ = reader.post("/designs/{id}/results", results)
   _ = owner.post("/designs/{id}/results", results.replace("positive", "inconclusive"))
+  _ = start_run(owner, id, ["{name}-1", "{name}-2"], "{name}'s rack")
   Customer {
     people: [owner, reader],
     refused: [(reader, "/* except /designs/:id/results /join /login /healthz")],
@@ -75,13 +77,13 @@ test "an old session needs the password to delete the account" {
   })
 }
 
-test "a lab that leaves takes its designs, results and keys with it" {
+test "a lab that leaves takes its designs, results, runs and keys with it" {
   with_server(() => {
     (ann, bo) = (set_up_lab("ann").people, set_up_lab("bo").people)
     path = "/designs/{ann[0].get("/designs").text_at("designs.0.id")}/results"
     expect ann[0].delete("/me").status() == 204
     expect becomes_true(1m, () => stored_rows("plans").size == 1)
-    expect stored_rows("batches").size == 2
+    expect stored_rows("batches").size == 2 and stored_rows("runs").size == 1
     expect ann[1].post(path, `{"wells":[]}`).status() == 401
     expect bo[0].get("/designs").int_at("designs.size") == 1
   })
@@ -99,8 +101,9 @@ test "a name or a label may have 200 characters" {
       ann.post("/designs/{id}/results", read_plates(pipette(ann, id), [], name)).status(),
       ann.post("/keys", json.object().put("label", name).put("password", "ann password").finish())
         .status(),
+      start_run(ann, id, ["S1"], name).status(),
     ]
-    expect statuses == if length == 200 { [202, 201, 201] } else { [400, 400, 400] }
+    expect statuses == if length == 200 { [202, 201, 201, 201] } else { [400, 400, 400, 400] }
   })
 }
 

@@ -6,7 +6,7 @@ import server/verbs { Verbs }
 import ./access { Viewer }
 import ./design { Needs, PositiveCount, TubeCount }
 import ./plates { PlateSize }
-import ./state { BatchKey, database, Label, Plan, PlanKey, State, Status }
+import ./state { BatchKey, database, Label, Plan, PlanKey, RunKey, State, Status }
 
 pub fn add_routes(edit router: http.Router<Text>) {
   router.write("POST /designs", create)
@@ -110,9 +110,9 @@ fn delete(caller: SignedIn<Text>, request: Request, id: Str) -> Response {
   response
 }
 
-// Deletes the design and its results, or just some of the results if there are many.
+// Deletes the design with its results and runs, or just some of those if there are many.
 pub fn start_deleting(edit state: State, viewer: Viewer, id: Str) {
-  // Every other design is left as it was, and so are its results.
+  // Every other design is left as it was, and so are its results and runs.
   claim every key: PlanKey {
     key == viewer.plan_key(id) or identical(state.plans.row(key), (old state).plans.row(key))
   }
@@ -120,6 +120,11 @@ pub fn start_deleting(edit state: State, viewer: Viewer, id: Str) {
   claim every key: BatchKey {
     (key.0, key.1) == viewer.plan_key(id)
       or identical(state.batches.row(key), (old state).batches.row(key))
+  }
+
+  claim every key: RunKey {
+    (key.0, key.1) == viewer.plan_key(id)
+      or identical(state.runs.row(key), (old state).runs.row(key))
   }
 
   _ = access.plan(state, viewer, id)  // This fails unless the lab has such a plan.

@@ -8,6 +8,7 @@ import ./access { Viewer }
 import ./decoding { Reading, Verdict }
 import ./design { Design }
 import ./plates { NamedWell, PlateSize, well_of }
+import ./receipts
 import ./state { Batch, BatchKey, database, Label, State }
 
 pub fn add_routes(edit router: http.Router<Text>) {
@@ -184,20 +185,15 @@ fn missing_well(named: NamedWell) -> error.Error {
   error.bad_request(message, code: "missing_well")
 }
 
-// What the store keeps for repeats of a post. A report would be too large, and would outlast its
-// batch.
-data Receipt is Json { id: Text }
-
 fn post(caller: SignedIn<Text>, request: Request, id: Str, new: NewResults) -> Response {
   kept = database.write(request, caller, (state, tx) => {
     batch_id = tx.new_id()
     add_batch(edit state, access.writer_for(tx), id, batch_id, tx.now, new)
-    Created(Receipt { id: batch_id }).respond()
+    receipts.of(batch_id)
   })
 
-  body = kept.bytes() else panic("a receipt is a plain response")
-  receipt = json.decode<Receipt>(body) catch _ { panic("a receipt reads back") }
-  Created(saved_report(database.state(), access.viewer_for(caller), id, receipt.id)).respond()
+  viewer = access.viewer_for(caller)
+  Created(saved_report(database.state(), viewer, id, receipts.id_in(kept))).respond()
 }
 
 pub fn add_batch(

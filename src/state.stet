@@ -10,9 +10,11 @@ import ./plates { PlateSize }
 
 const max_plans_per_lab = 200
 const max_batches_per_lab = 10_000
+const max_runs_per_lab = 1_000
 
 // A server whose memory is full still runs small changes, and deleting is how room is made.
 const max_batches_removed = 250
+const max_runs_removed = 50
 
 pub type Label = Text where it.char_count() <= 200
 
@@ -55,11 +57,32 @@ fn Batch.fits(self, plan: Plan) -> Bool {
     and @decoded.verdicts.size == layout.tubes
 }
 
+pub type Barcode = Text
+  where is_barcode(it),
+    "must be 1 to 40 letters, digits, '-', '_' or '.', and begin with a letter or a digit"
+
+fn is_barcode(text: Str) -> Bool {
+  1 <= text.size <= 40
+    and text[0] is not '-' | '_' | '.'
+    and text.bytes.all(byte => byte is 'A'..='Z' | 'a'..='z' | '0'..='9' | '-' | '_' | '.')
+}
+
+// One rack of samples, which has a barcode for each of a design's first tubes. They're Frozen for
+// the same reason that a design is.
+pub data Run { name: Label, barcodes: Frozen<List<Barcode>> }
+
+pub fn Run.sample_count(self) -> Size { @barcodes.value.size }
+
+fn Run.fits(self, plan: Plan) -> Bool {
+  plan.status is :ready(layout) and 1 <= @sample_count() <= layout.tubes
+}
+
 // A lab's id, and then the plan's.
 pub type PlanKey = (Text, Text)
 
-// The same, and then the batch's.
+// The same, and then the batch's or the run's.
 pub type BatchKey = (Text, Text, Text)
+pub type RunKey = (Text, Text, Text)
 
 // `waiting` has the lab of each plan that still needs a search.
 pub data PlanIndexes { waiting: store.Index<Text> }
@@ -75,6 +98,7 @@ pub PlanIndexes is store.Indexes<PlanKey, Private<Plan>> {
 pub type State {
   pub plans: store.Table<PlanKey, Private<Plan>, store.InMemory, PlanIndexes> = store.Table(),
   pub batches: store.Table<BatchKey, Private<Batch>> = store.Table(),
+  pub runs: store.Table<RunKey, Private<Run>> = store.Table(),
 }
 
 pub State is store.Tables
@@ -125,9 +149,10 @@ pub proof fn a_new_state_is_right() {
   claim State {}.are_designs_right() and State {}.are_batches_right()
 }
 
-// Removes as many of a plan's batches as one change may, and the plan along with the last of them.
+// Removes as many of a plan's batches and runs as one change may, and the plan along with the last
+// of them.
 pub fn State.remove_part_of_plan(edit self, key: PlanKey) {
-  // Every other plan is left as it was, and so are its batches.
+  // Every other plan is left as it was, and so are its batches and runs.
   claim every other: PlanKey {
     other == key or identical(@plans.row(other), (old self).plans.row(other))
   }
@@ -136,14 +161,20 @@ pub fn State.remove_part_of_plan(edit self, key: PlanKey) {
     (other.0, other.1) == key or identical(@batches.row(other), (old self).batches.row(other))
   }
 
+  claim every other: RunKey {
+    (other.0, other.1) == key or identical(@runs.row(other), (old self).runs.row(other))
+  }
+
   _ = @batches.remove_range(:under(key), limit: max_batches_removed)
-  if @batches.count_under(key) == 0 { @plans.remove(key) }
+  _ = @runs.remove_range(:under(key), limit: max_runs_removed)
+  if @batches.count_under(key) == 0 and @runs.count_under(key) == 0 { @plans.remove(key) }
 }
 
 // Removes some of the rows of a lab that has closed its account. The library calls it as that lab,
 // until it returns false.
 pub fn State.remove_part_of_lab(edit self, edit tx: Tx, _lab: Str) -> Bool {
-  State { plans: _, batches: _ } = self  // A new table won't compile until it's listed here.
+  // A new table won't compile until it's listed here.
+  State { plans: _, batches: _, runs: _ } = self
   [(_, id)] = @plans.all().under(tx.user_id).limit(1).keys() else return false
   @remove_part_of_plan((tx.user_id, id))
   true
@@ -155,7 +186,7 @@ pub State is saved_state.Stored {
   // This runs after every change, whichever route or job made it. If a rule is broken, nothing is
   // saved. All but the limits on numbers are also proved, so no route or job can break them.
   fn rules(before: State, after: State, edit tx: Tx) {
-    State { plans, batches } = after  // A new table won't compile until it's listed here.
+    State { plans, batches, runs } = after  // A new table won't compile until it's listed here.
     lab = tx.user_id
     reader = private_rows.read_as(lab)
 
@@ -239,10 +270,35 @@ pub State is saved_state.Stored {
       message: "A lab can keep 10,000 results. Delete some first.",
     )
 
+    only_own_runs = runs.all_changes(before.runs, ((owner, _, _), _, _) => owner == lab)
+      and runs.all_new_values(before.runs, row => row.owner, owner => owner == lab)
+    kept_only_own_runs = tx.keeps_rule("a lab can change only its own runs", only_own_runs)
+    proved require kept_only_own_runs
+
+    no_runs_left_behind = plans.all_changes(before.plans, (key, _, new_plan) => {
+      new_plan is not none or runs.count_under(key) == 0
+    })
+
+    runs_fit = runs.all_changes(before.runs, ((owner, id, _), _, new_row) => {
+      now = new_row else return true
+      plan_row = plans.get((owner, id)) else return false
+      plan_row.read(reader) is some(plan) and now.read(reader) is some(run) and run.fits(plan)
+    })
+
+    kept_runs_fit = tx.keeps_rule("a run fits a finished design", runs_fit and no_runs_left_behind)
+    proved require kept_runs_fit
+
     tx.guard_rule(
-      "a change removes at most one design and 250 results",
+      "a lab has at most 1,000 runs",
+      runs.count_under(lab) <= max_runs_per_lab,
+      message: "A lab can keep 1,000 runs. Delete some first.",
+    )
+
+    tx.guard_rule(
+      "a change removes at most one design, 250 results and 50 runs",
       before.plans.size() - plans.size() <= 1
-        and before.batches.size() - batches.size() <= max_batches_removed,
+        and before.batches.size() - batches.size() <= max_batches_removed
+        and before.runs.size() - runs.size() <= max_runs_removed,
     )
 
     // These would take too long to test in a change, so they're only proved.

@@ -20,13 +20,22 @@ fn add_batch(edit state: State, lab: Str, plan_id: Str, number: Int, name: Str =
   state.batches.put((lab, plan_id, "{number}"), Private(lab, new_batch(name)))
 }
 
+fn new_run(barcodes: List<Barcode> = ["S1", "S2"]) -> Run {
+  Run { name: "", barcodes: Frozen.of(copy barcodes) }
+}
+
+fn add_run(edit state: State, lab: Str, plan_id: Str, number: Int, run: Run = new_run()) {
+  state.runs.put((lab, plan_id, "{number}"), Private(lab, run))
+}
+
 // Returns the first rule that `lab` would break by this edit, starting from a State in which Ann's
-// lab has one plan that's waiting and one that's done and has results.
+// lab has one plan that's waiting and one that's done and has results and a run.
 fn broken_rule(lab: Str, make_edit: fn(edit State)) -> Text? {
   var before = State {}
   add_plan(edit before, "ann", 0)
   set_status(edit before, ("ann", "done"), ready([[0], [1]]))
   add_batch(edit before, "ann", "done", 0)
+  add_run(edit before, "ann", "done", 0)
   var after = copy before, tx = saved_state.fake_tx(lab, Moment.epoch())
   make_edit(edit after)
   saved_state.run_rules(before, after, edit tx)
@@ -150,17 +159,48 @@ test "a lab has at most 10,000 results" {
   )
 }
 
-test "a change removes at most one design and 250 results" {
-  (plan_count, batch_count) = (each(1, 2), each(250, 251))
+test "a lab can change only its own runs" {
+  rule = "a lab can change only its own runs"
+  expect is_allowed("ann", state => state.runs.remove(("ann", "done", "0")))
+  expect breaks(rule, "bo", state => state.runs.remove(("ann", "done", "0")))
+  expect breaks(rule, "bo", state => add_run(edit state, "ann", "done", 1))
+  row = Private("bo", new_run())
+  expect breaks(rule, "ann", state => state.runs.insert(("ann", "done", "1"), row))
+}
+
+test "a run fits a finished design" {
+  rule = "a run fits a finished design"
+  expect is_allowed("ann", state => add_run(edit state, "ann", "done", 1, new_run(["S1"])))
+  expect breaks(rule, "ann", state => add_run(edit state, "ann", each("0", "unknown"), 1))
+  expect breaks(rule, "ann", state => add_run(edit state, "ann", "done", 1, new_run([])))
+  expect breaks(rule, "ann", state => add_run(edit state, "ann", "done", 1, new_run([
+    "1", "2", "3",
+  ])))
+  expect breaks(rule, "ann", state => {
+    state.batches.remove(("ann", "done", "0"))
+    state.plans.remove(("ann", "done"))
+  })
+}
+
+test "a lab has at most 1,000 runs" {
+  rule = "A lab can keep 1,000 runs. Delete some first."
+  expect is_allowed("ann", state => for i in 1..1_000 { add_run(edit state, "ann", "done", i) })
+  expect breaks(rule, "ann", state => for i in 1..1_001 { add_run(edit state, "ann", "done", i) })
+}
+
+test "a change removes at most one design, 250 results and 50 runs" {
+  (plan_count, batch_count, run_count) = (each(1, 2), each(250, 251), each(50, 51))
   var before = State {}, tx = saved_state.fake_tx("ann", Moment.epoch())
   for i in 0..plan_count { add_plan(edit before, "ann", i) }
   for i in 0..batch_count { add_batch(edit before, "ann", "0", i) }
+  for i in 0..run_count { add_run(edit before, "ann", "0", i) }
 
   var after = copy before
   _ = after.plans.remove_range(:under("ann"))
   _ = after.batches.remove_range(:under("ann"))
+  _ = after.runs.remove_range(:under("ann"))
   saved_state.run_rules(before, after, edit tx)
-  expect (tx.broken_rule is none) == (plan_count == 1 and batch_count == 250)
+  expect (tx.broken_rule is none) == (plan_count == 1 and batch_count == 250 and run_count == 50)
 }
 
 test "a removed lab's rows are deleted, and nobody else's are" {
@@ -168,9 +208,11 @@ test "a removed lab's rows are deleted, and nobody else's are" {
   for lab in ["ann", "bo"] {
     add_plan(edit state, lab, 0)
     add_batch(edit state, lab, "0", 0)
+    add_run(edit state, lab, "0", 0)
   }
 
   while state.remove_part_of_lab(edit tx, "ann") {}
   expect state.plans.size() == 1 and state.plans.has(("bo", "0"))
   expect state.batches.size() == 1 and state.batches.has(("bo", "0", "0"))
+  expect state.runs.size() == 1 and state.runs.has(("bo", "0", "0"))
 }

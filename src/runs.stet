@@ -1,0 +1,86 @@
+// The routes by which a lab starts runs and keeps them. A run follows one rack of barcoded samples
+// until each has an answer.
+import error
+import json { Json }
+import server/http { Created, Reply, Request, Response, SignedIn }
+import server/private_rows { Private }
+import server/verbs { Verbs }
+import ./access { Viewer }
+import ./plates { NamedWell }
+import ./receipts
+import ./state { Barcode, database, Label, Run, State }
+
+pub fn add_routes(edit router: http.Router<Text>) {
+  // The largest run has 10,000 barcodes.
+  router.with(http.Options { max_body: 2_000_000 }, group => {
+    group.write("POST /designs/:id/runs", start)
+  })
+
+  router.read("GET /designs/:id/runs/:run_id", show)
+}
+
+pub data NewRun is Json { name: Label = "", samples: List<Barcode> }
+
+pub type Progress = awaiting_results | awaiting_retests | complete
+
+// The barcodes are in the order of their tubes.
+pub data Report is Json {
+  id: Text,
+  name: Text,
+  status: Progress,
+  sample_count: Int,
+  positive: List<Text> = [],
+  negative: List<Text> = [],
+  retest: List<Text> = [],
+  contradicted_wells: List<NamedWell> = [],
+}
+
+fn start(caller: SignedIn<Text>, request: Request, id: Str, new: NewRun) -> Response {
+  kept = database.write(request, caller, (state, tx) => {
+    run_id = tx.new_id()
+    add_run(edit state, access.writer_for(tx), id, run_id, new)
+    receipts.of(run_id)
+  })
+
+  viewer = access.viewer_for(caller)
+  Created(saved_report(database.state(), viewer, id, receipts.id_in(kept))).respond()
+}
+
+pub fn add_run(edit state: State, viewer: Viewer, id: Str, run_id: Str, new: NewRun) {
+  plan = access.plan(state, viewer, id)
+  if not 1 <= new.samples.size <= plan.needs.tubes {
+    fail error.with_field(
+      error.bad_request(
+        "must have from one barcode up to the design's number of tubes",
+        code: "sample_count",
+      ),
+      "samples",
+    )
+  }
+
+  refuse_repeats(new.samples)
+  _ = plan.ready_design()  // This fails unless there's a design to pipette by.
+  run = Run { name: new.name, barcodes: Frozen.of(new.samples) }
+  state.runs.insert(viewer.run_key(id, run_id), Private(viewer.lab(), run))
+}
+
+fn refuse_repeats(barcodes: [Barcode]) {
+  var seen = Set<Text>()
+  for at, barcode in barcodes {
+    if not seen.add(barcode) {
+      fail error.with_field(
+        error.bad_request("is given twice", code: "repeated_sample"),
+        "samples[{at}]",
+      )
+    }
+  }
+}
+
+fn show(caller: SignedIn<Text>, request: Request, id: Str, run_id: Str) -> Report {
+  database.read(request, state => saved_report(state, access.viewer_for(caller), id, run_id))
+}
+
+pub fn saved_report(state: State, viewer: Viewer, id: Str, run_id: Str) -> Report {
+  run = access.run(state, viewer, id, run_id)
+  Report { id: run_id, name: run.name, status: :awaiting_results, sample_count: run.sample_count() }
+}

@@ -1,0 +1,102 @@
+import tasks
+import server/scenarios { becomes_true, kill, set_disk_fault, stored_rows }
+import ./helpers {
+  ask_for_design, new_run, numbered, ready_design, sign_up, start_run, with_server,
+}
+
+with scenarios
+
+test "a new run awaits its results, and survives a crash" {
+  with_server(() => {
+    ann = sign_up("ann")
+    id = ready_design(ann, 9, 1, 3)
+    count = each(1, 5, 9)
+    run = start_run(ann, id, numbered(count), "Monday")
+    expect run.status() == 201 and run.text_at("name") == "Monday"
+    expect run.text_at("status") == "awaiting_results" and run.int_at("sample_count") == count
+    for field in ["positive", "negative", "retest", "contradicted_wells"] {
+      expect run.json_at(field) == "[]"
+    }
+
+    kill()
+    scenarios.start([])
+    expect ann.get("/designs/{id}/runs/{run.text_at("id")}").body == run.body
+    expect ann.post("/designs/{id}/runs", `{"samples":["S1"]}`).text_at("name") == ""
+  })
+}
+
+test "a run needs well-formed barcodes, each once, and no more than the design has tubes" {
+  with_server(() => {
+    ann = sign_up("ann")
+    id = ready_design(ann, 9, 1, 3)
+    for barcodes in [[], numbered(10), ["S1", "S1"], ["S1", "S2", "S1"]] {
+      expect start_run(ann, id, barcodes).status() == 400
+    }
+
+    for barcode in ["", "-1", "_1", ".1", "S 1", "É1", "1É", "S1\n", "S,1", "=1", "x".repeat(41)] {
+      expect start_run(ann, id, [barcode]).status() == 400
+    }
+
+    for body in ["\{}", `{"samples":null}`, `{"samples":[1]}`, `{"samples":"S1"}`] {
+      expect ann.post("/designs/{id}/runs", body).status() == 400
+    }
+
+    expect stored_rows("runs").is_empty()
+    expect start_run(ann, id, ["s1", "S1", "007", "7", "a-_.Z", "x".repeat(40)]).status() == 201
+  })
+}
+
+test "a run is refused until its design is ready" {
+  with_server(() => {
+    ann = sign_up("ann")
+    set_disk_fault(:slow(1s))
+    ids = tasks.map_index(5, _ => ask_for_design(ann, 9, 1, 3).text_at("id")).sorted()
+    refusal = start_run(ann, ids[4], ["S1"])
+    expect refusal.status() == 409 and refusal.text_at("error") == "not_ready"
+  })
+}
+
+test "a repeat starts no second run, and a deleted run is neither kept nor sent again" {
+  with_server(() => {
+    ann = sign_up("ann")
+    id = ready_design(ann, 9, 1, 3)
+    sender = ann.with_header("idempotency-key", "k")
+    replies = simulate(only: [], () => tasks.map_index(2, _ => start_run(sender, id, ["ward7"])))
+    expect replies.all(reply => reply.status() == 201) and replies[0].body == replies[1].body
+    expect stored_rows("runs").size == 1
+
+    expect ann.delete("/designs/{id}").status() == 204
+    expect start_run(sender, id, ["ward7"]).status() == 404
+    expect not stored_rows().any(row => row.value.contains("ward7"))
+  })
+}
+
+test "deleting a design takes its runs however many there are, and no others" {
+  set_time_limit(120s)
+  with_server(() => {
+    ann = sign_up("ann")
+    (id, other) = (ready_design(ann, 9, 1, 3), ready_design(ann, 9, 1, 3))
+    kept = new_run(ann, other, 9)
+    paths = tasks.map_index(each(50, 51, 101), _ => new_run(ann, id, 9))
+    if each(true, false) {
+      expect ann.delete("/designs/{id}").status() == 204
+      expect stored_rows("runs").size == 1
+      expect ann.get(paths[0]).status() == 404 and ann.get(kept).status() == 200
+    } else {
+      expect ann.delete("/me").status() == 204
+      expect becomes_true(1m, () => stored_rows("plans").is_empty())
+      expect stored_rows("runs").is_empty()
+    }
+  })
+}
+
+test "when two requests race for a lab's 1,000th run, only one gets it" {
+  set_time_limit(120s)
+  with_server(() => {
+    (ann, bo) = (sign_up("ann"), sign_up("bo"))
+    ids = List.filled_by(2, _ => ready_design(ann, 9, 1, 3))
+    _ = tasks.map_index(999, max_tasks: 50, at => new_run(ann, ids[at % 2], 1))
+    expect tasks.map(ids, id => start_run(ann, id, ["S1"]).status()).sorted() == [201, 409]
+    expect start_run(bo, ready_design(bo, 9, 1, 3), ["S1"]).status() == 201
+  })
+}
