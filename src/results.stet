@@ -227,8 +227,8 @@ pub fn add_batch(
   state.batches.insert(viewer.batch_key(id, batch_id), Private(viewer.lab(), batch))
 }
 
-type PageSize = Int where 1 <= it <= 200
-data Wanted is http.Query { from: Text = "", limit: PageSize = 50 }
+pub type PageSize = Int where 1 <= it <= 200
+pub data Wanted is http.Query { from: Text = "", limit: PageSize = 50 }
 
 data Summary is Json {
   id: Text,

@@ -8,7 +8,8 @@ import server/verbs { Verbs }
 import ./access { Viewer }
 import ./plates { NamedWell }
 import ./receipts
-import ./state { Barcode, database, Label, Run, State }
+import ./results { Wanted }
+import ./state { Barcode, database, Label, Run, RunKey, State }
 
 pub fn add_routes(edit router: http.Router<Text>) {
   // The largest run has 10,000 barcodes.
@@ -16,7 +17,9 @@ pub fn add_routes(edit router: http.Router<Text>) {
     group.write("POST /designs/:id/runs", start)
   })
 
+  router.read("GET /designs/:id/runs", list)
   router.read("GET /designs/:id/runs/:run_id", show)
+  router.write("DELETE /designs/:id/runs/:run_id", delete)
 }
 
 pub data NewRun is Json { name: Label = "", samples: List<Barcode> }
@@ -76,6 +79,30 @@ fn refuse_repeats(barcodes: [Barcode]) {
   }
 }
 
+data Summary is Json { id: Text, name: Text, status: Progress, sample_count: Int }
+
+data Summaries { runs: List<Summary>, next: Text? }
+Summaries is Json { writes_null = true }
+
+fn list(caller: SignedIn<Text>, request: Request, id: Str, wanted: Wanted) -> Summaries {
+  database.read(request, state => {
+    viewer = access.viewer_for(caller)
+    _ = access.plan(state, viewer, id)  // This fails unless the lab has such a plan.
+    newest_first = state.runs.all().under(viewer.plan_key(id)).reversed()
+    page = newest_first.page(wanted.from, wanted.limit, ((_, _, run_id), _) => {
+      run = access.run(state, viewer, id, run_id)
+      Summary {
+        id: run_id,
+        name: run.name,
+        status: :awaiting_results,
+        sample_count: run.sample_count(),
+      }
+    })
+
+    Summaries { runs: page.items, next: page.next }
+  })
+}
+
 fn show(caller: SignedIn<Text>, request: Request, id: Str, run_id: Str) -> Report {
   database.read(request, state => saved_report(state, access.viewer_for(caller), id, run_id))
 }
@@ -83,4 +110,21 @@ fn show(caller: SignedIn<Text>, request: Request, id: Str, run_id: Str) -> Repor
 pub fn saved_report(state: State, viewer: Viewer, id: Str, run_id: Str) -> Report {
   run = access.run(state, viewer, id, run_id)
   Report { id: run_id, name: run.name, status: :awaiting_results, sample_count: run.sample_count() }
+}
+
+fn delete(caller: SignedIn<Text>, request: Request, id: Str, run_id: Str) -> Response {
+  database.write(request, caller, (state, tx) => {
+    delete_run(edit state, access.writer_for(tx), id, run_id)
+    http.empty(204)
+  })
+}
+
+pub fn delete_run(edit state: State, viewer: Viewer, id: Str, run_id: Str) {
+  // Every other run is left as it was.
+  claim every key: RunKey {
+    key == viewer.run_key(id, run_id) or identical(state.runs.row(key), (old state).runs.row(key))
+  }
+
+  _ = access.run(state, viewer, id, run_id)  // This fails unless the lab has such a run.
+  state.runs.remove(viewer.run_key(id, run_id))
 }

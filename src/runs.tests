@@ -65,9 +65,38 @@ test "a repeat starts no second run, and a deleted run is neither kept nor sent 
     expect replies.all(reply => reply.status() == 201) and replies[0].body == replies[1].body
     expect stored_rows("runs").size == 1
 
-    expect ann.delete("/designs/{id}").status() == 204
+    path = "/designs/{id}/runs/{replies[0].text_at("id")}"
+    expect ann.delete(each(path, "/designs/{id}")).status() == 204
     expect start_run(sender, id, ["ward7"]).status() == 404
     expect not stored_rows().any(row => row.value.contains("ward7"))
+  })
+}
+
+test "a design's runs are listed in pages, newest first, and can be deleted" {
+  with_server(() => {
+    (ann, bo) = (sign_up("ann"), sign_up("bo"))
+    (id, other) = (ready_design(ann, 9, 1, 3), ready_design(ann, 9, 1, 3))
+    path = "/designs/{id}/runs"
+    monday = start_run(ann, id, numbered(9), "Monday").text_at("id")
+    _ = start_run(ann, id, numbered(5), "Tuesday")
+    expect ann.get("/designs/{other}/runs").body == `{"runs":[],"next":null}`
+    expect bo.get(path).status() == 404 and ann.get("{path}?limit={each(0, 201)}").status() == 400
+
+    first = ann.get("{path}?limit=1")
+    expect first.int_at("runs.size") == 1 and first.text_at("runs.0.name") == "Tuesday"
+    second = ann.get("{path}?from={first.text_at("next")}")
+    summary =
+      json.object().put("id", monday).put("name", "Monday").put("status", "awaiting_results")
+    expect second.json_at("runs") == "[{summary.put("sample_count", 9).finish()}]"
+    expect second.json_at("next") == "null"
+
+    expect ann.delete("/designs/{other}/runs/{monday}").status() == 404
+    expect bo.delete("{path}/{monday}").status() == 404
+    careful = ann.with_header("idempotency-key", "k")
+    for _ in 0..2 { expect careful.delete("{path}/{monday}").status() == 204 }
+    expect ann.delete("{path}/{monday}").status() == 404
+    expect ann.get("{path}/{monday}").status() == 404
+    expect ann.get(path).int_at("runs.size") == 1
   })
 }
 
