@@ -15,8 +15,8 @@ pub type Pool = List<Tube>
 // `max_positives` is the spec's d.
 pub data Needs { tubes: TubeCount, max_positives: PositiveCount, max_pool_size: TubeCount }
 
-// Only `accept` makes one. The rest of what it claims isn't claimed here, since a type's claims are
-// tested on every stored row whenever the server starts.
+// Only `accept` makes one, and `for_rack` cuts it down. The rest of what `accept` claims isn't
+// claimed here, since a type's claims are tested on every stored row whenever the server starts.
 pub type Design { pub readonly tubes: TubeCount, pub readonly pools: List<Pool> }
   claim every pool in @pools {
     every tube in pool { tube < @tubes }
@@ -24,6 +24,12 @@ pub type Design { pub readonly tubes: TubeCount, pub readonly pools: List<Pool> 
 
 pub Design is store.Row
 pub Design is Equal
+
+// Returns the design for a rack that has only the first `count` tubes. Each pool keeps its number,
+// and so its well, even if it's left empty.
+pub fn Design.for_rack(self, count: TubeCount) -> Design {
+  Design { tubes: count, pools: @pools.map(pool => pool.filter(tube => tube < count)) }
+}
 
 // Whether every pool of `tube` also holds one of `others`.
 pub spec fn is_covered(pools: [Pool], tube: Tube, others: [Tube]) -> Bool {

@@ -7,10 +7,11 @@ import server/verbs { Verbs }
 import ./access { Viewer }
 import ./design { Design, Tube }
 import ./plates { PlateSize }
-import ./state { database, State }
+import ./state { Barcode, database, State }
 
 pub fn add_routes(edit router: http.Router<Text>) {
   router.read("GET /designs/:id/plates/:plate/sheet.csv", download)
+  router.read("GET /designs/:id/runs/:run_id/plates/:plate/sheet.csv", download_for_run)
 }
 
 fn download(caller: SignedIn<Text>, request: Request, id: Str, plate: Int) -> Response {
@@ -33,14 +34,38 @@ pub fn sheet_reply(state: State, viewer: Viewer, id: Str, plate: Int) -> Respons
 
   plan = access.plan(state, viewer, id)
   layout = plan.ready_design()
-  if not 1 <= plate <= plates.plate_count(layout.pools.size, plan.plate_size) {
-    fail error.not_found()
-  }
-
+  refuse_unknown_plate(layout, plan.plate_size, plate)
   sheets.download(file_name(id, plate), sheet_for(layout, plan.plate_size, plate))
 }
 
 fn file_name(id: Str, plate: Int) -> Text { "design-{id}-plate-{plate}.csv" }
+
+fn refuse_unknown_plate(layout: Design, size: PlateSize, plate: Int) {
+  if not 1 <= plate <= plates.plate_count(layout.pools.size, size) { fail error.not_found() }
+}
+
+fn download_for_run(
+  caller: SignedIn<Text>,
+  request: Request,
+  id: Str,
+  run_id: Str,
+  plate: Int,
+) -> Response {
+  database.read(
+    request,
+    state => run_sheet_reply(state, access.viewer_for(caller), id, run_id, plate),
+  )
+}
+
+pub fn run_sheet_reply(state: State, viewer: Viewer, id: Str, run_id: Str, plate: Int) -> Response {
+  (plan, run) = (access.plan(state, viewer, id), access.run(state, viewer, id, run_id))
+  rack = plan.ready_design().for_rack(run.sample_count())
+  refuse_unknown_plate(rack, plan.plate_size, plate)
+  sheet = run_sheet_for(rack, run.barcodes.value, plan.plate_size, plate)
+  sheets.download(run_file_name(run_id, plate), sheet)
+}
+
+fn run_file_name(run_id: Str, plate: Int) -> Text { "run-{run_id}-plate-{plate}.csv" }
 
 // Some of a tube goes in a pool.
 data Transfer { tube: Tube, pool: Size }
@@ -98,6 +123,19 @@ fn sheet_for(layout: Design, size: PlateSize, plate: Int) -> csv.Writer {
   for Transfer { tube, pool } in transfers_for(layout, size, plate) {
     named = plates.well_of(pool, size)
     sheet.write_row(["{tube + 1}", "{named.plate}", named.well])
+  }
+
+  sheet
+}
+
+fn run_sheet_for(rack: Design, barcodes: [Barcode], size: PlateSize, plate: Int) -> csv.Writer {
+  require barcodes.size == rack.tubes
+
+  var sheet = csv.Writer.for_programs(',')
+  sheet.write_row(["sample", "tube", "plate", "well"])
+  for Transfer { tube, pool } in transfers_for(rack, size, plate) {
+    named = plates.well_of(pool, size)
+    sheet.write_row([barcodes[tube], "{tube + 1}", "{named.plate}", named.well])
   }
 
   sheet

@@ -1,5 +1,5 @@
 import server/scenarios
-import ./helpers { ask_for_design, pipette, ready_design, sign_up, with_server }
+import ./helpers { ask_for_design, new_run, pipette, ready_design, sign_up, with_server }
 import ./plain { meets_spec }
 
 with scenarios
@@ -47,5 +47,32 @@ test "there's no sheet until the design is ready" {
     id = ask_for_design(ann, 9, 1, 3).text_at("id")
     sheet = ann.get("/designs/{id}/plates/1/sheet.csv")
     expect sheet.status() == 409 and sheet.text_at("error") == "not_ready"
+  })
+}
+
+test "a run's sheet is the design's, with barcodes, and only for the run's tubes" {
+  with_server(() => {
+    ann = sign_up("ann")
+    id = ready_design(ann, 9, 1, 3)
+    full = ann.get("{new_run(ann, id, 9)}/plates/1/sheet.csv")
+    expect full.header("content-type") == "text/csv; charset=utf-8"
+    expect full.body.starts_with("sample,tube,plate,well\r\nS1,1,1,A1\r\nS1,1,1,A4\r\n")
+    design_lines = ann.get("/designs/{id}/plates/1/sheet.csv").body
+      .lines()[1..]
+      .map(line => "S{line[..1]},{line}")
+    expect design_lines.size == 18 and full.body.lines()[1..].join(" ") == design_lines.join(" ")
+
+    short = ann.get("{new_run(ann, id, 5)}/plates/1/sheet.csv").body
+    expect short.lines()[1..].join(" ") == design_lines[..10].join(" ") and not short.contains("A6")
+  })
+}
+
+test "a plate that a run doesn't use has only the heading" {
+  with_server(() => {
+    ann = sign_up("ann")
+    run = new_run(ann, ready_design(ann, 200, 200, 1), 90)
+    expect ann.get("{run}/plates/1/sheet.csv").body.ends_with("S90,90,1,H6\r\n")
+    expect ann.get("{run}/plates/{each(2, 3)}/sheet.csv").body == "sample,tube,plate,well\r\n"
+    expect ann.get("{run}/plates/{each(0, 4)}/sheet.csv").status() == 404
   })
 }
