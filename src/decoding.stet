@@ -76,7 +76,7 @@ fn has_at_most_one_suspect(pool: [Tube], negative: [Bool]) -> Bool {
 }
 
 // Returns, for each tube, whether it's in any of the chosen pools.
-fn tubes_in(layout: Design, is_chosen: [Bool]) -> List<Bool> {
+pub fn tubes_in(layout: Design, is_chosen: [Bool]) -> List<Bool> {
   proved require is_chosen.size == layout.pools.size
   claim result.size == layout.tubes
   claim every tube: Tube {

@@ -52,13 +52,22 @@ pub fn ready_design(
 // The numbers of the tubes in each well, by its plate and name.
 pub type Bench = Map<(Int, Text), List<Int>>
 
-// Does what a technician would with the design's sheets.
-pub fn pipette(lab: TestClient, id: Str) -> Bench {
+// Does what a technician would with the design's sheets, or with those of the run at this path.
+pub fn pipette(lab: TestClient, id: Str, run: Str? = none) -> Bench {
   var bench: Bench = Map()
   for plate in 1..=lab.get("/designs/{id}").int_at("plate_count") {
-    sheet = lab.get("/designs/{id}/plates/{plate}/sheet.csv")
+    sheet = lab.get(
+      if run is some(path) {
+        "{path}/plates/{plate}/sheet.csv"
+      } else {
+        "/designs/{id}/plates/{plate}/sheet.csv"
+      }
+    )
     for line in sheet.body.lines()[1..] {
-      [tube, on_plate, well] = line.split(',').list() else panic("a line has three cells")
+      cells = line.split(',').list()
+      [tube, on_plate, well] =
+        cells[Int(run is not none)..] else panic("a line ends with three cells")
+      expect run is none or cells[0] == "S{tube}"
       expect on_plate == "{plate}"
       bench.get_or_insert((plate, well), []).push(tube.to_int() else panic("a tube is a number"))
     }
@@ -83,6 +92,11 @@ pub fn read_plates(
   json.object().put("name", name).put("wells", wells).finish()
 }
 
+// The same for a run, whose results have no name.
+pub fn read_rack(bench: Bench, infected: [Int]) -> Text {
+  read_plates(bench, infected).replace(`"name":"",`, "")
+}
+
 data WellRead is json.Json { plate: Int, well: Text, result: Text }
 
 // Makes a key, and returns its id and a client that signs in with it.
@@ -105,4 +119,29 @@ pub fn start_run(lab: TestClient, id: Str, barcodes: [Text], name: Str = "") -> 
 // Starts a run of the samples from S1 up to `count`, and returns its path.
 pub fn new_run(lab: TestClient, id: Str, count: Int) -> Text {
   "/designs/{id}/runs/{start_run(lab, id, numbered(count)).text_at("id")}"
+}
+
+// Posts a run's results. `marks` has a character for each well from A1: + for positive, - for
+// negative, ? for inconclusive and . to leave the well out.
+pub fn post_wells(sender: TestClient, run: Str, marks: Str) -> Reply {
+  var wells = List<WellRead>()
+  for at, mark in marks.bytes {
+    if mark != '.' {
+      wells.push(WellRead { plate: 1, well: "A{at + 1}", result: result_for(mark) })
+    }
+  }
+
+  sender.post("{run}/results", json.object().put("wells", wells).finish())
+}
+
+table result_for(mark: u8) -> Str {
+  '+'  => "positive"
+  '-'  => "negative"
+  else => "inconclusive"
+}
+
+// A run's status, and its positive, negative and retest lists, in a line.
+pub fn outline(run: Reply) -> Text {
+  lists = ["positive", "negative", "retest"].map(field => run.json_at(field).replace("\"", ""))
+  "{run.text_at("status")} +{lists[0]} -{lists[1]} ?{lists[2]}"
 }

@@ -36,6 +36,7 @@ import ./privacy
 import ./queue
 import ./reader_keys
 import ./results
+import ./run_results
 import ./runs
 import ./screening
 import ./search { Found }
@@ -57,6 +58,7 @@ fn add_routes(edit router: http.Router<Text>, searcher: queue.Searcher) {
   pipetting.add_routes(edit router)
   results.add_routes(edit router)
   runs.add_routes(edit router)
+  run_results.add_routes(edit router)
   reader_keys.add_routes(edit router)
   queue.add_background_work(edit router, searcher)
   router.health("/healthz", () => true)

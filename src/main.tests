@@ -5,8 +5,8 @@ import server/request_search
 import server/scenarios { anonymous, becomes_true, day, stored_rows, wait }
 import server/two_worlds
 import ./helpers {
-  add_reader, ask_for_design, log_in, pipette, read_plates, ready_design, sign_up, start_run,
-  with_server,
+  add_reader, ask_for_design, log_in, pipette, post_wells, read_plates, ready_design, sign_up,
+  start_run, with_server,
 }
 
 with scenarios
@@ -18,10 +18,17 @@ fn set_up_lab(name: Str) -> Customer {
   ((_, reader), (spare_key_id, spare_reader)) = (add_reader(owner), add_reader(owner))
   _ = reader.post("/designs/{id}/results", results)
   _ = owner.post("/designs/{id}/results", results.replace("positive", "inconclusive"))
-  _ = start_run(owner, id, ["{name}-1", "{name}-2"], "{name}'s rack")
+  started = start_run(owner, id, ["{name}-1", "{name}-2", "{name}-3"], name)
+  run = "/designs/{id}/runs/{started.text_at("id")}"
+  _ = post_wells(reader, run, "-??+")
   Customer {
     people: [owner, reader],
-    refused: [(reader, "/* except /designs/:id/results /join /login /healthz")],
+    refused: [
+      (
+        reader,
+        "/* except /designs/:id/results /designs/:id/runs/:run_id/results /join /login /healthz",
+      ),
+    ],
     leavers: [
       (spare, spare.new_request("POST", "/logout", "")),
       (spare_reader, owner.new_request("DELETE", "/keys/{spare_key_id}", "")),

@@ -5,8 +5,8 @@ import server/http { Created, Reply, Request, Response, SignedIn }
 import server/private_rows { Private }
 import server/verbs { Verbs }
 import ./access { Viewer }
-import ./decoding { Reading, Verdict }
-import ./design { Design }
+import ./decoding { Decoded, Reading, Verdict }
+import ./design { Design, Pool }
 import ./plates { NamedWell, PlateSize, well_of }
 import ./receipts
 import ./state { Batch, BatchKey, database, Label, State }
@@ -54,25 +54,34 @@ fn tubes_called(verdict: Verdict, verdicts: [Verdict]) -> List<Int> {
   numbers
 }
 
+// Whether `wells` are just those of the contradicted pools, each once.
+pub spec fn lists_contradicted(wells: [NamedWell], decoded: Decoded, size: PlateSize) -> Bool {
+  wells.size == decoded.contradicted.count_of(true) and every named: NamedWell {
+    wells.has(named) == any pool, is_contradicted in decoded.contradicted {
+      is_contradicted
+        and named.plate == plates.plate_of(pool, size)
+        and named.well == plates.name_of(pool, size)
+    }
+  }
+}
+
+pub fn contradicted_wells(decoded: Decoded, size: PlateSize) -> List<NamedWell> {
+  claim lists_contradicted(result, decoded, size)
+
+  var wells = List<NamedWell>()
+  for pool, is_contradicted in decoded.contradicted {
+    if is_contradicted { wells.push(well_of(pool, size)) }
+  }
+
+  wells
+}
+
 pub fn report(id: Str, batch: Batch, size: PlateSize) -> Report {
   claim result.id == id and result.name == batch.name and result.posted_at == batch.posted_at
   claim lists_tubes(result.positive, :positive, batch.decoded.verdicts)
   claim lists_tubes(result.negative, :negative, batch.decoded.verdicts)
   claim lists_tubes(result.retest, :retest, batch.decoded.verdicts)
-  claim result.contradicted_wells.size == batch.decoded.contradicted.count_of(true)
-  claim every named: NamedWell {
-    result.contradicted_wells.has(named)
-      == any pool, is_contradicted in batch.decoded.contradicted {
-        is_contradicted
-          and named.plate == plates.plate_of(pool, size)
-          and named.well == plates.name_of(pool, size)
-      }
-  }
-
-  var contradicted_wells = List<NamedWell>()
-  for pool, is_contradicted in batch.decoded.contradicted {
-    if is_contradicted { contradicted_wells.push(well_of(pool, size)) }
-  }
+  claim lists_contradicted(result.contradicted_wells, batch.decoded, size)
 
   Report {
     id,
@@ -81,7 +90,7 @@ pub fn report(id: Str, batch: Batch, size: PlateSize) -> Report {
     positive: tubes_called(:positive, batch.decoded.verdicts),
     negative: tubes_called(:negative, batch.decoded.verdicts),
     retest: tubes_called(:retest, batch.decoded.verdicts),
-    contradicted_wells,
+    contradicted_wells: contradicted_wells(batch.decoded, size),
   }
 }
 
@@ -89,15 +98,16 @@ pub spec fn is_for(given: WellResult, pool: Int, size: PlateSize) -> Bool {
   plates.names_pool(given.plate, given.well, pool, size)
 }
 
-// Whether these are the design's wells, each once, and no others.
-spec fn lists_each_well_once(wells: [WellResult], pool_count: Int, size: PlateSize) -> Bool {
+// Whether these are the wells of the pools that have tubes, each once, and no others. Only a short
+// rack leaves a pool empty.
+pub spec fn lists_each_well_once(wells: [WellResult], pools: [Pool], size: PlateSize) -> Bool {
   (every given in wells {
-    any pool in 0..pool_count { is_for(given, pool, size) }
+    any pool in 0..pools.size { pools[pool].size > 0 and is_for(given, pool, size) }
   })
-    and (every pool in 0..pool_count {
-      any given in wells { is_for(given, pool, size) }
+    and (every pool in 0..pools.size {
+      pools[pool].is_empty() or any given in wells { is_for(given, pool, size) }
     })
-    and every pool in 0..pool_count {
+    and every pool in 0..pools.size {
       every j in 0..wells.size {
         every i in 0..j {
           not (is_for(wells[i], pool, size) and is_for(wells[j], pool, size))
@@ -106,10 +116,16 @@ spec fn lists_each_well_once(wells: [WellResult], pool_count: Int, size: PlateSi
     }
 }
 
-// Whether each result that was posted for a pool's well is that pool's reading.
-spec fn are_readings_of(readings: [Reading], wells: [WellResult], size: PlateSize) -> Bool {
-  every pool, reading in readings {
-    every given in wells {
+// Whether each result that was posted for a pool's well is that pool's reading, and any pool that's
+// empty is inconclusive.
+pub spec fn are_readings_of(
+  readings: [Reading],
+  wells: [WellResult],
+  pools: [Pool],
+  size: PlateSize,
+) -> Bool {
+  readings.size == pools.size and every pool, reading in readings {
+    (pools[pool].size > 0 or reading is :inconclusive) and every given in wells {
       if is_for(given, pool, size) { reading == given.result }
     }
   }
@@ -122,29 +138,30 @@ pub spec fn is_batch_of(
   layout: Design,
   size: PlateSize,
 ) -> Bool {
-  lists_each_well_once(wells, layout.pools.size, size)
-    and are_readings_of(batch.readings, wells, size)
+  lists_each_well_once(wells, layout.pools, size)
+    and are_readings_of(batch.readings, wells, layout.pools, size)
     and decoding.is_decoding(batch.decoded, layout, batch.readings)
 }
 
 // Returns each pool's reading. There has to be exactly one for each, and none for an empty well,
 // since anything else suggests that the plate was pipetted from another design.
-fn readings_by_pool(wells: [WellResult], pool_count: Size, size: PlateSize) -> List<Reading> {
-  claim succeeds == lists_each_well_once(wells, pool_count, size)
+pub fn readings_by_pool(wells: [WellResult], pools: [Pool], size: PlateSize) -> List<Reading> {
+  claim succeeds == lists_each_well_once(wells, pools, size)
   claim if succeeds {
-    result.size == pool_count and are_readings_of(result, wells, size)
+    result.size == pools.size and are_readings_of(result, wells, pools, size)
   }
 
+  pool_count = pools.size
   pool_in = plates.WellIndex(pool_count, size)
   var readings: List<Reading?> = List.filled(pool_count, none)
   for at, given in wells {
     invariant every i in 0..at {
-      any pool in 0..pool_count { is_for(wells[i], pool, size) }
+      any pool in 0..pool_count { pools[pool].size > 0 and is_for(wells[i], pool, size) }
     }
 
     invariant every pool in 0..pool_count {
       if readings[pool] is not none {
-        any i in 0..at { is_for(wells[i], pool, size) }
+        pools[pool].size > 0 and any i in 0..at { is_for(wells[i], pool, size) }
       }
     }
 
@@ -162,10 +179,8 @@ fn readings_by_pool(wells: [WellResult], pool_count: Size, size: PlateSize) -> L
       }
     }
 
-    pool = pool_in.find(given.plate, given.well) else fail error.with_field(
-      error.bad_request("has no pool", code: "unused_well"),
-      "wells[{at}]",
-    )
+    pool = pool_in.find(given.plate, given.well) else fail unused_well(at)
+    if pools[pool].is_empty() { fail unused_well(at) }
     if readings[pool] is not none {
       fail error.with_field(
         error.bad_request("is given twice", code: "repeated_well"),
@@ -176,7 +191,14 @@ fn readings_by_pool(wells: [WellResult], pool_count: Size, size: PlateSize) -> L
     readings[pool] = given.result
   }
 
-  List.filled_by(pool_count, pool => readings[pool] else fail missing_well(well_of(pool, size)))
+  List.filled_by(pool_count, pool => {
+    if pools[pool].is_empty() { return Reading.inconclusive }
+    readings[pool] else fail missing_well(well_of(pool, size))
+  })
+}
+
+fn unused_well(at: Int) -> error.Error {
+  error.with_field(error.bad_request("has no pool", code: "unused_well"), "wells[{at}]")
 }
 
 // The name is one that we made, so it's safe to log.
@@ -208,7 +230,7 @@ pub fn add_batch(
   claim succeeds
     == (access.own_plan(old state, viewer, id) is some(plan)
       and plan.status is :ready(layout)
-      and lists_each_well_once(new.wells, layout.pools.size, plan.plate_size))
+      and lists_each_well_once(new.wells, layout.pools, plan.plate_size))
 
   // What's saved is what was posted.
   claim if succeeds {
@@ -220,7 +242,7 @@ pub fn add_batch(
 
   plan = access.plan(state, viewer, id)
   layout = plan.ready_design()
-  readings = readings_by_pool(new.wells, layout.pools.size, plan.plate_size)
+  readings = readings_by_pool(new.wells, layout.pools, plan.plate_size)
   decoded = decoding.decode(layout, readings)
 
   batch = Batch { name: new.name, posted_at: now, readings, decoded }

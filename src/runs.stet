@@ -6,7 +6,9 @@ import server/http { Created, Reply, Request, Response, SignedIn }
 import server/private_rows { Private }
 import server/verbs { Verbs }
 import ./access { Viewer }
-import ./plates { NamedWell }
+import ./answers { Answer }
+import ./decoding { Verdict }
+import ./plates { NamedWell, PlateSize }
 import ./receipts
 import ./results { Wanted }
 import ./state { Barcode, database, Label, Run, RunKey, State }
@@ -32,10 +34,46 @@ pub data Report is Json {
   name: Text,
   status: Progress,
   sample_count: Int,
-  positive: List<Text> = [],
-  negative: List<Text> = [],
-  retest: List<Text> = [],
-  contradicted_wells: List<NamedWell> = [],
+  positive: List<Text>,
+  negative: List<Text>,
+  retest: List<Text>,
+  contradicted_wells: List<NamedWell>,
+}
+
+fn progress_of(run: Run) -> Progress {
+  if run.pooled is none {
+    :awaiting_results
+  } else if run.answers.has(:retest) {
+    :awaiting_retests
+  } else {
+    :complete
+  }
+}
+
+fn barcodes_called(verdict: Verdict, run: Run) -> List<Text> {
+  var barcodes = List<Text>()
+  for tube, answer in run.answers {
+    if answer.verdict() == verdict { barcodes.push(run.barcodes.value[tube]) }
+  }
+
+  barcodes
+}
+
+pub fn report(id: Str, run: Run, size: PlateSize) -> Report {
+  Report {
+    id,
+    name: run.name,
+    status: progress_of(run),
+    sample_count: run.sample_count(),
+    positive: barcodes_called(:positive, run),
+    negative: barcodes_called(:negative, run),
+    retest: barcodes_called(:retest, run),
+    contradicted_wells: if run.pooled is some(pooled) {
+      results.contradicted_wells(pooled.decoded, size)
+    } else {
+      []
+    },
+  }
 }
 
 fn start(caller: SignedIn<Text>, request: Request, id: Str, new: NewRun) -> Response {
@@ -63,7 +101,8 @@ pub fn add_run(edit state: State, viewer: Viewer, id: Str, run_id: Str, new: New
 
   refuse_repeats(new.samples)
   _ = plan.ready_design()  // This fails unless there's a design to pipette by.
-  run = Run { name: new.name, barcodes: Frozen.of(new.samples) }
+  pending = List.filled(new.samples.size, Answer.pending)
+  run = Run { name: new.name, barcodes: Frozen.of(new.samples), answers: pending }
   state.runs.insert(viewer.run_key(id, run_id), Private(viewer.lab(), run))
 }
 
@@ -94,7 +133,7 @@ fn list(caller: SignedIn<Text>, request: Request, id: Str, wanted: Wanted) -> Su
       Summary {
         id: run_id,
         name: run.name,
-        status: :awaiting_results,
+        status: progress_of(run),
         sample_count: run.sample_count(),
       }
     })
@@ -108,8 +147,8 @@ fn show(caller: SignedIn<Text>, request: Request, id: Str, run_id: Str) -> Repor
 }
 
 pub fn saved_report(state: State, viewer: Viewer, id: Str, run_id: Str) -> Report {
-  run = access.run(state, viewer, id, run_id)
-  Report { id: run_id, name: run.name, status: :awaiting_results, sample_count: run.sample_count() }
+  plan = access.plan(state, viewer, id)
+  report(run_id, access.run(state, viewer, id, run_id), plan.plate_size)
 }
 
 fn delete(caller: SignedIn<Text>, request: Request, id: Str, run_id: Str) -> Response {

@@ -4,6 +4,7 @@ import error
 import server/private_rows { Private }
 import server/saved_state { Tx }
 import server/store
+import ./answers { Answer }
 import ./decoding { Decoded, Reading }
 import ./design { Design, Needs }
 import ./plates { PlateSize }
@@ -67,14 +68,30 @@ fn is_barcode(text: Str) -> Bool {
     and text.bytes.all(byte => byte is 'A'..='Z' | 'a'..='z' | '0'..='9' | '-' | '_' | '.')
 }
 
-// One rack of samples, which has a barcode for each of a design's first tubes. They're Frozen for
-// the same reason that a design is.
-pub data Run { name: Label, barcodes: Frozen<List<Barcode>> }
+// What a run's wells read, and what that decoded to by the design for its rack.
+pub data Pooled { readings: List<Reading>, decoded: Decoded }
+
+// One rack of samples, which has a barcode and an answer for each of a design's first tubes. The
+// barcodes are Frozen for the same reason that a design is.
+pub data Run {
+  name: Label,
+  barcodes: Frozen<List<Barcode>>,
+  answers: List<Answer>,
+  pooled: Pooled? = none,
+}
+  where answers.size == barcodes.value.size
+    and (pooled is not none or answers.all(answer => answer is :pending))
 
 pub fn Run.sample_count(self) -> Size { @barcodes.value.size }
 
 fn Run.fits(self, plan: Plan) -> Bool {
   plan.status is :ready(layout) and 1 <= @sample_count() <= layout.tubes
+}
+
+// Whether each sample is still in its tube, and each that was called still has that answer.
+fn Run.keeps_answers_of(self, earlier: Run) -> Bool {
+  @barcodes == earlier.barcodes
+    and every tube, answer in earlier.answers { not answer.is_final() or @answers[tube] == answer }
 }
 
 // A lab's id, and then the plan's.
@@ -287,6 +304,29 @@ pub State is saved_state.Stored {
 
     kept_runs_fit = tx.keeps_rule("a run fits a finished design", runs_fit and no_runs_left_behind)
     proved require kept_runs_fit
+
+    answers_are_final = runs.all_changes(before.runs, (_, old_row, new_row) => {
+      was = old_row else return true
+      now = new_row else return true
+      was.read(reader) is some(earlier)
+        and now.read(reader) is some(run)
+        and run.keeps_answers_of(earlier)
+    })
+
+    kept_answers_are_final =
+      tx.keeps_rule("a called sample's answer never changes", answers_are_final)
+    proved require kept_answers_are_final
+
+    pooled_is_fixed = runs.all_changes(before.runs, (_, old_row, new_row) => {
+      was = old_row else return true
+      now = new_row else return true
+      was.read(reader) is some(earlier)
+        and now.read(reader) is some(run)
+        and (earlier.pooled is none or run.pooled == earlier.pooled)
+    })
+
+    kept_pooled_is_fixed = tx.keeps_rule("a run's results never change", pooled_is_fixed)
+    proved require kept_pooled_is_fixed
 
     tx.guard_rule(
       "a lab has at most 1,000 runs",

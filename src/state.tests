@@ -21,7 +21,16 @@ fn add_batch(edit state: State, lab: Str, plan_id: Str, number: Int, name: Str =
 }
 
 fn new_run(barcodes: List<Barcode> = ["S1", "S2"]) -> Run {
-  Run { name: "", barcodes: Frozen.of(copy barcodes) }
+  Run { name: "", barcodes: Frozen.of(copy barcodes), answers: barcodes.map(_ => Answer.pending) }
+}
+
+fn run_with_results(given: List<Answer> = [:positive(:pools), :retest]) -> Run {
+  decoded = Decoded { verdicts: [:positive, :retest], contradicted: [false, false] }
+  Run {
+    ..new_run(),
+    answers: given,
+    pooled: Pooled { readings: [:positive, :inconclusive], decoded },
+  }
 }
 
 fn add_run(edit state: State, lab: Str, plan_id: Str, number: Int, run: Run = new_run()) {
@@ -35,7 +44,7 @@ fn broken_rule(lab: Str, make_edit: fn(edit State)) -> Text? {
   add_plan(edit before, "ann", 0)
   set_status(edit before, ("ann", "done"), ready([[0], [1]]))
   add_batch(edit before, "ann", "done", 0)
-  add_run(edit before, "ann", "done", 0)
+  add_run(edit before, "ann", "done", 0, run_with_results())
   var after = copy before, tx = saved_state.fake_tx(lab, Moment.epoch())
   make_edit(edit after)
   saved_state.run_rules(before, after, edit tx)
@@ -180,6 +189,33 @@ test "a run fits a finished design" {
     state.batches.remove(("ann", "done", "0"))
     state.plans.remove(("ann", "done"))
   })
+}
+
+test "a called sample's answer never changes" {
+  rule = "a called sample's answer never changes"
+  retested = run_with_results([:positive(:pools), :negative(:retest)])
+  expect is_allowed("ann", state => add_run(edit state, "ann", "done", 0, retested))
+  for changed in [
+    run_with_results([
+      each(Answer.pending, :retest, :negative(:pools), :positive(:retest)),
+      :retest,
+    ]),
+    Run { ..run_with_results(), barcodes: new_run(["S2", "S1"]).barcodes },
+  ] {
+    expect breaks(rule, "ann", state => add_run(edit state, "ann", "done", 0, changed))
+  }
+
+  expect not run_with_results().keeps_answers_of(retested)
+}
+
+test "a run's results never change" {
+  pooled = Pooled { readings: new_batch().readings, decoded: new_batch().decoded }
+  changed = Run { ..run_with_results(), pooled }
+  expect breaks(
+    "a run's results never change",
+    "ann",
+    state => add_run(edit state, "ann", "done", 0, changed),
+  )
 }
 
 test "a lab has at most 1,000 runs" {

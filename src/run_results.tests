@@ -1,0 +1,112 @@
+// Most of these use the design for 9 tubes and one positive. Its wells A1 to A3 have the tubes 1, 4
+// and 7, and so on, and A4 to A6 have the tubes 1 to 3, and so on.
+import tasks
+import server/scenarios
+import ./helpers {
+  add_reader, new_run, outline, pipette, post_wells, read_rack, ready_design, sign_up, with_server,
+}
+
+with scenarios
+
+test "a key posts a run's results, and only once" {
+  with_server(() => {
+    ann = sign_up("ann")
+    (run, (_, reader)) = (new_run(ann, ready_design(ann, 9, 1, 3), 9), add_reader(ann))
+    posted = post_wells(reader, run, "-+--+-")
+    expect posted.status() == 200
+    expect outline(posted) == "complete +[S5] -[S1,S2,S3,S4,S6,S7,S8,S9] ?[]"
+    for marks in ["-+--+-", "+--+--", "-+", "-------"] {
+      expect post_wells(reader, run, marks).status() == 409
+    }
+
+    expect ann.get(run).body == posted.body
+  })
+}
+
+test "a short run takes each well that it uses once, and no others" {
+  with_server(() => {
+    ann = sign_up("ann")
+    run = new_run(ann, ready_design(ann, 9, 1, 3), 5)
+    for (marks, code) in [
+      ("-+--+-", "unused_well"),
+      ("-+.-+.", "missing_well"),
+      ("", "missing_well"),
+    ] {
+      refusal = post_wells(ann, run, marks)
+      expect refusal.status() == 400 and refusal.text_at("error") == code
+    }
+
+    twice = `{"wells":[{"well":"A1","result":"negative"},{"well":"a01","result":"negative"}]}`
+    expect ann.post("{run}/results", twice).text_at("error") == "repeated_well"
+    expect outline(ann.get(run)) == "awaiting_results +[] -[] ?[]"
+    expect outline(post_wells(ann, run, "-+--?.")) == "complete +[S5] -[S1,S2,S3,S4] ?[]"
+  })
+}
+
+test "too many positives are retested, except one that's alone in a positive well" {
+  with_server(() => {
+    ann = sign_up("ann")
+    id = ready_design(ann, 9, 1, 3)
+    full = post_wells(ann, new_run(ann, id, 9), "-++-+-")
+    expect outline(full) == "awaiting_retests +[] -[S1,S2,S3,S4,S7,S8,S9] ?[S5,S6]"
+    expect post_wells(ann, "/designs/{id}", "-++-+-").json_at("positive") == "[5,6]"
+
+    short = post_wells(ann, new_run(ann, id, 5), "+-+++.")
+    expect outline(short) == "awaiting_retests +[S3] -[S2,S5] ?[S1,S4]"
+    expect ann.get("/designs/{id}/runs").text_at("runs.0.status") == "awaiting_retests"
+  })
+}
+
+test "a sample that's alone in a positive well is still retested if another well clears it" {
+  with_server(() => {
+    ann = sign_up("ann")
+    posted = post_wells(ann, new_run(ann, ready_design(ann, 9, 1, 3), 5), "--+--.")
+    expect outline(posted) == "awaiting_retests +[] -[S1,S2,S4,S5] ?[S3]"
+    expect posted.json_at("contradicted_wells") == `[{"plate":1,"well":"A3"}]`
+  })
+}
+
+test "however short the rack, up to two positives are named with no retests" {
+  set_time_limit(120s)
+  with_server(() => {
+    ann = sign_up("ann")
+    id = ready_design(ann, 20, 2, 5)
+    for count in 1..=20 {
+      for infected in [List<Int>(), [count], Set.of([1, count]).keys()] {
+        run = new_run(ann, id, count)
+        posted = ann.post("{run}/results", read_rack(pipette(ann, id, run), infected))
+        expect posted.json_at("positive") == json.encode(infected.map(tube => "S{tube}"))
+        expect posted.int_at("negative.size") == count - infected.size
+        expect posted.text_at("status") == "complete"
+      }
+    }
+  })
+}
+
+test "a run that fits on one of its design's plates takes results for that plate alone" {
+  with_server(() => {
+    ann = sign_up("ann")
+    id = ready_design(ann, 200, 200, 1)
+    run = new_run(ann, id, 90)
+    bench = pipette(ann, id, run)
+    expect bench.size == 90 and bench.all(((plate, _), _) => plate == 1)
+
+    var too_many = copy bench
+    too_many[each((1, "H7"), (2, "A1"))] = []
+    expect ann.post("{run}/results", read_rack(too_many, [])).status() == 400
+    expect ann.post("{run}/results", read_rack(bench, [90])).json_at("positive") == `["S90"]`
+  })
+}
+
+test "when two readers race to post a run's results, only one's are kept" {
+  with_server(() => {
+    ann = sign_up("ann")
+    run = new_run(ann, ready_design(ann, 9, 1, 3), 9)
+    replies = simulate(
+      only: [],
+      () => tasks.map(["-+--+-", "+--+--"], marks => post_wells(ann, run, marks)),
+    )
+    expect replies.map(reply => reply.status()).sorted() == [200, 409]
+    expect replies.any(reply => reply.body == ann.get(run).body)
+  })
+}
