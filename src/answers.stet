@@ -42,3 +42,10 @@ pub fn from_pools(
     :positive | :retest => Answer.retest
   })
 }
+
+// Returns the answer of a sample that was tested by itself.
+pub table from_retest(reading: Reading) -> Answer {
+  :positive     => :positive(:retest)
+  :negative     => :negative(:retest)
+  :inconclusive => :retest
+}

@@ -134,6 +134,18 @@ pub fn post_wells(sender: TestClient, run: Str, marks: Str) -> Reply {
   sender.post("{run}/results", json.object().put("wells", wells).finish())
 }
 
+// Posts retests. Each word of `marked` is a barcode and then one of those marks.
+pub fn send_retests(sender: TestClient, run: Str, marked: Str) -> Reply {
+  samples = marked.words().map(word => {
+    last = word.size - 1
+    RetestRead { sample: word[..last], result: result_for(word[last]) }
+  })
+
+  sender.post("{run}/retests", json.object().put("samples", samples).finish())
+}
+
+data RetestRead is json.Json { sample: Text, result: Text }
+
 table result_for(mark: u8) -> Str {
   '+'  => "positive"
   '-'  => "negative"

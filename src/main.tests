@@ -5,11 +5,15 @@ import server/request_search
 import server/scenarios { anonymous, becomes_true, day, stored_rows, wait }
 import server/two_worlds
 import ./helpers {
-  add_reader, ask_for_design, log_in, pipette, post_wells, read_plates, ready_design, sign_up,
-  start_run, with_server,
+  add_reader, ask_for_design, log_in, pipette, send_retests, post_wells, read_plates, ready_design,
+  sign_up, start_run, with_server,
 }
 
 with scenarios
+
+const posts: List<Text> = [
+  "/designs/:id/results", "/designs/:id/runs/:run_id/results", "/designs/:id/runs/:run_id/retests",
+]
 
 fn set_up_lab(name: Str) -> Customer {
   (owner, spare) = (sign_up(name), log_in(name))
@@ -21,14 +25,10 @@ fn set_up_lab(name: Str) -> Customer {
   started = start_run(owner, id, ["{name}-1", "{name}-2", "{name}-3"], name)
   run = "/designs/{id}/runs/{started.text_at("id")}"
   _ = post_wells(reader, run, "-??+")
+  for mark in ["?", "-"] { _ = send_retests(reader, run, "{name}-2{mark}") }
   Customer {
     people: [owner, reader],
-    refused: [
-      (
-        reader,
-        "/* except /designs/:id/results /designs/:id/runs/:run_id/results /join /login /healthz",
-      ),
-    ],
+    refused: [(reader, "/* except {posts.join(" ")} /join /login /healthz")],
     leavers: [
       (spare, spare.new_request("POST", "/logout", "")),
       (spare_reader, owner.new_request("DELETE", "/keys/{spare_key_id}", "")),

@@ -1,26 +1,31 @@
-// The route by which a run is given its wells' results.
+// The routes by which a run is given its wells' results, and then its retests.
 import error
 import json { Json }
 import server/http { Request, SignedIn }
 import server/private_rows { Private }
 import server/verbs { Verbs }
 import ./access { Viewer }
-import ./answers
-import ./decoding
+import ./answers { Answer }
+import ./decoding { Reading }
 import ./results { WellResult }
 import ./runs { Report }
 import ./state { database, Pooled, Run, State }
 
 pub fn add_routes(edit router: http.Router<Text>) {
-  // The largest run has 10,000 wells. "_" is a session, and "key" is a plate reader's key.
+  // The largest run has 10,000 wells or retests. "_" is a session, and "key" is a plate reader's
+  // key.
   router.with(http.Options { max_body: 2_000_000, caller_kinds: ["_", "key"] }, group => {
     group.write("POST /designs/:id/runs/:run_id/results", post_results)
+    group.write("POST /designs/:id/runs/:run_id/retests", post_retests)
   })
 }
 
 pub data NewResults is Json { wells: List<WellResult> }
 
-// Nothing of the reply is kept, so a repeat gets the run as it is by then.
+pub data Retest is Json { sample: Text, result: Reading }
+pub data NewRetests is Json { samples: List<Retest> }
+
+// Neither post keeps its reply, so a repeat gets the run as it is by then.
 fn post_results(
   caller: SignedIn<Text>,
   request: Request,
@@ -49,4 +54,52 @@ pub fn add_results(edit state: State, viewer: Viewer, id: Str, run_id: Str, new:
 
   changed = Run { ..run, answers: first_answers, pooled: Pooled { readings, decoded } }
   state.runs.put(viewer.run_key(id, run_id), Private(viewer.lab(), changed))
+}
+
+fn post_retests(
+  caller: SignedIn<Text>,
+  request: Request,
+  id: Str,
+  run_id: Str,
+  new: NewRetests,
+) -> Report {
+  _ = database.write(request, caller, (state, tx) => {
+    add_retests(edit state, access.writer_for(tx), id, run_id, new)
+    http.empty(204)
+  })
+
+  runs.saved_report(database.state(), access.viewer_for(caller), id, run_id)
+}
+
+pub fn add_retests(edit state: State, viewer: Viewer, id: Str, run_id: Str, new: NewRetests) {
+  run = access.run(state, viewer, id, run_id)
+  changed = Run { ..run, answers: answers_after(new.samples, run) }
+  state.runs.put(viewer.run_key(id, run_id), Private(viewer.lab(), changed))
+}
+
+// Whatever gets 400 is looked for first, in the whole list.
+fn answers_after(retests: [Retest], run: Run) -> List<Answer> {
+  if retests.is_empty() {
+    fail error.with_field(error.bad_request("can't be empty", code: "sample_count"), "samples")
+  }
+
+  positions = runs.positions_of(retests.map(retest => retest.sample))
+  in_run = Set.of(run.barcodes.value)
+  for at, retest in retests {
+    if not in_run.has(retest.sample) {
+      fail runs.about_sample(at, error.bad_request("isn't in the run", code: "unknown_sample"))
+    }
+  }
+
+  List.filled_by(run.sample_count(), tube => {
+    at = positions.get(run.barcodes.value[tube]) else return run.answers[tube]
+    if run.answers[tube] is not :retest {
+      fail runs.about_sample(
+        at,
+        error.conflict("isn't awaiting a retest", code: "not_awaiting_retest"),
+      )
+    }
+
+    answers.from_retest(retests[at].result)
+  })
 }

@@ -1,9 +1,10 @@
 // Most of these use the design for 9 tubes and one positive. Its wells A1 to A3 have the tubes 1, 4
 // and 7, and so on, and A4 to A6 have the tubes 1 to 3, and so on.
 import tasks
-import server/scenarios
+import server/scenarios { TestClient }
 import ./helpers {
-  add_reader, new_run, outline, pipette, post_wells, read_rack, ready_design, sign_up, with_server,
+  add_reader, new_run, outline, pipette, send_retests, post_wells, read_rack, ready_design, sign_up,
+  start_run, with_server,
 }
 
 with scenarios
@@ -108,5 +109,144 @@ test "when two readers race to post a run's results, only one's are kept" {
     )
     expect replies.map(reply => reply.status()).sorted() == [200, 409]
     expect replies.any(reply => reply.body == ann.get(run).body)
+  })
+}
+
+// Returns the path of a full run in which S1, S2, S4 and S5 are to retest.
+fn run_with_retests(lab: TestClient) -> Text {
+  run = new_run(lab, ready_design(lab, 9, 1, 3), 9)
+  expect outline(post_wells(lab, run, "++-++-"))
+    == "awaiting_retests +[] -[S3,S6,S7,S8,S9] ?[S1,S2,S4,S5]"
+  run
+}
+
+test "retests answer their own samples, and a repeat gets the run as it now stands" {
+  with_server(() => {
+    ann = sign_up("ann")
+    (run, (_, reader)) = (run_with_retests(ann), add_reader(ann))
+    careful = reader.with_header("idempotency-key", "k")
+    first = send_retests(careful, run, "S1+ S2- S4?")
+    expect first.status() == 200
+    expect outline(first) == "awaiting_retests +[S1] -[S2,S3,S6,S7,S8,S9] ?[S4,S5]"
+
+    second = send_retests(reader, run, "S5+ S4-")
+    expect outline(second) == "complete +[S1,S5] -[S2,S3,S4,S6,S7,S8,S9] ?[]"
+    repeat = send_retests(careful, run, "S1+ S2- S4?")
+    expect repeat.status() == 200 and repeat.body == second.body
+  })
+}
+
+test "retests that are refused record nothing" {
+  with_server(() => {
+    ann = sign_up("ann")
+    run = run_with_retests(ann)
+    before = send_retests(ann, run, "S1+ S2-").body
+    for retests in ["S4- S3+", "S4- S1-", "S4- S1+", "S4- S2?"] {
+      expect send_retests(ann, run, retests).status() == 409
+    }
+
+    // A 400 comes before a 409, wherever it is in the list.
+    for retests in ["S4- s5-", "S4- S4-", "S4? S4+", "S3+ S10-", "S3+ S3+", "S4- -"] {
+      expect send_retests(ann, run, retests).status() == 400
+    }
+
+    expect send_retests(ann, run, "").status() == 400
+    expect ann.post("{run}/retests", `{"samples":[{"sample":"S4","result":"maybe"}]}`).status()
+      == 400
+    expect ann.get(run).body == before
+  })
+}
+
+test "nothing awaits a retest before the results, and a tube past the rack never does" {
+  with_server(() => {
+    ann = sign_up("ann")
+    run = new_run(ann, ready_design(ann, 9, 1, 3), 5)
+    expect send_retests(ann, run, "S1-").status() == 409
+    expect outline(post_wells(ann, run, "?????")) == "awaiting_retests +[] -[] ?[S1,S2,S3,S4,S5]"
+    expect send_retests(ann, run, "S6-").status() == 400
+  })
+}
+
+test "a well stays contradicted once its samples' retests are all negative" {
+  with_server(() => {
+    ann = sign_up("ann")
+    run = new_run(ann, ready_design(ann, 9, 1, 3), 9)
+    expect outline(post_wells(ann, run, "-+----"))
+      == "awaiting_retests +[] -[S1,S3,S4,S6,S7,S9] ?[S2,S5,S8]"
+    retested = send_retests(ann, run, "S2- S5- S8-")
+    expect outline(retested) == "complete +[] -[S1,S2,S3,S4,S5,S6,S7,S8,S9] ?[]"
+    expect retested.json_at("contradicted_wells") == `[{"plate":1,"well":"A2"}]`
+  })
+}
+
+test "each of a run's posts can be repeated until the run is deleted" {
+  with_server(() => {
+    ann = sign_up("ann")
+    id = ready_design(ann, 9, 1, 3)
+    senders = ["a", "b", "c"].map(key => ann.with_header("idempotency-key", key))
+    run = new_run(senders[0], id, 1)
+    expect post_wells(senders[1], run, "?..?").status() == 200
+    expect send_retests(senders[2], run, "S1?").status() == 200  // This one changes nothing.
+    complete = send_retests(ann, run, "S1+")
+
+    is_deleted = each(false, true)
+    if is_deleted { expect ann.delete(run).status() == 204 }
+    repeats = [
+      start_run(senders[0], id, ["S1"]),
+      post_wells(senders[1], run, "?..?"),
+      send_retests(senders[2], run, "S1?"),
+    ]
+    expect repeats.map(reply => reply.status())
+      == if is_deleted { [404, 404, 404] } else { [201, 200, 200] }
+    expect is_deleted or repeats.all(reply => reply.body == complete.body)
+  })
+}
+
+test "when retests race, each sample gets just one answer, and none is lost" {
+  with_server(() => {
+    ann = sign_up("ann")
+    run = run_with_retests(ann)
+    replies = simulate(only: [], () => {
+      tasks.map(["S1+", "S1-", "S2-", "S4-", "S5-"], retests => send_retests(ann, run, retests))
+    })
+
+    statuses = replies.map(reply => reply.status())
+    expect statuses == [200, 409, 200, 200, 200] or statuses == [409, 200, 200, 200, 200]
+    expect ann.get(run).text_at("status") == "complete"
+    expect ann.get(run).json_at("positive") == if statuses[0] == 200 { `["S1"]` } else { "[]" }
+  })
+}
+
+test "whatever fails, acknowledged retests are kept, and a retry gets its answer" {
+  with_server(() => {
+    ann = sign_up("ann")
+    run = run_with_retests(ann)
+    barcodes = ["S1", "S5"]
+    senders = barcodes.map(barcode => ann.with_header("idempotency-key", barcode))
+    replies =
+      simulate(() => tasks.map_index(2, at => send_retests(senders[at], run, "{barcodes[at]}+")))
+    for at, reply in replies {
+      if reply.end is :status(200) {
+        expect ann.get(run).json_at("positive").contains(barcodes[at])
+      }
+
+      expect send_retests(senders[at], run, "{barcodes[at]}+").status() == 200
+    }
+
+    expect outline(ann.get(run)) == "awaiting_retests +[S1,S5] -[S3,S6,S7,S8,S9] ?[S2,S4]"
+  })
+}
+
+test "another lab, or its key, can't post to a run" {
+  with_server(() => {
+    (ann, bo) = (sign_up("ann"), sign_up("bo"))
+    id = ready_design(ann, 9, 1, 3)
+    run = new_run(ann, id, 1)
+    stranger = each(bo, add_reader(bo).1)
+    expect post_wells(stranger, run, "?..?").status() == 404
+    expect post_wells(ann, run, "?..?").status() == 200
+    expect post_wells(stranger, run, "?..?").status() == 404
+    for retests in ["S1-", "S2-"] { expect send_retests(stranger, run, retests).status() == 404 }
+    expect outline(ann.get(run)) == "awaiting_retests +[] -[] ?[S1]"
   })
 }

@@ -99,23 +99,30 @@ pub fn add_run(edit state: State, viewer: Viewer, id: Str, run_id: Str, new: New
     )
   }
 
-  refuse_repeats(new.samples)
-  _ = plan.ready_design()  // This fails unless there's a design to pipette by.
+  _ = positions_of(new.samples)  // This fails if a barcode is repeated.
+  _ = plan.ready_design()        // This fails unless there's a design to pipette by.
   pending = List.filled(new.samples.size, Answer.pending)
   run = Run { name: new.name, barcodes: Frozen.of(new.samples), answers: pending }
   state.runs.insert(viewer.run_key(id, run_id), Private(viewer.lab(), run))
 }
 
-fn refuse_repeats(barcodes: [Barcode]) {
-  var seen = Set<Text>()
+// Returns where each barcode is in a request's `samples`, or fails if one is there twice.
+pub fn positions_of(barcodes: [Text]) -> Map<Text, Size> {
+  var positions = Map<Text, Size>()
   for at, barcode in barcodes {
-    if not seen.add(barcode) {
-      fail error.with_field(
-        error.bad_request("is given twice", code: "repeated_sample"),
-        "samples[{at}]",
-      )
+    if positions.has(barcode) {
+      fail about_sample(at, error.bad_request("is given twice", code: "repeated_sample"))
     }
+
+    positions[barcode] = at
   }
+
+  positions
+}
+
+// This names the sample by its position, which keeps its barcode out of the log.
+pub fn about_sample(at: Int, take refusal: error.Error) -> error.Error {
+  error.with_field(refusal, "samples[{at}]")
 }
 
 data Summary is Json { id: Text, name: Text, status: Progress, sample_count: Int }
