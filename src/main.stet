@@ -30,6 +30,7 @@ import server/saved_state
 import ./access
 import ./accounts
 import ./design { Needs }
+import ./export
 import ./pipetting
 import ./plans
 import ./privacy
@@ -59,6 +60,7 @@ fn add_routes(edit router: http.Router<Text>, searcher: queue.Searcher) {
   results.add_routes(edit router)
   runs.add_routes(edit router)
   run_results.add_routes(edit router)
+  export.add_routes(edit router)
   reader_keys.add_routes(edit router)
   queue.add_background_work(edit router, searcher)
   router.health("/healthz", () => true)

@@ -1,8 +1,8 @@
-// Tests of the whole server. The first four find each route by themselves.
+// Tests of the whole server. The first five find each route by themselves.
 import json
 import server/access_test { Customer }
 import server/request_search
-import server/scenarios { anonymous, becomes_true, day, stored_rows, wait }
+import server/scenarios { TestClient, anonymous, becomes_true, day, stored_rows, wait }
 import server/two_worlds
 import ./helpers {
   add_reader, ask_for_design, log_in, pipette, send_retests, post_wells, read_plates, ready_design,
@@ -22,10 +22,6 @@ fn set_up_lab(name: Str) -> Customer {
   ((_, reader), (spare_key_id, spare_reader)) = (add_reader(owner), add_reader(owner))
   _ = reader.post("/designs/{id}/results", results)
   _ = owner.post("/designs/{id}/results", results.replace("positive", "inconclusive"))
-  started = start_run(owner, id, ["{name}-1", "{name}-2", "{name}-3"], name)
-  run = "/designs/{id}/runs/{started.text_at("id")}"
-  _ = post_wells(reader, run, "-??+")
-  for mark in ["?", "-"] { _ = send_retests(reader, run, "{name}-2{mark}") }
   Customer {
     people: [owner, reader],
     refused: [(reader, "/* except {posts.join(" ")} /join /login /healthz")],
@@ -36,15 +32,32 @@ fn set_up_lab(name: Str) -> Customer {
   }
 }
 
+// Returns the path of a run whose third sample is still to retest.
+fn add_run(lab: TestClient, id: Str) -> Text {
+  started = start_run(lab, id, List.filled_by(3, at => "{lab.name}-{at + 1}"), lab.name)
+  run = "/designs/{id}/runs/{started.text_at("id")}"
+  _ = post_wells(lab, run, "-??+")
+  for mark in ["?", "-"] { _ = send_retests(lab, run, "{lab.name}-2{mark}") }
+  run
+}
+
+// `two_worlds` tries every combination of a scene's ids in each path, and can't hold the replies
+// for labs that have this much. So its scenes have either batches and keys, or runs.
+fn set_up_lab_with_run(name: Str) -> Customer {
+  lab = set_up_lab(name)
+  _ = add_run(lab.people[0], lab.people[0].get("/designs").text_at("designs.0.id"))
+  lab
+}
+
 test "each route keeps labs apart" {
   set_time_limit(5m)
-  access_test.run(with_server, set_up_lab)
+  access_test.run(with_server, set_up_lab_with_run)
 }
 
 // This sends thousands of generated requests, and fails if one breaks a rule in state.stet, causes
 // a panic or gets a 500.
 test "no sequence of requests breaks a rule" (seed: request_search.Seed) {
-  request_search.run(with_server, seed, set_up_lab)
+  request_search.run(with_server, seed, set_up_lab_with_run)
 }
 
 // This runs in two worlds, and Ann asks for her design in only one. Then Bo and a guest try every
@@ -75,6 +88,19 @@ test "nobody else can tell that Ann posted results" {
   })
 }
 
+test "nobody else can tell that Ann posted a retest" {
+  set_time_limit(5m)
+  two_worlds.run(with_server, worlds => {
+    (ann, bo) = (sign_up("ann"), sign_up("bo"))
+    (run, _) = (add_run(ann, ready_design(ann, 9, 1, 3)), add_run(bo, ready_design(bo, 9, 1, 3)))
+    _ = worlds.secretly(
+      owner: ann,
+      outsiders: [bo, anonymous()],
+      () => send_retests(ann, run, "ann-3+"),
+    )
+  })
+}
+
 test "an old session needs the password to delete the account" {
   with_server(() => {
     ann = sign_up("ann")
@@ -86,7 +112,7 @@ test "an old session needs the password to delete the account" {
 
 test "a lab that leaves takes its designs, results, runs and keys with it" {
   with_server(() => {
-    (ann, bo) = (set_up_lab("ann").people, set_up_lab("bo").people)
+    (ann, bo) = (set_up_lab_with_run("ann").people, set_up_lab_with_run("bo").people)
     path = "/designs/{ann[0].get("/designs").text_at("designs.0.id")}/results"
     expect ann[0].delete("/me").status() == 204
     expect becomes_true(1m, () => stored_rows("plans").size == 1)

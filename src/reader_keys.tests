@@ -1,6 +1,7 @@
 import server/scenarios
 import ./helpers {
-  add_reader, ask_for_design, pipette, read_plates, ready_design, sign_up, with_server,
+  add_reader, ask_for_design, new_run, pipette, read_plates, ready_design, sign_up, start_run,
+  with_server,
 }
 
 with scenarios
@@ -30,6 +31,12 @@ test "a key can do nothing else, and nothing for another lab" {
       expect reader.get(path).status() == 401
     }
 
+    run = new_run(ann, id, 9)
+    for path in ["/designs/{id}/runs", run, "{run}/plates/1/sheet.csv", "{run}/answers.csv"] {
+      expect reader.get(path).status() == 401
+    }
+
+    expect start_run(reader, id, ["S1"]).status() == 401 and reader.delete(run).status() == 401
     expect ask_for_design(reader, 9, 1, 3).status() == 401
     expect reader.delete("/designs/{id}").status() == 401
 

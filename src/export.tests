@@ -1,0 +1,55 @@
+import server/scenarios { TestClient }
+import ./helpers {
+  new_run, post_wells, ready_design, send_retests, sign_up, start_run, with_server,
+}
+
+with scenarios
+
+// Returns the lines under the heading, with spaces between them.
+fn exported(lab: TestClient, run: Str) -> Text {
+  file = lab.get("{run}/answers.csv")
+  expect file.header("content-type") == "text/csv; charset=utf-8"
+  expect file.body.starts_with("sample,answer,basis\r\n")
+  file.body.lines()[1..].join(" ")
+}
+
+test "samples are pending, and then answered by their pools" {
+  with_server(() => {
+    ann = sign_up("ann")
+    run = new_run(ann, ready_design(ann, 9, 1, 3), 9)
+    expect exported(ann, run).starts_with("S1,pending, S2,pending, ")
+    _ = post_wells(ann, run, "-+--+-")
+    expect exported(ann, run).contains(" S4,negative,pools S5,positive,pools S6,negative,pools ")
+  })
+}
+
+test "a retest is the basis of its sample's answer, once it's conclusive" {
+  with_server(() => {
+    ann = sign_up("ann")
+    run = new_run(ann, ready_design(ann, 9, 1, 3), 9)
+    _ = post_wells(ann, run, "++-++-")
+    _ = send_retests(ann, run, "S1+ S2- S4?")
+    expect send_retests(ann, run, "S4- S3+").status() == 409
+    answered = "S1,positive,retest S2,negative,retest S3,negative,pools"
+    expect exported(ann, run).starts_with("{answered} S4,retest, S5,retest, ")
+
+    _ = send_retests(ann, run, "S5+ S4-")
+    expect exported(ann, run).starts_with("{answered} S4,negative,retest S5,positive,retest ")
+  })
+}
+
+test "barcodes are exported just as they were given, in the order of their tubes" {
+  with_server(() => {
+    ann = sign_up("ann")
+    id = ready_design(ann, 9, 1, 3)
+    run = "/designs/{id}/runs/{start_run(ann, id, ["s1", "S1", "007"]).text_at("id")}"
+    expect exported(ann, run) == "s1,pending, S1,pending, 007,pending,"
+
+    _ = post_wells(ann, run, "????")
+    _ = send_retests(ann, run, "007+ s1-")
+    expect exported(ann, run) == "s1,negative,retest S1,retest, 007,positive,retest"
+
+    expect ann.delete("/designs/{id}").status() == 204
+    expect ann.get(run).status() == 404 and ann.get("{run}/answers.csv").status() == 404
+  })
+}
