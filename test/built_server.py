@@ -3,6 +3,7 @@
 A script is run in an empty folder, with the program's path in PROGRAM and its address in URL.
 """
 import contextlib
+import csv
 import json
 import os
 import subprocess
@@ -19,7 +20,7 @@ STOPPED = (500, 503, 507)
 
 @contextlib.contextmanager
 def running(**settings):
-    """Starts a server with no data, and gives its process."""
+    """Starts a server with no data unless DATA is set, and gives its process."""
     with tempfile.TemporaryDirectory(dir=".") as data:
         env = os.environ | {"DATA": data} | settings
         server = subprocess.Popen([os.environ["PROGRAM"]], stdout=subprocess.PIPE, env=env)
@@ -54,6 +55,17 @@ def call(*request, **options):
     return reply
 
 
+def download(path, token):
+    """Returns the rows of a CSV file."""
+    request = urllib.request.Request(os.environ["URL"].rstrip("/") + path, None, {"authorization": f"Bearer {token}"})
+    with urllib.request.urlopen(request, timeout=60) as reply:
+        return list(csv.DictReader(reply.read().decode().splitlines()))
+
+
+def longest_barcodes(count):
+    return [f"S{number:039}" for number in range(count)]
+
+
 def becomes_true(seconds, test):
     deadline = time.monotonic() + seconds
     while not test():
@@ -67,12 +79,12 @@ def sign_up(name):
     return call("POST", "/join", body={"name": name, "password": PASSWORD})["token"]
 
 
-def ask(lab, tubes, max_positives):
-    needs = {"tubes": tubes, "max_positives": max_positives, "max_pool_size": tubes}
+def ask(lab, tubes, max_positives, max_pool_size=None):
+    needs = {"tubes": tubes, "max_positives": max_positives, "max_pool_size": max_pool_size or tubes}
     return "/designs/" + call("POST", "/designs", lab, needs)["id"]
 
 
-def ready_design(lab, tubes, max_positives):
-    path = ask(lab, tubes, max_positives)
+def ready_design(lab, tubes, max_positives, max_pool_size=None):
+    path = ask(lab, tubes, max_positives, max_pool_size)
     assert becomes_true(20, lambda: call("GET", path, lab)["status"] == "ready"), "no design came"
     return path
