@@ -88,6 +88,21 @@ fn start(caller: SignedIn<Text>, request: Request, id: Str, new: NewRun) -> Resp
 }
 
 pub fn add_run(edit state: State, viewer: Viewer, id: Str, run_id: Str, new: NewRun) {
+  // A run is started just when its barcodes differ, and fit one of the lab's finished designs.
+  claim succeeds
+    == (access.own_plan(old state, viewer, id) is some(plan)
+      and plan.status is :ready(_)
+      and 1 <= new.samples.size <= plan.needs.tubes
+      and are_distinct(new.samples))
+
+  // It has those barcodes in that order, and no answers yet.
+  claim if succeeds {
+    access.own_run(state, viewer, id, run_id) is some(run)
+      and run.barcodes.value == new.samples
+      and run.pooled is none
+      and every answer in run.answers { answer is :pending }
+  }
+
   plan = access.plan(state, viewer, id)
   if not 1 <= new.samples.size <= plan.needs.tubes {
     fail error.with_field(
@@ -106,10 +121,25 @@ pub fn add_run(edit state: State, viewer: Viewer, id: Str, run_id: Str, new: New
   state.runs.insert(viewer.run_key(id, run_id), Private(viewer.lab(), run))
 }
 
+pub spec fn are_distinct(barcodes: [Text]) -> Bool {
+  every j in 0..barcodes.size {
+    every i in 0..j { barcodes[i] != barcodes[j] }
+  }
+}
+
 // Returns where each barcode is in a request's `samples`, or fails if one is there twice.
 pub fn positions_of(barcodes: [Text]) -> Map<Text, Size> {
+  claim succeeds == are_distinct(barcodes)
+  claim if succeeds {
+    (every at, barcode in barcodes { result.get(barcode) == some(at) })
+      and every barcode, at in result { at < barcodes.size and barcodes[at] == barcode }
+  }
+
   var positions = Map<Text, Size>()
   for at, barcode in barcodes {
+    invariant every i in 0..at { positions.get(barcodes[i]) == some(i) }
+    invariant every seen, i in positions { i < at and barcodes[i] == seen }
+
     if positions.has(barcode) {
       fail about_sample(at, error.bad_request("is given twice", code: "repeated_sample"))
     }

@@ -85,7 +85,7 @@ pub data Run {
 pub fn Run.sample_count(self) -> Size { @barcodes.value.size }
 
 fn Run.fits(self, plan: Plan) -> Bool {
-  plan.status is :ready(layout) and 1 <= @sample_count() <= layout.tubes
+  plan.status is :ready(_) and 1 <= @sample_count() <= plan.needs.tubes
 }
 
 // Whether each sample is still in its tube, and each that was called still has that answer.
@@ -296,7 +296,10 @@ pub State is saved_state.Stored {
       new_plan is not none or runs.count_under(key) == 0
     })
 
-    runs_fit = runs.all_changes(before.runs, ((owner, id, _), _, new_row) => {
+    // A run that fits goes on fitting, since neither its barcodes nor its plan can change.
+    runs_fit = runs.all_changes(before.runs, ((owner, id, _), old_row, new_row) => {
+      if old_row is not none { return true }
+
       now = new_row else return true
       plan_row = plans.get((owner, id)) else return false
       plan_row.read(reader) is some(plan) and now.read(reader) is some(run) and run.fits(plan)
