@@ -1,6 +1,6 @@
 // The answer that each sample of a run has so far, and how it comes by one.
 import ./decoding { Decoded, Reading, Verdict }
-import ./design { Design }
+import ./design { Design, Tube }
 
 // What a sample was called by.
 pub type Basis = pools | retest
@@ -29,6 +29,7 @@ pub fn from_pools(
   max_positives: Int,
 ) -> List<Answer> {
   require readings.size == rack.pools.size, decoded.verdicts.size == rack.tubes
+  claim are_from_pools(result, rack, readings, decoded, max_positives)
 
   are_too_many = decoded.verdicts.count(verdict => verdict is :positive) > max_positives
   is_positive_single = List.filled_by(readings.size, number => {
@@ -41,6 +42,36 @@ pub fn from_pools(
     :negative => Answer.negative(:pools)
     :positive | :retest => Answer.retest
   })
+}
+
+// Whether these are the verdicts as answers, except for the positives that have to be retested.
+pub spec fn are_from_pools(
+  given: [Answer],
+  rack: Design,
+  readings: [Reading],
+  decoded: Decoded,
+  max_positives: Int,
+) -> Bool {
+  given.size == rack.tubes and decoded.verdicts.size == rack.tubes and every tube: Tube {
+    if tube < rack.tubes {
+      match decoded.verdicts[tube] {
+        :negative => given[tube] is :negative(:pools)
+        :retest => given[tube] is :retest
+        :positive => if decoded.verdicts.count(verdict => verdict is :positive) > max_positives
+            and not is_alone_in_a_positive_pool(tube, rack, readings) {
+          given[tube] is :retest
+        } else {
+          given[tube] is :positive(:pools)
+        }
+      }
+    }
+  }
+}
+
+spec fn is_alone_in_a_positive_pool(tube: Tube, rack: Design, readings: [Reading]) -> Bool {
+  any number, pool in rack.pools {
+    readings.get(number) is some(:positive) and pool.size == 1 and pool.has(tube)
+  }
 }
 
 // Returns the answer of a sample that was tested by itself.

@@ -133,6 +133,12 @@ pub spec fn are_truthful(readings: [Reading], pools: [Pool], infected: [Tube]) -
   }
 }
 
+// Whether no pool that has tubes is inconclusive.
+pub spec fn are_all_read(readings: [Reading], pools: [Pool]) -> Bool {
+  readings.size == pools.size
+    and every number, pool in pools { pool.is_empty() or readings[number] is not :inconclusive }
+}
+
 // These hold of what `decode` returns, and of every saved batch.
 
 // Whatever the readings, a tube is called negative only if one of its pools tested negative.
@@ -218,5 +224,23 @@ pub proof fn few_positives_decode_exactly(
   claim decoded.verdicts[tube]
     == if infected.has(tube) { Verdict.positive } else { Verdict.negative }
 
-  verdict_is_exact(needs, layout, readings, infected, tube)
+  verdict_is_exact(needs.max_positives, layout, readings, infected, tube)
+}
+
+// So does what's left of that design for a short rack, though some of its pools are empty.
+pub proof fn a_rack_decodes_exactly(
+  d: Int,
+  decoded: Decoded,
+  rack: Design,
+  readings: [Reading],
+  infected: List<Tube>,
+  tube: Tube,
+) {
+  require design.is_disjunct(rack.pools, rack.tubes, d), tube < rack.tubes, infected.size <= d
+  require is_decoding(decoded, rack, readings)
+  require are_truthful(readings, rack.pools, infected), are_all_read(readings, rack.pools)
+  claim decoded.verdicts[tube]
+    == if infected.has(tube) { Verdict.positive } else { Verdict.negative }
+
+  verdict_is_exact(d, rack, readings, infected, tube)
 }

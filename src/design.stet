@@ -28,7 +28,20 @@ pub Design is Equal
 // Returns the design for a rack that has only the first `count` tubes. Each pool keeps its number,
 // and so its well, even if it's left empty.
 pub fn Design.for_rack(self, count: TubeCount) -> Design {
+  claim is_rack_of(result, self, count)
+
   Design { tubes: count, pools: @pools.map(pool => pool.filter(tube => tube < count)) }
+}
+
+// Whether each of `rack`'s pools has just those of the same pool's tubes that are under `count`.
+pub spec fn is_rack_of(rack: Design, layout: Design, count: Int) -> Bool {
+  rack.tubes == count
+    and rack.pools.size == layout.pools.size
+    and every number, pool in rack.pools {
+      every tube: Tube {
+        pool.count_of(tube) == if tube < count { layout.pools[number].count_of(tube) } else { 0 }
+      }
+    }
 }
 
 // Whether every pool of `tube` also holds one of `others`.

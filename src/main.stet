@@ -38,6 +38,7 @@ import ./queue
 import ./reader_keys
 import ./results
 import ./run_results
+import ./run_screening
 import ./runs
 import ./screening
 import ./search { Found }

@@ -7,9 +7,10 @@ import server/verbs { Verbs }
 import ./access { Viewer }
 import ./answers { Answer }
 import ./decoding { Reading }
+import ./design { Design }
 import ./results { WellResult }
 import ./runs { Report }
-import ./state { database, Pooled, Run, State }
+import ./state { are_backed_by, database, Plan, Pooled, Run, State }
 
 pub fn add_routes(edit router: http.Router<Text>) {
   // The largest run has 10,000 wells or retests. "_" is a session, and "key" is a plate reader's
@@ -41,19 +42,64 @@ fn post_results(
   runs.saved_report(database.state(), access.viewer_for(caller), id, run_id)
 }
 
+// Whether the run's results and answers are what these wells come to, by the design for its rack.
+pub spec fn is_run_of(run: Run, wells: [WellResult], rack: Design, plan: Plan) -> Bool {
+  run.pooled is some(pooled)
+    and results.lists_each_well_once(wells, rack.pools, plan.plate_size)
+    and results.are_readings_of(pooled.readings, wells, rack.pools, plan.plate_size)
+    and decoding.is_decoding(pooled.decoded, rack, pooled.readings)
+    and answers.are_from_pools(
+      run.answers, rack, pooled.readings, pooled.decoded, plan.needs.max_positives,
+    )
+}
+
 pub fn add_results(edit state: State, viewer: Viewer, id: Str, run_id: Str, new: NewResults) {
+  // Results are accepted just when they're the run's first, and have each well that it uses.
+  claim succeeds
+    == (access.own_plan(old state, viewer, id) is some(plan)
+      and plan.status is :ready(layout)
+      and access.own_run(old state, viewer, id, run_id) is some(run)
+      and run.pooled is none
+      and results.lists_each_well_once(
+        new.wells,
+        layout.for_rack(run.sample_count()).pools,
+        plan.plate_size,
+      ))
+
+  // What's saved is what was posted.
+  claim if succeeds {
+    access.own_plan(state, viewer, id) is some(plan)
+      and plan.status is :ready(layout)
+      and access.own_run(state, viewer, id, run_id) is some(run)
+      and is_run_of(run, new.wells, layout.for_rack(run.sample_count()), plan)
+  }
+
+  claim state.runs.differs_only_at((old state).runs, viewer.run_key(id, run_id))
+
   (plan, run) = (access.plan(state, viewer, id), access.run(state, viewer, id, run_id))
   if run.pooled is not none {
     fail error.conflict("The run already has its results.", code: "has_results")
   }
 
-  rack = plan.ready_design().for_rack(run.sample_count())
-  readings = results.readings_by_pool(new.wells, rack.pools, plan.plate_size)
+  changed = with_results(run, new.wells, plan.ready_design(), plan)
+  state.runs.put(viewer.run_key(id, run_id), Private(viewer.lab(), changed))
+}
+
+fn with_results(run: Run, wells: [WellResult], layout: Design, plan: Plan) -> Run {
+  spec for_rack = layout.for_rack(run.sample_count())
+  claim succeeds == results.lists_each_well_once(wells, for_rack.pools, plan.plate_size)
+  claim if succeeds {
+    result.barcodes == run.barcodes
+      and is_run_of(result, wells, for_rack, plan)
+      and result.pooled is some(pooled)
+      and are_backed_by(result.answers, pooled, layout)
+  }
+
+  rack = layout.for_rack(run.sample_count())
+  readings = results.readings_by_pool(wells, rack.pools, plan.plate_size)
   decoded = decoding.decode(rack, readings)
   first_answers = answers.from_pools(rack, readings, decoded, plan.needs.max_positives)
-
-  changed = Run { ..run, answers: first_answers, pooled: Pooled { readings, decoded } }
-  state.runs.put(viewer.run_key(id, run_id), Private(viewer.lab(), changed))
+  Run { ..run, answers: first_answers, pooled: Pooled { readings, decoded } }
 }
 
 fn post_retests(

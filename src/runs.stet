@@ -50,7 +50,26 @@ fn progress_of(run: Run) -> Progress {
   }
 }
 
+spec fn has_verdict(answer: Answer, verdict: Verdict) -> Bool {
+  match verdict {
+    :positive => answer is :positive(_)
+    :negative => answer is :negative(_)
+    :retest => answer is :retest
+  }
+}
+
+// Whether `listed` has the barcodes of the samples that got this verdict, and no others.
+spec fn lists_barcodes(listed: [Text], verdict: Verdict, run: Run) -> Bool {
+  every named: Text {
+    listed.has(named) == any tube, barcode in run.barcodes.value {
+      barcode == named and has_verdict(run.answers[tube], verdict)
+    }
+  }
+}
+
 fn barcodes_called(verdict: Verdict, run: Run) -> List<Text> {
+  claim lists_barcodes(result, verdict, run)
+
   var barcodes = List<Text>()
   for tube, answer in run.answers {
     if answer.verdict() == verdict { barcodes.push(run.barcodes.value[tube]) }
@@ -60,6 +79,18 @@ fn barcodes_called(verdict: Verdict, run: Run) -> List<Text> {
 }
 
 pub fn report(id: Str, run: Run, size: PlateSize) -> Report {
+  claim result.id == id and result.name == run.name and result.sample_count == run.answers.size
+  claim lists_barcodes(result.positive, :positive, run)
+  claim lists_barcodes(result.negative, :negative, run)
+  claim lists_barcodes(result.retest, :retest, run)
+  claim (result.status is :awaiting_results) == (run.pooled is none)
+  claim (result.status is :awaiting_retests) == run.answers.has(:retest)
+  claim if run.pooled is some(pooled) {
+    results.lists_contradicted(result.contradicted_wells, pooled.decoded, size)
+  } else {
+    result.contradicted_wells.is_empty()
+  }
+
   Report {
     id,
     name: run.name,
@@ -184,6 +215,14 @@ fn show(caller: SignedIn<Text>, request: Request, id: Str, run_id: Str) -> Repor
 }
 
 pub fn saved_report(state: State, viewer: Viewer, id: Str, run_id: Str) -> Report {
+  // Each of a lab's runs has a report, which is made from what was saved.
+  claim if access.own_plan(state, viewer, id) is some(plan)
+      and access.own_run(state, viewer, id, run_id) is some(run) {
+    succeeds and result == report(run_id, run, plan.plate_size)
+  } else {
+    fails
+  }
+
   plan = access.plan(state, viewer, id)
   report(run_id, access.run(state, viewer, id, run_id), plan.plate_size)
 }

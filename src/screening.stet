@@ -8,7 +8,7 @@ import ./results { WellResult }
 import ./state { Batch, Plan }
 
 // Whether each well is positive if its pool has one of `infected`, and otherwise negative.
-spec fn are_read_right(
+pub spec fn are_read_right(
   wells: [WellResult],
   layout: Design,
   size: PlateSize,

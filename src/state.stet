@@ -162,8 +162,36 @@ spec fn State.are_batches_right(self) -> Bool {
   }
 }
 
+spec fn State.run_at(self, key: RunKey) -> Run? {
+  stored = try @runs.row(key)
+  stored.read(private_rows.read_as(stored.owner))
+}
+
+// Whether every run fits its plan, has an answer for each sample once it has results, and has a
+// negative well for each sample that its pools are said to have cleared.
+spec fn State.are_runs_right(self) -> Bool {
+  every key: RunKey {
+    if @run_at(key) is some(run) {
+      @plan_at((key.0, key.1)) is some(plan)
+        and plan.status is :ready(layout)
+        and 1 <= run.answers.size <= plan.needs.tubes
+        and if run.pooled is some(pooled) { are_backed_by(run.answers, pooled, layout) }
+    }
+  }
+}
+
+pub spec fn are_backed_by(given: [Answer], pooled: Pooled, layout: Design) -> Bool {
+  not given.has(:pending) and every tube: design.Tube {
+    if given.get(tube) is some(:negative(:pools)) {
+      any number, pool in layout.pools {
+        pool.has(tube) and pooled.readings.get(number) is some(:negative)
+      }
+    }
+  }
+}
+
 pub proof fn a_new_state_is_right() {
-  claim State {}.are_designs_right() and State {}.are_batches_right()
+  claim State {}.are_designs_right() and State {}.are_batches_right() and State {}.are_runs_right()
 }
 
 // Removes as many of a plan's batches and runs as one change may, and the plan along with the last
@@ -348,6 +376,7 @@ pub State is saved_state.Stored {
     if not tx.skips_proof {
       proved require if before.are_designs_right() { after.are_designs_right() }
       proved require if before.are_batches_right() { after.are_batches_right() }
+      proved require if before.are_runs_right() { after.are_runs_right() }
     }
   }
 }

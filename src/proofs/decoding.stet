@@ -36,21 +36,20 @@ spec fn verdict_of(pools: [Pool], readings: [Reading], tube: Tube) -> Verdict {
 }
 
 proof fn verdict_is_exact(
-  needs: Needs,
+  d: Int,
   layout: Design,
   readings: [Reading],
   infected: List<Tube>,
   tube: Tube,
 ) {
-  require design.is_disjunct(layout.pools, needs.tubes, needs.max_positives)
-  require layout.tubes == needs.tubes, tube < needs.tubes, infected.size <= needs.max_positives
-  require are_truthful(readings, layout.pools, infected), not readings.has(:inconclusive)
+  require design.is_disjunct(layout.pools, layout.tubes, d), tube < layout.tubes, infected.size <= d
+  require are_truthful(readings, layout.pools, infected), are_all_read(readings, layout.pools)
   claim verdict_of(layout.pools, readings, tube)
     == if infected.has(tube) { Verdict.positive } else { Verdict.negative }
 
   // The positives don't cover any other tube, so that has a negative pool.
   prove every other: Tube {
-    if other < needs.tubes and not infected.has(other) {
+    if other < layout.tubes and not infected.has(other) {
       is_negative(layout.pools, readings, other)
     }
   }
