@@ -58,6 +58,28 @@ fn download_for_run(
 }
 
 pub fn run_sheet_reply(state: State, viewer: Viewer, id: Str, run_id: Str, plate: Int) -> Response {
+  // Each of the design's plates has a sheet in a run, which is made from the design for its rack.
+  claim if access.own_plan(state, viewer, id) is some(plan)
+      and plan.status is :ready(layout)
+      and access.own_run(state, viewer, id, run_id) is some(run)
+      and 1 <= plate <= plates.plate_count(layout.pools.size, plan.plate_size) {
+    succeeds
+      and identical(
+        result,
+        sheets.download(
+          run_file_name(run_id, plate),
+          run_sheet_for(
+            layout.for_rack(run.sample_count()),
+            run.barcodes.value,
+            plan.plate_size,
+            plate,
+          ),
+        ),
+      )
+  } else {
+    fails
+  }
+
   (plan, run) = (access.plan(state, viewer, id), access.run(state, viewer, id, run_id))
   rack = plan.ready_design().for_rack(run.sample_count())
   refuse_unknown_plate(rack, plan.plate_size, plate)
@@ -128,15 +150,43 @@ fn sheet_for(layout: Design, size: PlateSize, plate: Int) -> csv.Writer {
   sheet
 }
 
+spec fn run_line_for(transfer: Transfer, barcodes: [Barcode], size: PlateSize) -> [u8] {
+  barcode = barcodes.get(transfer.tube) else return []
+  barcode.bytes + [','] + line_for(transfer, size)
+}
+
 fn run_sheet_for(rack: Design, barcodes: [Barcode], size: PlateSize, plate: Int) -> csv.Writer {
   require barcodes.size == rack.tubes
+  claim result.pending_text()
+    == "sample,tube,plate,well\r\n".bytes + transfers_for(rack, size, plate)
+      .flat_map(transfer => run_line_for(transfer, barcodes, size))
 
   var sheet = csv.Writer.for_programs(',')
   sheet.write_row(["sample", "tube", "plate", "well"])
-  for Transfer { tube, pool } in transfers_for(rack, size, plate) {
-    named = plates.well_of(pool, size)
-    sheet.write_row([barcodes[tube], "{tube + 1}", "{named.plate}", named.well])
+  transfers = transfers_for(rack, size, plate)
+  for done, transfer in transfers {
+    invariant is_plain(sheet)
+      and sheet.pending_text()
+        == "sample,tube,plate,well\r\n".bytes
+          + transfers[..done].flat_map(earlier => run_line_for(earlier, barcodes, size))
+
+    add_run_line(edit sheet, barcodes[transfer.tube], transfer, size)
   }
 
   sheet
+}
+
+fn add_run_line(edit sheet: csv.Writer, barcode: Barcode, transfer: Transfer, size: PlateSize) {
+  proved require is_plain(sheet)
+  claim is_plain(sheet)
+    and sheet.pending_text()
+      == (old sheet).pending_text() + barcode.bytes + [','] + line_for(transfer, size)
+
+  named = plates.well_of(transfer.pool, size)
+  sheet.write_row([barcode, "{transfer.tube + 1}", "{named.plate}", named.well])
+}
+
+// Whether `sheet` writes cells as they are, between commas, and ends each line with CR LF.
+pub spec fn is_plain(sheet: csv.Writer) -> Bool {
+  not sheet.escapes_formulas() and sheet.separator_byte() == ',' and sheet.row_ending() is :crlf
 }

@@ -1,17 +1,20 @@
-// Proves that what a lab is sent doesn't depend on any other lab's designs or results. Nothing
-// calls this code.
+// Proves that what a lab is sent doesn't depend on any other lab's designs, results or runs.
+// Nothing calls this code.
 //
-// A proof can't compare two walks of a table, so the two lists are left to main.tests.
+// A proof can't compare two walks of a table, so the lists are left to main.tests.
 import error
 import server/http { Response }
 import server/private_rows { Private }
 import ./access { Viewer }
+import ./export
 import ./pipetting
 import ./plans
 import ./results { NewResults }
-import ./state { Batch, BatchKey, Plan, PlanKey, State }
+import ./run_results
+import ./runs
+import ./state { Batch, BatchKey, Plan, PlanKey, Run, RunKey, State }
 
-// Each request for one design or batch, with its parameters. Add a case for each new one.
+// Each request for one design, batch or run, with its parameters. Add a case for each new one.
 pub type Asked =
   | show_design(id: Text)
   | delete_design(id: Text)
@@ -19,11 +22,19 @@ pub type Asked =
   | post_results(id: Text, batch_id: Text, now: Moment, new: NewResults)
   | show_results(id: Text, batch_id: Text)
   | delete_results(id: Text, batch_id: Text)
+  | start_run(id: Text, run_id: Text, new: runs.NewRun)
+  | show_run(id: Text, run_id: Text)
+  | delete_run(id: Text, run_id: Text)
+  | run_sheet(id: Text, run_id: Text, plate: Int)
+  | post_run_results(id: Text, run_id: Text, new: run_results.NewResults)
+  | post_retests(id: Text, run_id: Text, new: run_results.NewRetests)
+  | answers(id: Text, run_id: Text)
 
 type Outcome =
   | summary(plans.Summary)
   | sheet(Response)
   | report(results.Report)
+  | run(runs.Report)
   | deleted
   | refused(error.Error)
 
@@ -44,6 +55,26 @@ fn reply_to(edit state: State, viewer: Viewer, asked: Asked) -> Outcome {
       results.delete_batch(edit state, viewer, id, batch_id)
       :deleted
     }
+    :start_run(id, run_id, new) => {
+      runs.add_run(edit state, viewer, id, run_id, new)
+      :run(runs.saved_report(state, viewer, id, run_id))
+    }
+    :show_run(id, run_id) => :run(runs.saved_report(state, viewer, id, run_id))
+    :delete_run(id, run_id) => {
+      runs.delete_run(edit state, viewer, id, run_id)
+      :deleted
+    }
+    :run_sheet(id, run_id, plate) =>
+      :sheet(pipetting.run_sheet_reply(state, viewer, id, run_id, plate))
+    :post_run_results(id, run_id, new) => {
+      run_results.add_results(edit state, viewer, id, run_id, new)
+      :run(runs.saved_report(state, viewer, id, run_id))
+    }
+    :post_retests(id, run_id, new) => {
+      run_results.add_retests(edit state, viewer, id, run_id, new)
+      :run(runs.saved_report(state, viewer, id, run_id))
+    }
+    :answers(id, run_id) => :sheet(export.answers_reply(state, viewer, id, run_id))
   }
 }
 
@@ -85,6 +116,23 @@ pub fn other_labs_results_change_no_reply(
 
   before = outcome_of(state, viewer, asked)
   if row is some(stored) { state.batches.put(key, stored) } else { state.batches.remove(key) }
+  after = outcome_of(state, viewer, asked)
+  proof_only(identical(before, after))
+}
+
+pub fn other_labs_runs_change_no_reply(
+  edit state: State,
+  viewer: Viewer,
+  asked: Asked,
+  key: RunKey,
+  row: Private<Run>?,
+) -> ProofOnly<Bool> fails nothing {
+  claim result
+
+  if key.0 == viewer.lab() { return proof_only(true) }
+
+  before = outcome_of(state, viewer, asked)
+  if row is some(stored) { state.runs.put(key, stored) } else { state.runs.remove(key) }
   after = outcome_of(state, viewer, asked)
   proof_only(identical(before, after))
 }
