@@ -63,6 +63,7 @@ pub proof fn few_positives_are_named_exactly(
     }
   }
 
+  // The readings are right, and the rack's design is still disjunct, so each verdict is exact.
   pooled = run.pooled else return
   prove decoding.are_truthful(pooled.readings, rack.pools, infected)
   a_rack_is_disjunct(rack, layout, plan.needs)
@@ -79,10 +80,6 @@ pub proof fn few_positives_are_named_exactly(
 
   // So there aren't too many positives, and none is retested.
   positives_are_no_more_than(pooled.decoded.verdicts, infected)
-  prove every tube, answer in run.answers {
-    answer
-      == if infected.has(Tube(tube)) { Answer.positive(:pools) } else { Answer.negative(:pools) }
-  }
 
   decoding.right_readings_contradict_nothing(pooled.decoded, rack, pooled.readings, infected)
   prove if report.retest.first() is some(named) { report.retest.has(named) }

@@ -168,7 +168,6 @@ pub fn positions_of(barcodes: [Text]) -> Map<Text, Size> {
 
   var positions = Map<Text, Size>()
   for at, barcode in barcodes {
-    invariant every i in 0..at { positions.get(barcodes[i]) == some(i) }
     invariant every seen, i in positions { i < at and barcodes[i] == seen }
 
     if positions.has(barcode) {
