@@ -3,7 +3,8 @@
 An HTTP service that plans how a screening lab pools its tubes, and decodes the pools' results. A
 lab says how many tubes it has, the most positives to expect (d) and the most tubes that a pool may
 hold. The service searches for a design with few pools, gives a pipetting sheet for each plate, and
-turns the plate reader's results into positive tubes, negative tubes and tubes to retest.
+turns the plate reader's results into positive tubes, negative tubes and tubes to retest. A **run**
+follows one rack of barcoded samples, through its retests, until each has an answer.
 
 ## Running it
 
@@ -16,7 +17,7 @@ turns the plate reader's results into positive tubes, negative tubes and tubes t
 | `HOSTS` | | The names that it answers to |
 | `DATA` | data | The folder for its data |
 | `SEARCH_EFFORT` | 5000 | Millions of steps for each search. The default takes up to about 10 seconds |
-| `STET_MEMORY` | the machine's | Its memory limit. All data is in memory, and a lab that fills its quotas with the largest designs and results takes about 900 MB |
+| `STET_MEMORY` | the machine's | Its memory limit. All data is in memory, and a lab that fills its quotas with the largest designs and results takes about 900 MB, and with the largest runs about as much again |
 
 ## An example
 
@@ -43,6 +44,21 @@ Make a key for the plate reader's script, which posts the results with the reply
 
 The reply has `"positive":[5],"negative":[1,2,3,4,6,7,8,9],"retest":[],"contradicted_wells":[]`.
 
+To follow a rack by its barcodes, start a run, which may have fewer samples than the design has
+tubes. `RUN` is `127.0.0.1:8080/designs/$ID/runs/` and then the first reply's `id`:
+
+    curl 127.0.0.1:8080/designs/$ID/runs -H "Authorization: Bearer $TOKEN" \
+      --json '{"samples": ["S1", "S2"]}'
+    curl $RUN/plates/1/sheet.csv -H "Authorization: Bearer $TOKEN"
+    curl $RUN/results -H "Authorization: Bearer $KEY" --json '{"wells": [
+      {"well": "A1", "result": "negative"}, {"well": "A2", "result": "inconclusive"},
+      {"well": "A4", "result": "inconclusive"}]}'
+    curl $RUN/retests -H "Authorization: Bearer $KEY" \
+      --json '{"samples": [{"sample": "S2", "result": "positive"}]}'
+    curl $RUN/answers.csv -H "Authorization: Bearer $TOKEN"
+
+Under its heading, that file has `S1,negative,pools` and `S2,positive,retest`.
+
 ## Routes
 
 | Route | |
@@ -55,8 +71,16 @@ The reply has `"positive":[5],"negative":[1,2,3,4,6,7,8,9],"retest":[],"contradi
 | `POST /designs/:id/results` | Decodes and saves a batch. Takes an optional `name`, and `wells`: every well on the design's sheets, once, with its `plate` (1 if left out), its `well`, and a `result` of `positive`, `negative` or `inconclusive` |
 | `GET /designs/:id/results` | A page of batches, newest first. Takes `?limit=`, and `?from=` with the last page's `next` |
 | `GET /designs/:id/results/:batch_id` | A batch's report |
-| `DELETE /designs/:id`, `DELETE /designs/:id/results/:batch_id` | Delete a design **with all its results**, or one batch |
-| `POST /keys`, `GET /keys`, `DELETE /keys/:id` | Make, list and revoke readers' keys. A key is shown once, and can only post results |
+| `DELETE /designs/:id`, `DELETE /designs/:id/results/:batch_id` | Delete a design **with all its results and runs**, or one batch |
+| `POST /designs/:id/runs` | Starts a run. Takes an optional `name`, and `samples`: a barcode for each tube from 1, up to the design's number of tubes. A barcode is 1 to 40 ASCII letters, digits, `-`, `_` or `.`, and begins with a letter or a digit |
+| `GET /designs/:id/runs` | A page of runs, newest first. Takes `?limit=` and `?from=` |
+| `GET /designs/:id/runs/:run_id` | The run's `status`, which is `awaiting_results`, `awaiting_retests` or `complete`, its `sample_count` and `contradicted_wells`, and the barcodes that are `positive`, `negative` and to `retest` |
+| `GET /designs/:id/runs/:run_id/plates/:plate/sheet.csv` | One plate's sheet for the run's tubes alone, as `sample,tube,plate,well` |
+| `POST /designs/:id/runs/:run_id/results` | Takes `wells`: every well on the run's sheets, once. If more samples come out positive than `max_positives`, they're retested instead, except any that's alone in a positive well |
+| `POST /designs/:id/runs/:run_id/retests` | Takes `samples`, each with a `sample` that awaits a retest, and its `result` when tested by itself |
+| `GET /designs/:id/runs/:run_id/answers.csv` | Each sample's `answer`, which is `pending`, `retest`, `positive` or `negative`. The `basis` of the last two is `pools` or `retest` |
+| `DELETE /designs/:id/runs/:run_id` | Deletes a run |
+| `POST /keys`, `GET /keys`, `DELETE /keys/:id` | Make, list and revoke readers' keys. A key is shown once, and can only post results and retests |
 | `GET /healthz` | Whether the server is up |
 
 A write that's repeated with the same `Idempotency-Key` header is done once. An error is JSON, with
@@ -73,10 +97,14 @@ those of up to d other tubes, every tube is in a pool, and no pool is over the l
   numbers, nor the plate size, nor a finished design ever changes.
 - A saved batch belongs to a ready design, has the verdicts that its readings give by that design,
   and never changes.
-- A lab changes only its own designs and results.
+- A run belongs to a ready design, and has no more samples than that has tubes. Its barcodes never
+  change, nor do its results once they're posted.
+- Once a sample is called positive or negative, that answer and its basis never change.
+- A sample is negative by its pools only if the saved reading of a pool that holds it is negative.
+- A lab changes only its own designs, results and runs.
 
-**Proved of deletions:** deleting a design takes no other design, and no other design's results.
-Deleting a batch takes no other batch.
+**Proved of deletions:** deleting a design takes no other design, and no other design's results or
+runs. Deleting a batch takes no other batch, and deleting a run no other run.
 
 **Proved of sheets and reports:**
 - Each pool has a well of its own, on one of the design's plates. However a well's name is spelled,
@@ -93,25 +121,47 @@ Deleting a batch takes no other batch.
   reading is wrong. It may ask for retests.
 - Its contradicted wells are just the positive ones whose tubes are all in negative ones too. Their
   tubes are all retested, and right readings contradict no well.
-- What a lab is sent when it reads or deletes a design or a batch, downloads a sheet or posts
-  results doesn't depend on any other lab's designs or results, even if it's a refusal.
+
+**Proved of runs:**
+- A run is started if it has from one barcode up to a ready design's number of tubes, with none
+  repeated, and is otherwise refused. It has those barcodes in that order, all pending.
+- Its sheets have the design's lines for the run's tubes, each with its own barcode, and no others.
+- Results are accepted if they're the run's first, and give each well on its sheets once and no
+  others. They're decoded as a batch's are, as if the other tubes didn't exist. If there are more
+  than d positives, just those that aren't alone in a positive well are retested instead.
+- Results call a sample negative only if a well that its sheet put it in was posted as negative.
+- However short the rack, with at most d positives and every well read correctly, the run names
+  exactly those barcodes as positive and all the rest as negative, and is complete.
+- Retests are accepted if there's at least one, and each names a different sample that awaits one,
+  and otherwise refused. Each of those samples gets what its own retest says, and no other changes.
+- A run's lists and its export give each barcode the answer that's saved for it. It awaits retests
+  just when some sample needs one.
+
+**Proved of privacy:** what a lab is sent when it reads or deletes a design, a batch or a run, starts
+a run, downloads a sheet or an export, or posts results or retests doesn't depend on any other lab's
+designs, results or runs, even if it's a refusal.
 
 **Where the proofs stop.** They take the store's word for its tables. They don't look at rows that
-were saved by an earlier release, and nothing checks those again. The proofs of deletions, sheets
-and reports start from a request that has been read, and from the lab that it's said to come from,
-and end at a sheet's text or a report's fields. They leave out how long a reply takes, and a request
-that runs out of memory or disk.
+were saved by an earlier release, and nothing checks those again. The proofs of deletions, sheets,
+reports, runs and privacy start from a request that has been read, and from the lab that it's said
+to come from, and end at a file's text or a report's fields. They leave out how long a reply takes,
+and a request that runs out of memory or disk.
 
-**Checked on every change:** the limits of 200 designs and 10,000 batches, which may refuse a
-request that's otherwise right, and that no change removes more than one design and 250 batches.
+**Checked on every change:** the limits of 200 designs, 10,000 batches and 1,000 runs, which may
+refuse a request that's otherwise right, and that no change removes more than one design, 250
+batches and 50 runs.
 
 **Only tested:**
 - That the search finds a design, and how few pools it uses, which isn't always the fewest possible.
 - That labs take turns, that searches survive a crash, a full disk or a job that the queue drops,
   and that one which runs out of memory or panics is marked `failed` and doesn't hold up the next.
 - That a deletion finishes, even when memory is full, and stops the design's search.
-- That a post of results, or a repeat of it, is answered with the batch that it saved.
+- That a post of results, or a repeat of it, is answered with the batch that it saved, and a repeat
+  of a post about a run with that run as it now stands.
+- Which barcodes are well formed, that a run's lists have each of theirs once and in tube order, and
+  which status a refusal has.
 - Signing in, what a key may do, and that each route acts for the lab that called it.
 - Reading requests and writing JSON, that a design is saved with the numbers that were sent, and a
   design's `pool_count` and `plate_count`.
-- What the lists of designs, results and keys have, and that they give away nothing of another lab.
+- What the lists of designs, results, runs and keys have, and that they give away nothing of another
+  lab.

@@ -4,7 +4,11 @@
 // - A design breaks the spec's rules. `design.accept` checks each one, and `State.rules` proves
 //   that a saved one meets the needs of its own plan.
 // - A tube gets the wrong answer from right readings. The lemmas in decoding.stet rule that out,
-//   and screening.stet carries them from the posted wells to the report.
+//   and screening.stet carries them from the posted wells to the report. run_screening.stet does
+//   the same for a rack of any length.
+// - A sample's answer changes, or it's called negative with no negative test. `State.rules` proves
+//   that answers are final and that a pool cleared it, or else `run_results.add_retests` claims
+//   that its own retest did.
 // - Results are decoded by another layout than the sheet's. `State.rules` proves that a finished
 //   design never changes, and that a batch is decoded by its own plan's. The claims about sheets,
 //   results and reports all place pools by `plates.plate_of` and `plates.name_of`.
@@ -12,7 +16,7 @@
 //   from the saved plans, one for each lab at a time. It marks one that's stopped as failed, hands
 //   over again one that's dropped, and cancels one whose plan is deleted.
 // - A lab reads another's rows. access.stet's claims refuse that, whichever route tries, and
-//   privacy.stet proves that no reply about one design or batch depends on them.
+//   privacy.stet proves that no reply about one design, batch or run depends on them.
 // - A lab changes another's rows. `State.rules` proves that no route does.
 // - A lab's rows are kept after it leaves. `State.remove_part_of_lab` won't compile until it lists
 //   every table.
