@@ -137,9 +137,9 @@ runs. Deleting a batch takes no other batch, and deleting a run no other run.
 - A run's lists and its export give each barcode the answer that's saved for it. It awaits retests
   just when some sample needs one.
 
-**Proved of privacy:** what a lab is sent when it reads or deletes a design, a batch or a run, starts
-a run, downloads a sheet or an export, or posts results or retests doesn't depend on any other lab's
-designs, results or runs, even if it's a refusal.
+**Proved of privacy:** what a lab is sent when it reads or deletes a design, a batch or a run,
+starts a run, downloads a sheet or an export, or posts results or retests doesn't depend on any
+other lab's designs, results or runs, even if it's a refusal.
 
 **Where the proofs stop.** They take the store's word for its tables. They don't look at rows that
 were saved by an earlier release, and nothing checks those again. The proofs of deletions, sheets,
