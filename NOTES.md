@@ -1,7 +1,13 @@
 # Notes
 
 ## Open questions about the spec
-None.
+- Should a reread ever reopen a sample that has been called? The ticket on rereads has the run show
+  what all its wells now decode to, but rule 8 says that a call is final, so rule 8 wins. If a well
+  is reread as positive after all its samples were called negative, they stay negative and can't be
+  retested. The run may be `complete`, with that well in `contradicted_wells` as the only warning.
+- Should earlier calls count toward `max_positives` after a reread? They don't now, since the wells
+  are decoded just as first results are. So with a limit of 1, a reread may call one sample positive
+  by its pools though another is already positive, by its retest or by wells that now disagree.
 
 ## Rules that must always hold
 1. In a design that we're given, no tube's pools are all covered by those of up to d other tubes.
@@ -9,12 +15,14 @@ None.
 3. A tube is called negative only if a pool that holds it tested negative. In a run, that's a well
    that the run's sheet put the sample in, or the sample's own retest, which is a pool of one.
 4. With at most d positives, we're told exactly those tubes, and no others. However short the rack,
-   if every well is read correctly, a run names exactly those barcodes and needs no retests.
+   if no result is wrong and no well is left inconclusive, a run that has results names exactly
+   those barcodes and is complete, whatever rereads and retests it took.
 5. Results are decoded by the very layout that we pipetted: a finished design never changes, and a
    well means the same pool on the sheet and in the results.
 6. A search that was queued is never forgotten, and another lab's backlog doesn't hold it up.
 7. No other lab can see or change our designs, results and runs.
 8. Once a sample is called positive or negative, that answer never changes.
+9. Once a well's result is positive or negative, it's never replaced.
 
 ## Other rules
 - An account is a lab, anyone may sign one up, and its technicians each log in to it.
@@ -55,12 +63,20 @@ None.
   retest. No other sample changes, and nor do the run's `contradicted_wells`.
 - Retests get 400 if there are none, or if any barcode is repeated or isn't in the run. Otherwise
   they get 409 if any sample isn't awaiting a retest. A refused post records nothing.
-- A repeated post that starts a run, or gives it results or retests, gets the run as it now stands,
-  or 404 once that has been deleted.
+- A run's `inconclusive_wells` are those that it uses whose result is now inconclusive, in the
+  plates' order. There are none before it has results.
+- A reread replaces an inconclusive result, even in a complete run, and may be inconclusive itself.
+  All the wells are then decoded as first results are, without regard to retests. That gives the
+  `contradicted_wells`, and the answer of each sample that awaited a retest. A sample that was
+  already called keeps its answer and its basis. A design's own results have no rereads.
+- Rereads get 400 if there are none, or if any well is repeated or unused. Otherwise they get 409 if
+  the run has no results, or if any well is positive or negative. A refused post records nothing.
+- A repeated post that starts a run, or gives it results, rereads or retests, gets the run as it now
+  stands, or 404 once that has been deleted.
 - A lab may keep 200 designs, 10,000 batches, 1,000 runs and 100 keys, and gets 409 past that. A
   name or a label may have 200 characters. The quotas count rows and not bytes, so a few labs can
   fill the server's memory, and every lab's writes then get 507.
 - A lab can delete its results and runs, or leave, even when they've filled the server's memory. So
   a design's results and runs go a part at a time, and the design goes last. If that's cut short,
   the design stays with the rest of them until it's deleted again.
-- A key gets 401 on any route but those for posting results and retests.
+- A key gets 401 on any route but those for posting results, rereads and retests.
