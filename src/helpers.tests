@@ -157,3 +157,8 @@ pub fn outline(run: Reply) -> Text {
   lists = ["positive", "negative", "retest"].map(field => run.json_at(field).replace("\"", ""))
   "{run.text_at("status")} +{lists[0]} -{lists[1]} ?{lists[2]}"
 }
+
+// The names of the wells in one of a run's lists, with spaces between them.
+pub fn wells_in(run: Reply, field: Str) -> Text {
+  List.filled_by(run.int_at("{field}.size"), at => run.text_at("{field}.{at}.well")).join(" ")
+}

@@ -4,7 +4,7 @@ import tasks
 import server/scenarios { TestClient }
 import ./helpers {
   add_reader, new_run, outline, pipette, send_retests, post_wells, read_rack, ready_design, sign_up,
-  start_run, with_server,
+  start_run, wells_in, with_server,
 }
 
 with scenarios
@@ -41,6 +41,27 @@ test "a short run takes each well that it uses once, and no others" {
     expect ann.post("{run}/results", twice).text_at("error") == "repeated_well"
     expect outline(ann.get(run)) == "awaiting_results +[] -[] ?[]"
     expect outline(post_wells(ann, run, "-+--?.")) == "complete +[S5] -[S1,S2,S3,S4] ?[]"
+  })
+}
+
+test "a run lists its inconclusive wells in order, but none that it doesn't use" {
+  with_server(() => {
+    ann = sign_up("ann")
+    id = ready_design(ann, 9, 1, 3)
+    doubtful = post_wells(ann, new_run(ann, id, 9), "-+--??")
+    expect doubtful.json_at("inconclusive_wells")
+      == `[{"plate":1,"well":"A5"},{"plate":1,"well":"A6"}]`
+    for (count, marks, listed) in [
+      (9, "-+--+-", ""),
+      (7, "-----?", "A6"),
+      (6, "?????", "A1 A2 A3 A4 A5"),
+      (1, "?..?", "A1 A4"),
+    ] {
+      expect wells_in(post_wells(ann, new_run(ann, id, count), marks), "inconclusive_wells")
+        == listed
+    }
+
+    expect not post_wells(ann, "/designs/{id}", "-+--??").contains("inconclusive_wells")
   })
 }
 

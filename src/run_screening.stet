@@ -48,7 +48,7 @@ pub proof fn few_positives_are_named_exactly(
   require infected.size <= plan.needs.max_positives
   require screening.are_read_right(wells, rack, plan.plate_size, infected)
 
-  spec report = runs.report(id, run, plan.plate_size)
+  spec report = runs.report(id, run, layout, plan.plate_size)
   claim report.status is :complete
     and report.retest.is_empty()
     and report.contradicted_wells.is_empty()

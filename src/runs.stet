@@ -8,6 +8,7 @@ import server/verbs { Verbs }
 import ./access { Viewer }
 import ./answers { Answer }
 import ./decoding { Verdict }
+import ./design { Design }
 import ./plates { NamedWell, PlateSize }
 import ./receipts
 import ./results { Wanted }
@@ -38,6 +39,7 @@ pub data Report is Json {
   negative: List<Text>,
   retest: List<Text>,
   contradicted_wells: List<NamedWell>,
+  inconclusive_wells: List<NamedWell>,
 }
 
 fn progress_of(run: Run) -> Progress {
@@ -78,7 +80,20 @@ fn barcodes_called(verdict: Verdict, run: Run) -> List<Text> {
   barcodes
 }
 
-pub fn report(id: Str, run: Run, size: PlateSize) -> Report {
+// A well that a short rack leaves empty is saved as inconclusive too, but there's nothing to read.
+fn inconclusive_wells(run: Run, layout: Design, size: PlateSize) -> List<NamedWell> {
+  pooled = run.pooled else return []
+  var wells = List<NamedWell>()
+  for number, reading in pooled.readings {
+    if reading is :inconclusive and layout.pools[number].any(tube => tube < run.sample_count()) {
+      wells.push(plates.well_of(number, size))
+    }
+  }
+
+  wells
+}
+
+pub fn report(id: Str, run: Run, layout: Design, size: PlateSize) -> Report {
   claim result.id == id and result.name == run.name and result.sample_count == run.answers.size
   claim lists_barcodes(result.positive, :positive, run)
   claim lists_barcodes(result.negative, :negative, run)
@@ -104,6 +119,7 @@ pub fn report(id: Str, run: Run, size: PlateSize) -> Report {
     } else {
       []
     },
+    inconclusive_wells: inconclusive_wells(run, layout, size),
   }
 }
 
@@ -216,14 +232,15 @@ fn show(caller: SignedIn<Text>, request: Request, id: Str, run_id: Str) -> Repor
 pub fn saved_report(state: State, viewer: Viewer, id: Str, run_id: Str) -> Report {
   // Each of a lab's runs has a report, which is made from what was saved.
   claim if access.own_plan(state, viewer, id) is some(plan)
+      and plan.status is :ready(layout)
       and access.own_run(state, viewer, id, run_id) is some(run) {
-    succeeds and result == report(run_id, run, plan.plate_size)
+    succeeds and result == report(run_id, run, layout, plan.plate_size)
   } else {
     fails
   }
 
-  plan = access.plan(state, viewer, id)
-  report(run_id, access.run(state, viewer, id, run_id), plan.plate_size)
+  (plan, run) = (access.plan(state, viewer, id), access.run(state, viewer, id, run_id))
+  report(run_id, run, plan.ready_design(), plan.plate_size)
 }
 
 fn delete(caller: SignedIn<Text>, request: Request, id: Str, run_id: Str) -> Response {

@@ -14,7 +14,7 @@ test "a new run awaits its results, and survives a crash" {
     run = start_run(ann, id, numbered(count), "Monday")
     expect run.status() == 201 and run.text_at("name") == "Monday"
     expect run.text_at("status") == "awaiting_results" and run.int_at("sample_count") == count
-    for field in ["positive", "negative", "retest", "contradicted_wells"] {
+    for field in ["positive", "negative", "retest", "contradicted_wells", "inconclusive_wells"] {
       expect run.json_at(field) == "[]"
     }
 
