@@ -134,6 +134,16 @@ pub fn post_wells(sender: TestClient, run: Str, marks: Str) -> Reply {
   sender.post("{run}/results", json.object().put("wells", wells).finish())
 }
 
+// Posts rereads. Each word of `marked` is a well of the first plate and then one of those marks.
+pub fn send_rereads(sender: TestClient, run: Str, marked: Str) -> Reply {
+  wells = marked.words().map(word => {
+    last = word.size - 1
+    WellRead { plate: 1, well: word[..last], result: result_for(word[last]) }
+  })
+
+  sender.post("{run}/rereads", json.object().put("wells", wells).finish())
+}
+
 // Posts retests. Each word of `marked` is a barcode and then one of those marks.
 pub fn send_retests(sender: TestClient, run: Str, marked: Str) -> Reply {
   samples = marked.words().map(word => {

@@ -6,13 +6,14 @@ import server/scenarios { TestClient, anonymous, becomes_true, day, stored_rows,
 import server/two_worlds
 import ./helpers {
   add_reader, ask_for_design, log_in, pipette, send_retests, post_wells, read_plates, ready_design,
-  sign_up, start_run, with_server,
+  send_rereads, sign_up, start_run, with_server,
 }
 
 with scenarios
 
 const posts: List<Text> = [
-  "/designs/:id/results", "/designs/:id/runs/:run_id/results", "/designs/:id/runs/:run_id/retests",
+  "/designs/:id/results", "/designs/:id/runs/:run_id/results", "/designs/:id/runs/:run_id/rereads",
+  "/designs/:id/runs/:run_id/retests",
 ]
 
 fn set_up_lab(name: Str) -> Customer {
@@ -37,6 +38,7 @@ fn add_run(lab: TestClient, id: Str) -> Text {
   started = start_run(lab, id, List.filled_by(3, at => "{lab.name}-{at + 1}"), lab.name)
   run = "/designs/{id}/runs/{started.text_at("id")}"
   _ = post_wells(lab, run, "-??+")
+  _ = send_rereads(lab, run, "A3?")
   for mark in ["?", "-"] { _ = send_retests(lab, run, "{lab.name}-2{mark}") }
   run
 }

@@ -1,5 +1,5 @@
 // The keys by which plate readers' scripts sign in. A key acts for its lab, but only on routes that
-// list its kind, and only those for posting results and retests do.
+// list its kind, and only those for posting results, rereads and retests do.
 import json { Json }
 import server/account
 import server/api_keys

@@ -98,15 +98,12 @@ pub spec fn is_for(given: WellResult, pool: Int, size: PlateSize) -> Bool {
   plates.names_pool(given.plate, given.well, pool, size)
 }
 
-// Whether these are the wells of the pools that have tubes, each once, and no others. Only a short
-// rack leaves a pool empty.
-pub spec fn lists_each_well_once(wells: [WellResult], pools: [Pool], size: PlateSize) -> Bool {
+// Whether these are wells of pools that have tubes, with none given twice. Only a short rack leaves
+// a pool empty.
+pub spec fn are_distinct_used_wells(wells: [WellResult], pools: [Pool], size: PlateSize) -> Bool {
   (every given in wells {
     any pool in 0..pools.size { pools[pool].size > 0 and is_for(given, pool, size) }
   })
-    and (every pool in 0..pools.size {
-      pools[pool].is_empty() or any given in wells { is_for(given, pool, size) }
-    })
     and every pool in 0..pools.size {
       every j in 0..wells.size {
         every i in 0..j {
@@ -114,6 +111,13 @@ pub spec fn lists_each_well_once(wells: [WellResult], pools: [Pool], size: Plate
         }
       }
     }
+}
+
+// Whether these are the wells of the pools that have tubes, each once, and no others.
+pub spec fn lists_each_well_once(wells: [WellResult], pools: [Pool], size: PlateSize) -> Bool {
+  are_distinct_used_wells(wells, pools, size) and every pool in 0..pools.size {
+    pools[pool].is_empty() or any given in wells { is_for(given, pool, size) }
+  }
 }
 
 // Whether each result that was posted for a pool's well is that pool's reading, and any pool that's
@@ -151,54 +155,56 @@ pub fn readings_by_pool(wells: [WellResult], pools: [Pool], size: PlateSize) -> 
     result.size == pools.size and are_readings_of(result, wells, pools, size)
   }
 
-  pool_count = pools.size
-  pool_in = plates.WellIndex(pool_count, size)
-  var readings: List<Reading?> = List.filled(pool_count, none)
-  for at, given in wells {
-    invariant every i in 0..at {
-      any pool in 0..pool_count { pools[pool].size > 0 and is_for(wells[i], pool, size) }
-    }
-
-    invariant every pool in 0..pool_count {
-      if readings[pool] is not none {
-        pools[pool].size > 0 and any i in 0..at { is_for(wells[i], pool, size) }
-      }
-    }
-
-    invariant every pool in 0..pool_count {
-      every i in 0..at {
-        if is_for(wells[i], pool, size) { readings[pool] == some(wells[i].result) }
-      }
-    }
-
-    invariant every pool in 0..pool_count {
-      every j in 0..at {
-        every i in 0..j {
-          not (is_for(wells[i], pool, size) and is_for(wells[j], pool, size))
-        }
-      }
-    }
-
-    pool = pool_in.find(given.plate, given.well) else fail unused_well(at)
-    if pools[pool].is_empty() { fail unused_well(at) }
-    if readings[pool] is not none {
-      fail error.with_field(
-        error.bad_request("is given twice", code: "repeated_well"),
-        "wells[{at}]",
-      )
-    }
-
-    readings[pool] = given.result
-  }
-
-  List.filled_by(pool_count, pool => {
+  positions = positions_by_pool(wells, pools, size)
+  List.filled_by(pools.size, pool => {
     if pools[pool].is_empty() { return Reading.inconclusive }
-    readings[pool] else fail missing_well(well_of(pool, size))
+    at = positions[pool] else fail missing_well(well_of(pool, size))
+    wells[at].result
   })
 }
 
+// Returns where each pool's well is in a request's `wells`, if it's there. Fails if one of those is
+// unused, or is there twice.
+pub fn positions_by_pool(wells: [WellResult], pools: [Pool], size: PlateSize) -> List<Size?> {
+  claim succeeds == are_distinct_used_wells(wells, pools, size)
+  claim if succeeds { are_positions_of(result, wells, pools, size) }
+
+  pool_in = plates.WellIndex(pools.size, size)
+  var positions: List<Size?> = List.filled(pools.size, none)
+  for at, given in wells {
+    invariant are_distinct_used_wells(wells[..at], pools, size)
+    invariant are_positions_of(positions, wells[..at], pools, size)
+
+    pool = pool_in.find(given.plate, given.well) else fail unused_well(at)
+    if pools[pool].is_empty() { fail unused_well(at) }
+    if positions[pool] is not none {
+      fail about_well(at, error.bad_request("is given twice", code: "repeated_well"))
+    }
+
+    positions[pool] = at
+  }
+
+  positions
+}
+
+spec fn are_positions_of(
+  positions: [Size?],
+  wells: [WellResult],
+  pools: [Pool],
+  size: PlateSize,
+) -> Bool {
+  positions.size == pools.size and every pool, position in positions {
+    (if position is some(at) { at < wells.size and pools[pool].size > 0 })
+      and every at, given in wells { is_for(given, pool, size) == (position == some(at)) }
+  }
+}
+
+pub fn about_well(at: Int, take refusal: error.Error) -> error.Error {
+  error.with_field(refusal, "wells[{at}]")
+}
+
 fn unused_well(at: Int) -> error.Error {
-  error.with_field(error.bad_request("has no pool", code: "unused_well"), "wells[{at}]")
+  about_well(at, error.bad_request("has no pool", code: "unused_well"))
 }
 
 // The name is one that we made, so it's safe to log.

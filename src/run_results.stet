@@ -1,4 +1,4 @@
-// The routes by which a run is given its wells' results, and then its retests.
+// The routes by which a run is given its wells' results, and then its rereads and retests.
 import error
 import json { Json }
 import server/http { Request, SignedIn }
@@ -8,6 +8,7 @@ import ./access { Viewer }
 import ./answers { Answer }
 import ./decoding { Reading }
 import ./design { Design }
+import ./plates { PlateSize }
 import ./results { WellResult }
 import ./runs { Report }
 import ./state { are_backed_by, database, Plan, Pooled, Run, State }
@@ -17,6 +18,7 @@ pub fn add_routes(edit router: http.Router<Text>) {
   // key.
   router.with(http.Options { max_body: 2_000_000, caller_kinds: ["_", "key"] }, group => {
     group.write("POST /designs/:id/runs/:run_id/results", post_results)
+    group.write("POST /designs/:id/runs/:run_id/rereads", post_rereads)
     group.write("POST /designs/:id/runs/:run_id/retests", post_retests)
   })
 }
@@ -26,7 +28,7 @@ pub data NewResults is Json { wells: List<WellResult> }
 pub data Retest is Json { sample: Text, result: Reading }
 pub data NewRetests is Json { samples: List<Retest> }
 
-// Neither post keeps its reply, so a repeat gets the run as it is by then.
+// None of these posts keeps its reply, so a repeat gets the run as it is by then.
 fn post_results(
   caller: SignedIn<Text>,
   request: Request,
@@ -96,10 +98,60 @@ fn with_results(run: Run, wells: [WellResult], layout: Design, plan: Plan) -> Ru
   }
 
   rack = layout.for_rack(run.sample_count())
-  readings = results.readings_by_pool(wells, rack.pools, plan.plate_size)
+  with_readings(run, results.readings_by_pool(wells, rack.pools, plan.plate_size), rack, plan)
+}
+
+// Decodes all the wells, which gives each sample its answer unless it has been called already.
+fn with_readings(run: Run, take readings: List<Reading>, rack: Design, plan: Plan) -> Run {
   decoded = decoding.decode(rack, readings)
-  first_answers = answers.from_pools(rack, readings, decoded, plan.needs.max_positives)
-  Run { ..run, answers: first_answers, pooled: Pooled { readings, decoded } }
+  var given = answers.from_pools(rack, readings, decoded, plan.needs.max_positives)
+  for tube, earlier in run.answers {
+    if earlier.is_final() { given[tube] = earlier }
+  }
+
+  Run { ..run, answers: given, pooled: Pooled { readings, decoded } }
+}
+
+fn post_rereads(
+  caller: SignedIn<Text>,
+  request: Request,
+  id: Str,
+  run_id: Str,
+  new: NewResults,
+) -> Report {
+  _ = database.write(request, caller, (state, tx) => {
+    add_rereads(edit state, access.writer_for(tx), id, run_id, new)
+    http.empty(204)
+  })
+
+  runs.saved_report(database.state(), access.viewer_for(caller), id, run_id)
+}
+
+pub fn add_rereads(edit state: State, viewer: Viewer, id: Str, run_id: Str, new: NewResults) {
+  claim state.runs.differs_only_at((old state).runs, viewer.run_key(id, run_id))
+
+  (plan, run) = (access.plan(state, viewer, id), access.run(state, viewer, id, run_id))
+  rack = plan.ready_design().for_rack(run.sample_count())
+  changed = with_readings(run, readings_after(new.wells, run, rack, plan.plate_size), rack, plan)
+  state.runs.put(viewer.run_key(id, run_id), Private(viewer.lab(), changed))
+}
+
+// Whatever gets 400 is looked for first, in the whole list.
+fn readings_after(rereads: [WellResult], run: Run, rack: Design, size: PlateSize) -> List<Reading> {
+  if rereads.is_empty() {
+    fail error.with_field(error.bad_request("can't be empty", code: "well_count"), "wells")
+  }
+
+  positions = results.positions_by_pool(rereads, rack.pools, size)
+  pooled = run.pooled else fail error.conflict("The run has no results yet.", code: "no_results")
+  List.filled_by(pooled.readings.size, pool => {
+    at = positions[pool] else return pooled.readings[pool]
+    if pooled.readings[pool] is not :inconclusive {
+      fail results.about_well(at, error.conflict("isn't inconclusive", code: "not_inconclusive"))
+    }
+
+    rereads[at].result
+  })
 }
 
 fn post_retests(

@@ -68,7 +68,7 @@ fn is_barcode(text: Str) -> Bool {
     and text.bytes.all(byte => byte is 'A'..='Z' | 'a'..='z' | '0'..='9' | '-' | '_' | '.')
 }
 
-// What a run's wells read, and what that decoded to by the design for its rack.
+// What a run's wells last read, and what that decoded to by the design for its rack.
 pub data Pooled { readings: List<Reading>, decoded: Decoded }
 
 // One rack of samples, which has a barcode and an answer for each of a design's first tubes. The
@@ -92,6 +92,16 @@ fn Run.fits(self, plan: Plan) -> Bool {
 fn Run.keeps_answers_of(self, earlier: Run) -> Bool {
   @barcodes == earlier.barcodes
     and every tube, answer in earlier.answers { not answer.is_final() or @answers[tube] == answer }
+}
+
+// Whether each well that was positive or negative still has that result.
+fn Run.keeps_readings_of(self, earlier: Run) -> Bool {
+  was = earlier.pooled else return true
+  @pooled is some(now)
+    and now.readings.size == was.readings.size
+    and every pool, reading in was.readings {
+      reading is :inconclusive or now.readings[pool] == reading
+    }
 }
 
 // A lab's id, and then the plan's.
@@ -348,16 +358,17 @@ pub State is saved_state.Stored {
       tx.keeps_rule("a called sample's answer never changes", answers_are_final)
     proved require kept_answers_are_final
 
-    pooled_is_fixed = runs.all_changes(before.runs, (_, old_row, new_row) => {
+    readings_are_final = runs.all_changes(before.runs, (_, old_row, new_row) => {
       was = old_row else return true
       now = new_row else return true
       was.read(reader) is some(earlier)
         and now.read(reader) is some(run)
-        and (earlier.pooled is none or run.pooled == earlier.pooled)
+        and run.keeps_readings_of(earlier)
     })
 
-    kept_pooled_is_fixed = tx.keeps_rule("a run's results never change", pooled_is_fixed)
-    proved require kept_pooled_is_fixed
+    kept_readings_are_final =
+      tx.keeps_rule("a positive or negative well is never replaced", readings_are_final)
+    proved require kept_readings_are_final
 
     tx.guard_rule(
       "a lab has at most 1,000 runs",

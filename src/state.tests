@@ -208,14 +208,25 @@ test "a called sample's answer never changes" {
   expect not run_with_results().keeps_answers_of(retested)
 }
 
-test "a run's results never change" {
-  pooled = Pooled { readings: new_batch().readings, decoded: new_batch().decoded }
-  changed = Run { ..run_with_results(), pooled }
-  expect breaks(
-    "a run's results never change",
-    "ann",
-    state => add_run(edit state, "ann", "done", 0, changed),
-  )
+fn run_with_readings(readings: List<Reading>) -> Run {
+  Run { ..run_with_results(), pooled: Pooled { readings, decoded: new_batch().decoded } }
+}
+
+test "a positive or negative well is never replaced" {
+  rule = "a positive or negative well is never replaced"
+  reread = run_with_readings([:positive, each(Reading.all)])
+  expect is_allowed("ann", state => add_run(edit state, "ann", "done", 0, reread))
+  for changed in [
+    run_with_readings([:negative, :inconclusive]),
+    run_with_readings([:inconclusive, :inconclusive]),
+    run_with_readings([:positive]),
+  ] {
+    expect breaks(rule, "ann", state => add_run(edit state, "ann", "done", 0, changed))
+  }
+
+  negative = run_with_readings([:positive, :negative])
+  expect reread.keeps_readings_of(negative) == (reread == negative)
+  expect not new_run().keeps_readings_of(negative)
 }
 
 test "a lab has at most 1,000 runs" {

@@ -1,0 +1,116 @@
+// These use the design for 9 tubes and one positive. Its wells A1 to A3 have the tubes 1, 4 and 7,
+// and so on, and A4 to A6 have the tubes 1 to 3, and so on.
+import server/scenarios { TestClient }
+import ./helpers {
+  add_reader, new_run, outline, post_wells, ready_design, send_rereads, send_retests, sign_up,
+  wells_in, with_server,
+}
+
+with scenarios
+
+// Returns the path of a full run that has these results.
+fn run_with(lab: TestClient, marks: Str) -> Text {
+  run = new_run(lab, ready_design(lab, 9, 1, 3), 9)
+  expect post_wells(lab, run, marks).status() == 200
+  run
+}
+
+// A2 is positive and A5 and A6 are inconclusive, so S5 and S8 are to retest.
+const doubtful = "-+--??"
+
+test "a key rereads a run's inconclusive wells, and their samples are called by their pools" {
+  with_server(() => {
+    ann = sign_up("ann")
+    (run, (_, reader)) = (run_with(ann, doubtful), add_reader(ann))
+    expect outline(ann.get(run)) == "awaiting_retests +[] -[S1,S2,S3,S4,S6,S7,S9] ?[S5,S8]"
+
+    reread = send_rereads(reader, run, "A6- A5+")
+    expect reread.status() == 200 and reread.json_at("inconclusive_wells") == "[]"
+    expect outline(reread) == "complete +[S5] -[S1,S2,S3,S4,S6,S7,S8,S9] ?[]"
+    expect ann.get("{run}/answers.csv").body
+      .lines()
+      .has(each("S5,positive,pools", "S8,negative,pools"))
+    expect post_wells(reader, run, "-+--+-").status() == 409
+    expect ann.get(run).body == reread.body
+  })
+}
+
+test "a well can be reread until it's conclusive, and a repeat gets the run as it now stands" {
+  with_server(() => {
+    ann = sign_up("ann")
+    run = run_with(ann, doubtful)
+    before = ann.get(run)
+    unchanged = send_rereads(ann, run, "A5?")
+    expect unchanged.status() == 200 and unchanged.body == before.body
+
+    careful = ann.with_header("idempotency-key", "k")
+    first = send_rereads(careful, run, "a06-")
+    expect outline(first) == "complete +[S5] -[S1,S2,S3,S4,S6,S7,S8,S9] ?[]"
+    expect wells_in(first, "inconclusive_wells") == "A5"
+    second = send_rereads(ann, run, "A5+")
+    expect second.status() == 200 and second.json_at("inconclusive_wells") == "[]"
+
+    repeat = send_rereads(careful, run, "a06-")
+    expect repeat.status() == 200 and repeat.body == second.body
+    expect send_rereads(ann, run, "a06-").status() == 409
+    expect ann.delete(run).status() == 204
+    expect send_rereads(careful, run, "a06-").status() == 404
+  })
+}
+
+test "rereads that are refused record nothing" {
+  with_server(() => {
+    (ann, bo) = (sign_up("ann"), sign_up("bo"))
+    run = run_with(ann, doubtful)
+    before = ann.get(run).body
+
+    // A 400 comes before a 409, wherever it is in the list.
+    for rereads in ["", "A6- a06-", "A2+ A7-", "A2+ A2+", "A1- A6? A6-", "A6- -"] {
+      expect send_rereads(ann, run, rereads).status() == 400
+    }
+
+    for well in [`{"well":"A6","result":"maybe"}`, `{"plate":2,"well":"A6","result":"negative"}`] {
+      expect ann.post("{run}/rereads", "\{\"wells\":[{well}]}").status() == 400
+    }
+
+    for rereads in ["A6- A2+", "A6- A2-", "A2?", "A1- A6-", "A1+"] {
+      expect send_rereads(ann, run, rereads).status() == 409
+    }
+
+    for stranger in [bo, add_reader(bo).1] {
+      for rereads in ["A6-", "A7-", ""] {
+        expect send_rereads(stranger, run, rereads).status() == 404
+      }
+    }
+
+    expect ann.get(run).body == before
+  })
+}
+
+test "a short run takes rereads once it has results, and only of the wells that it uses" {
+  with_server(() => {
+    ann = sign_up("ann")
+    run = new_run(ann, ready_design(ann, 9, 1, 3), 5)
+    expect send_rereads(ann, run, "A1-").status() == 409
+    for rereads in ["A6-", "", "A1- A1-"] { expect send_rereads(ann, run, rereads).status() == 400 }
+    expect wells_in(post_wells(ann, run, "?????"), "inconclusive_wells") == "A1 A2 A3 A4 A5"
+    expect send_rereads(ann, run, "A6-").status() == 400
+
+    expect outline(send_rereads(ann, run, "A1- A3-")) == "awaiting_retests +[] -[S1,S3,S4] ?[S2,S5]"
+    retested = send_retests(ann, run, "S2- S5+")
+    expect outline(retested) == "complete +[S5] -[S1,S2,S3,S4] ?[]"
+    expect wells_in(retested, "inconclusive_wells") == "A2 A4 A5"
+  })
+}
+
+test "rereads are held to the limit on positives, and can be contradicted" {
+  with_server(() => {
+    ann = sign_up("ann")
+    too_many = send_rereads(ann, run_with(ann, "??????"), "A1- A2+ A3+ A4- A5+ A6-")
+    expect outline(too_many) == "awaiting_retests +[] -[S1,S2,S3,S4,S7,S8,S9] ?[S5,S6]"
+
+    misread = send_rereads(ann, run_with(ann, "??????"), "A1- A2+ A3- A4- A5- A6-")
+    expect outline(misread) == "awaiting_retests +[] -[S1,S3,S4,S6,S7,S9] ?[S2,S5,S8]"
+    expect wells_in(misread, "contradicted_wells") == "A2"
+  })
+}
