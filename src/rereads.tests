@@ -1,5 +1,6 @@
 // These use the design for 9 tubes and one positive. Its wells A1 to A3 have the tubes 1, 4 and 7,
 // and so on, and A4 to A6 have the tubes 1 to 3, and so on.
+import tasks
 import server/scenarios { TestClient }
 import ./helpers {
   add_reader, new_run, outline, post_wells, ready_design, send_rereads, send_retests, sign_up,
@@ -112,5 +113,93 @@ test "rereads are held to the limit on positives, and can be contradicted" {
     misread = send_rereads(ann, run_with(ann, "??????"), "A1- A2+ A3- A4- A5- A6-")
     expect outline(misread) == "awaiting_retests +[] -[S1,S3,S4,S6,S7,S9] ?[S2,S5,S8]"
     expect wells_in(misread, "contradicted_wells") == "A2"
+  })
+}
+
+test "a sample that was called keeps its answer, even if a reread disagrees" {
+  with_server(() => {
+    ann = sign_up("ann")
+    (marks, rereads, outcome, contradicted) = each(
+      // All of A2's samples were called negative.
+      ("-?----", "A2+", "complete +[] -[S1,S2,S3,S4,S5,S6,S7,S8,S9] ?[]", "A2"),
+      // S5 was called positive, and A5 clears it.
+      ("-+--?-", "A5-", "complete +[S5] -[S1,S2,S3,S4,S6,S7,S8,S9] ?[]", "A2"),
+      // S2 was called negative, so only the other two in A2 are to retest.
+      ("-+--??", "A5- A6-", "awaiting_retests +[] -[S1,S2,S3,S4,S6,S7,S9] ?[S5,S8]", "A2"),
+      // S5 was called positive, and S6 makes that one too many.
+      ("-+?-+-", "A3+", "awaiting_retests +[S5] -[S1,S2,S3,S4,S7,S8,S9] ?[S6]", ""),
+    )
+
+    run = run_with(ann, marks)
+    reread = send_rereads(ann, run, rereads)
+    expect outline(reread) == outcome and wells_in(reread, "contradicted_wells") == contradicted
+    expect send_retests(ann, run, "S2+").status() == 409
+  })
+}
+
+test "a retest that was conclusive outlasts a reread, and one that wasn't doesn't" {
+  with_server(() => {
+    ann = sign_up("ann")
+    (retests, s5, s8) = each(
+      ("S5+ S8-", "positive,retest", "negative,retest"),
+      ("S5-", "negative,retest", "negative,pools"),
+      ("S8+", "positive,pools", "positive,retest"),
+      ("S5? S8?", "positive,pools", "negative,pools"),
+    )
+
+    run = run_with(ann, doubtful)
+    expect send_retests(ann, run, retests).status() == 200
+    expect send_rereads(ann, run, "A5+ A6-").text_at("status") == "complete"
+    lines = ann.get("{run}/answers.csv").body.lines()
+    expect lines[5] == "S5,{s5}" and lines[8] == "S8,{s8}"
+  })
+}
+
+test "when rereads race, each well gets just one result, and none is lost" {
+  with_server(() => {
+    ann = sign_up("ann")
+    run = run_with(ann, "-+-???")
+    replies = simulate(only: [], () => {
+      tasks.map(["A5+", "A5-", "A4-", "A6-"], rereads => send_rereads(ann, run, rereads))
+    })
+
+    statuses = replies.map(reply => reply.status())
+    expect statuses == [200, 409, 200, 200] or statuses == [409, 200, 200, 200]
+    expect wells_in(ann.get(run), "inconclusive_wells") == ""
+    expect wells_in(ann.get(run), "contradicted_wells")
+      == if statuses[0] == 200 { "" } else { "A2" }
+  })
+}
+
+test "when a reread and a retest race to call a sample, the first one's answer stays" {
+  with_server(() => {
+    ann = sign_up("ann")
+    run = run_with(ann, doubtful)
+    replies = simulate(only: [], () => tasks.map_index(2, at => {
+      if at == 0 { send_rereads(ann, run, "A6-") } else { send_retests(ann, run, "S8+") }
+    }))
+
+    expect replies[0].status() == 200 and wells_in(ann.get(run), "inconclusive_wells") == "A5"
+    outcome = (replies[1].status(), ann.get("{run}/answers.csv").body.lines()[8])
+    expect outcome is (200, "S8,positive,retest") | (409, "S8,negative,pools")
+  })
+}
+
+test "whatever fails, acknowledged rereads are kept, and a retry gets its answer" {
+  with_server(() => {
+    ann = sign_up("ann")
+    run = run_with(ann, doubtful)
+    posts = ["A5+", "A6-"]
+    senders = ["a", "b"].map(key => ann.with_header("idempotency-key", key))
+    replies = simulate(() => tasks.map_index(2, at => send_rereads(senders[at], run, posts[at])))
+    for at, reply in replies {
+      if reply.end is :status(200) {
+        expect not wells_in(ann.get(run), "inconclusive_wells").contains(posts[at][..2])
+      }
+
+      expect send_rereads(senders[at], run, posts[at]).status() == 200
+    }
+
+    expect outline(ann.get(run)) == "complete +[S5] -[S1,S2,S3,S4,S6,S7,S8,S9] ?[]"
   })
 }
