@@ -54,16 +54,28 @@ pub spec fn are_from_pools(
 ) -> Bool {
   given.size == rack.tubes and decoded.verdicts.size == rack.tubes and every tube: Tube {
     if tube < rack.tubes {
-      match decoded.verdicts[tube] {
-        :negative => given[tube] is :negative(:pools)
-        :retest => given[tube] is :retest
-        :positive => if decoded.verdicts.count(verdict => verdict is :positive) > max_positives
-            and not is_alone_in_a_positive_pool(tube, rack, readings) {
-          given[tube] is :retest
-        } else {
-          given[tube] is :positive(:pools)
-        }
-      }
+      given[tube] == by_pools(tube, rack, readings, decoded, max_positives)
+    }
+  }
+}
+
+// The answer that the wells alone give a sample.
+pub spec fn by_pools(
+  tube: Tube,
+  rack: Design,
+  readings: [Reading],
+  decoded: Decoded,
+  max_positives: Int,
+) -> Answer {
+  match decoded.verdicts.get(tube) {
+    none => :pending
+    some(:negative) => :negative(:pools)
+    some(:retest) => :retest
+    some(:positive) => if decoded.verdicts.count(verdict => verdict is :positive) > max_positives
+        and not is_alone_in_a_positive_pool(tube, rack, readings) {
+      :retest
+    } else {
+      :positive(:pools)
     }
   }
 }

@@ -27,6 +27,7 @@ pub type Asked =
   | delete_run(id: Text, run_id: Text)
   | run_sheet(id: Text, run_id: Text, plate: Int)
   | post_run_results(id: Text, run_id: Text, new: run_results.NewResults)
+  | post_rereads(id: Text, run_id: Text, new: run_results.NewResults)
   | post_retests(id: Text, run_id: Text, new: run_results.NewRetests)
   | answers(id: Text, run_id: Text)
 
@@ -68,6 +69,10 @@ fn reply_to(edit state: State, viewer: Viewer, asked: Asked) -> Outcome {
       :sheet(pipetting.run_sheet_reply(state, viewer, id, run_id, plate))
     :post_run_results(id, run_id, new) => {
       run_results.add_results(edit state, viewer, id, run_id, new)
+      :run(runs.saved_report(state, viewer, id, run_id))
+    }
+    :post_rereads(id, run_id, new) => {
+      run_results.add_rereads(edit state, viewer, id, run_id, new)
       :run(runs.saved_report(state, viewer, id, run_id))
     }
     :post_retests(id, run_id, new) => {

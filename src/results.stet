@@ -177,7 +177,8 @@ pub fn positions_by_pool(wells: [WellResult], pools: [Pool], size: PlateSize) ->
 
     pool = pool_in.find(given.plate, given.well) else fail unused_well(at)
     if pools[pool].is_empty() { fail unused_well(at) }
-    if positions[pool] is not none {
+    if positions[pool] is some(first) {
+      prove first < at and is_for(wells[first], pool, size) and is_for(wells[at], pool, size)
       fail about_well(at, error.bad_request("is given twice", code: "repeated_well"))
     }
 
@@ -187,7 +188,7 @@ pub fn positions_by_pool(wells: [WellResult], pools: [Pool], size: PlateSize) ->
   positions
 }
 
-spec fn are_positions_of(
+pub spec fn are_positions_of(
   positions: [Size?],
   wells: [WellResult],
   pools: [Pool],

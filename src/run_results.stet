@@ -7,7 +7,7 @@ import server/verbs { Verbs }
 import ./access { Viewer }
 import ./answers { Answer }
 import ./decoding { Reading }
-import ./design { Design }
+import ./design { Design, Pool, Tube }
 import ./plates { PlateSize }
 import ./results { WellResult }
 import ./runs { Report }
@@ -88,6 +88,7 @@ pub fn add_results(edit state: State, viewer: Viewer, id: Str, run_id: Str, new:
 }
 
 fn with_results(run: Run, wells: [WellResult], layout: Design, plan: Plan) -> Run {
+  proved require run.pooled is none
   spec for_rack = layout.for_rack(run.sample_count())
   claim succeeds == results.lists_each_well_once(wells, for_rack.pools, plan.plate_size)
   claim if succeeds {
@@ -101,13 +102,34 @@ fn with_results(run: Run, wells: [WellResult], layout: Design, plan: Plan) -> Ru
   with_readings(run, results.readings_by_pool(wells, rack.pools, plan.plate_size), rack, plan)
 }
 
+// Whether `run` is decoded from its readings, but for the samples that `earlier` had called.
+spec fn is_decoded_from(run: Run, earlier: Run, rack: Design, plan: Plan) -> Bool {
+  run.barcodes == earlier.barcodes
+    and run.name == earlier.name
+    and run.pooled is some(pooled)
+    and decoding.is_decoding(pooled.decoded, rack, pooled.readings)
+    and every tube: Tube {
+      if tube < earlier.answers.size {
+        run.answers[tube]
+          == if earlier.answers[tube] is :positive(_) | :negative(_) {
+            earlier.answers[tube]
+          } else {
+            answers.by_pools(tube, rack, pooled.readings, pooled.decoded, plan.needs.max_positives)
+          }
+      }
+    }
+}
+
 // Decodes all the wells, which gives each sample its answer unless it has been called already.
 fn with_readings(run: Run, take readings: List<Reading>, rack: Design, plan: Plan) -> Run {
+  claim is_decoded_from(result, run, rack, plan)
+  claim result.pooled is some(pooled) and pooled.readings == old readings
+
   decoded = decoding.decode(rack, readings)
-  var given = answers.from_pools(rack, readings, decoded, plan.needs.max_positives)
-  for tube, earlier in run.answers {
-    if earlier.is_final() { given[tube] = earlier }
-  }
+  by_pools = answers.from_pools(rack, readings, decoded, plan.needs.max_positives)
+  given = List.filled_by(run.sample_count(), tube => {
+    if run.answers[tube].is_final() { run.answers[tube] } else { by_pools[tube] }
+  })
 
   Run { ..run, answers: given, pooled: Pooled { readings, decoded } }
 }
@@ -128,6 +150,22 @@ fn post_rereads(
 }
 
 pub fn add_rereads(edit state: State, viewer: Viewer, id: Str, run_id: Str, new: NewResults) {
+  claim succeeds
+    == (access.own_plan(old state, viewer, id) is some(plan)
+      and plan.status is :ready(layout)
+      and access.own_run(old state, viewer, id, run_id) is some(run)
+      and are_wanted(new.wells, run, layout.for_rack(run.sample_count()).pools, plan.plate_size))
+
+  claim if succeeds {
+    access.own_plan(state, viewer, id) is some(plan)
+      and plan.status is :ready(layout)
+      and access.own_run(old state, viewer, id, run_id) is some(earlier)
+      and access.own_run(state, viewer, id, run_id) is some(run)
+      and run.pooled is some(pooled)
+      and are_readings_after(pooled.readings, new.wells, earlier, plan.plate_size)
+      and is_decoded_from(run, earlier, layout.for_rack(earlier.sample_count()), plan)
+  }
+
   claim state.runs.differs_only_at((old state).runs, viewer.run_key(id, run_id))
 
   (plan, run) = (access.plan(state, viewer, id), access.run(state, viewer, id, run_id))
@@ -136,8 +174,42 @@ pub fn add_rereads(edit state: State, viewer: Viewer, id: Str, run_id: Str, new:
   state.runs.put(viewer.run_key(id, run_id), Private(viewer.lab(), changed))
 }
 
+// Whether these name at least one well, none twice, and only those that the run uses and has an
+// inconclusive result for.
+spec fn are_wanted(rereads: [WellResult], run: Run, pools: [Pool], size: PlateSize) -> Bool {
+  rereads.size > 0
+    and results.are_distinct_used_wells(rereads, pools, size)
+    and run.pooled is some(pooled)
+    and every pool, reading in pooled.readings {
+      every reread in rereads {
+        if results.is_for(reread, pool, size) { reading is :inconclusive }
+      }
+    }
+}
+
+// Whether each well that was reread has its new result, and every other is as it was.
+spec fn are_readings_after(
+  after: [Reading],
+  rereads: [WellResult],
+  run: Run,
+  size: PlateSize,
+) -> Bool {
+  run.pooled is some(pooled)
+    and after.size == pooled.readings.size
+    and every pool, reading in after {
+      (reading == pooled.readings[pool]
+          or any reread in rereads { results.is_for(reread, pool, size) })
+        and every reread in rereads {
+          if results.is_for(reread, pool, size) { reading == reread.result }
+        }
+    }
+}
+
 // Whatever gets 400 is looked for first, in the whole list.
 fn readings_after(rereads: [WellResult], run: Run, rack: Design, size: PlateSize) -> List<Reading> {
+  claim succeeds == are_wanted(rereads, run, rack.pools, size)
+  claim if succeeds { are_readings_after(result, rereads, run, size) }
+
   if rereads.is_empty() {
     fail error.with_field(error.bad_request("can't be empty", code: "well_count"), "wells")
   }
@@ -146,6 +218,7 @@ fn readings_after(rereads: [WellResult], run: Run, rack: Design, size: PlateSize
   pooled = run.pooled else fail error.conflict("The run has no results yet.", code: "no_results")
   List.filled_by(pooled.readings.size, pool => {
     at = positions[pool] else return pooled.readings[pool]
+    prove results.is_for(rereads[at], pool, size)
     if pooled.readings[pool] is not :inconclusive {
       fail results.about_well(at, error.conflict("isn't inconclusive", code: "not_inconclusive"))
     }

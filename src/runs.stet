@@ -80,8 +80,24 @@ fn barcodes_called(verdict: Verdict, run: Run) -> List<Text> {
   barcodes
 }
 
+// Whether `wells` are just those that hold one of the run's samples and are inconclusive.
+spec fn lists_inconclusive(wells: [NamedWell], run: Run, layout: Design, size: PlateSize) -> Bool {
+  pooled = run.pooled else return wells.is_empty()
+  every named: NamedWell {
+    wells.has(named) == any number, pool in layout.pools {
+      pooled.readings.get(number) is some(:inconclusive)
+        and (any tube in pool { tube < run.answers.size })
+        and named.plate == plates.plate_of(number, size)
+        and named.well == plates.name_of(number, size)
+    }
+  }
+}
+
 // A well that a short rack leaves empty is saved as inconclusive too, but there's nothing to read.
 fn inconclusive_wells(run: Run, layout: Design, size: PlateSize) -> List<NamedWell> {
+  require if run.pooled is some(pooled) { pooled.readings.size == layout.pools.size }
+  claim lists_inconclusive(result, run, layout, size)
+
   pooled = run.pooled else return []
   var wells = List<NamedWell>()
   for number, reading in pooled.readings {
@@ -94,6 +110,7 @@ fn inconclusive_wells(run: Run, layout: Design, size: PlateSize) -> List<NamedWe
 }
 
 pub fn report(id: Str, run: Run, layout: Design, size: PlateSize) -> Report {
+  require if run.pooled is some(pooled) { pooled.readings.size == layout.pools.size }
   claim result.id == id and result.name == run.name and result.sample_count == run.answers.size
   claim lists_barcodes(result.positive, :positive, run)
   claim lists_barcodes(result.negative, :negative, run)
@@ -105,6 +122,8 @@ pub fn report(id: Str, run: Run, layout: Design, size: PlateSize) -> Report {
   } else {
     result.contradicted_wells.is_empty()
   }
+
+  claim lists_inconclusive(result.inconclusive_wells, run, layout, size)
 
   Report {
     id,
