@@ -80,6 +80,29 @@ pub spec fn by_pools(
   }
 }
 
+// Whether the readings support each answer, however many rereads and retests it took. A call by
+// pools still has the wells that it was made by, and no sample waits for a retest that they'd
+// spare.
+pub spec fn are_supported(
+  given: [Answer],
+  rack: Design,
+  readings: [Reading],
+  decoded: Decoded,
+  max_positives: Int,
+) -> Bool {
+  decoding.is_decoding(decoded, rack, readings) and given.size == rack.tubes and every tube: Tube {
+    if tube < rack.tubes {
+      match given[tube] {
+        :pending => false
+        :retest => by_pools(tube, rack, readings, decoded, max_positives) is :retest
+        :positive(:pools) => decoding.is_singled_out(rack.pools, readings, tube)
+        :negative(:pools) => decoding.is_cleared(rack.pools, readings, tube)
+        :positive(:retest) | :negative(:retest) => true
+      }
+    }
+  }
+}
+
 spec fn is_alone_in_a_positive_pool(tube: Tube, rack: Design, readings: [Reading]) -> Bool {
   any number, pool in rack.pools {
     readings.get(number) is some(:positive) and pool.size == 1 and pool.has(tube)

@@ -125,6 +125,16 @@ pub spec fn is_contradicted(pools: [Pool], readings: [Reading], number: Int) -> 
     and every tube in pool { is_cleared(pools, readings, tube) }
 }
 
+// Whether some positive pool holds this tube, and each of its other tubes is in a negative one.
+// Unlike a verdict, that stays true whatever the inconclusive pools turn out to be.
+pub spec fn is_singled_out(pools: [Pool], readings: [Reading], tube: Tube) -> Bool {
+  any number, pool in pools {
+    readings.get(number) is some(:positive)
+      and pool.has(tube)
+      and every member in pool { member == tube or is_cleared(pools, readings, member) }
+  }
+}
+
 // Whether no reading is wrong, when `infected` are the tubes that really are positive.
 pub spec fn are_truthful(readings: [Reading], pools: [Pool], infected: [Tube]) -> Bool {
   readings.size == pools.size and every number, pool in pools {

@@ -1,10 +1,11 @@
-// These use the design for 9 tubes and one positive. Its wells A1 to A3 have the tubes 1, 4 and 7,
-// and so on, and A4 to A6 have the tubes 1 to 3, and so on.
+// Most of these use the design for 9 tubes and one positive. Its wells A1 to A3 have the tubes 1, 4
+// and 7, and so on, and A4 to A6 have the tubes 1 to 3, and so on.
+import json
 import tasks
 import server/scenarios { TestClient }
 import ./helpers {
-  add_reader, new_run, outline, post_wells, ready_design, send_rereads, send_retests, sign_up,
-  wells_in, with_server,
+  add_reader, new_run, outline, pipette, post_wells, read_rack, ready_design, send_rereads,
+  send_retests, sign_up, wells_in, with_server,
 }
 
 with scenarios
@@ -152,6 +153,32 @@ test "a retest that was conclusive outlasts a reread, and one that wasn't doesn'
     expect send_rereads(ann, run, "A5+ A6-").text_at("status") == "complete"
     lines = ann.get("{run}/answers.csv").body.lines()
     expect lines[5] == "S5,{s5}" and lines[8] == "S8,{s8}"
+  })
+}
+
+test "a run whose wells are reread one by one, after some retests, ends up exact" {
+  with_server(() => {
+    ann = sign_up("ann")
+    id = ready_design(ann, 20, 2, 5)
+    count = each(3, 13, 20)
+    for infected in [List<Int>(), [count], [1, count]] {
+      run = new_run(ann, id, count)
+      bench = pipette(ann, id, run)
+      failed_plate = read_rack(bench, []).replace("negative", "inconclusive")
+      expect ann.post("{run}/results", failed_plate).int_at("retest.size") == count
+      expect send_retests(ann, run, if infected.has(1) { "S1+ S2-" } else { "S1- S2?" }).status()
+        == 200
+      for well, tubes in bench {
+        reread = read_rack(Map.of_pairs([(copy well, copy tubes)]), infected)
+        expect ann.post("{run}/rereads", reread).status() == 200
+      }
+
+      finished = ann.get(run)
+      expect finished.json_at("inconclusive_wells") == "[]"
+        and finished.text_at("status") == "complete"
+      expect finished.json_at("positive") == json.encode(infected.map(tube => "S{tube}"))
+      expect finished.int_at("negative.size") == count - infected.size
+    }
   })
 }
 

@@ -11,7 +11,7 @@ import ./design { Design, Pool, Tube }
 import ./plates { PlateSize }
 import ./results { WellResult }
 import ./runs { Report }
-import ./state { are_backed_by, database, Plan, Pooled, Run, State }
+import ./state { database, Plan, Pooled, Run, State }
 
 pub fn add_routes(edit router: http.Router<Text>) {
   // The largest run has 10,000 wells or retests. "_" is a session, and "key" is a plate reader's
@@ -94,8 +94,7 @@ fn with_results(run: Run, wells: [WellResult], layout: Design, plan: Plan) -> Ru
   claim if succeeds {
     result.barcodes == run.barcodes
       and is_run_of(result, wells, for_rack, plan)
-      and result.pooled is some(pooled)
-      and are_backed_by(result.answers, pooled, layout)
+      and result.is_supported(for_rack, plan.needs.max_positives)
   }
 
   rack = layout.for_rack(run.sample_count())
@@ -122,8 +121,12 @@ spec fn is_decoded_from(run: Run, earlier: Run, rack: Design, plan: Plan) -> Boo
 
 // Decodes all the wells, which gives each sample its answer unless it has been called already.
 fn with_readings(run: Run, take readings: List<Reading>, rack: Design, plan: Plan) -> Run {
+  require rack.tubes == run.sample_count()
   claim is_decoded_from(result, run, rack, plan)
   claim result.pooled is some(pooled) and pooled.readings == old readings
+  claim if run.is_supported(rack, plan.needs.max_positives) and result.keeps_readings_of(run) {
+    result.is_supported(rack, plan.needs.max_positives)
+  }
 
   decoded = decoding.decode(rack, readings)
   by_pools = answers.from_pools(rack, readings, decoded, plan.needs.max_positives)
@@ -164,6 +167,7 @@ pub fn add_rereads(edit state: State, viewer: Viewer, id: Str, run_id: Str, new:
       and run.pooled is some(pooled)
       and are_readings_after(pooled.readings, new.wells, earlier, plan.plate_size)
       and is_decoded_from(run, earlier, layout.for_rack(earlier.sample_count()), plan)
+      and if earlier.is_right(plan) { run.is_right(plan) }
   }
 
   claim state.runs.differs_only_at((old state).runs, viewer.run_key(id, run_id))
@@ -171,6 +175,7 @@ pub fn add_rereads(edit state: State, viewer: Viewer, id: Str, run_id: Str, new:
   (plan, run) = (access.plan(state, viewer, id), access.run(state, viewer, id, run_id))
   rack = plan.ready_design().for_rack(run.sample_count())
   changed = with_readings(run, readings_after(new.wells, run, rack, plan.plate_size), rack, plan)
+  prove changed.keeps_readings_of(run)
   state.runs.put(viewer.run_key(id, run_id), Private(viewer.lab(), changed))
 }
 

@@ -4,11 +4,12 @@
 import ./answers { Answer }
 import ./decoding { Verdict }
 import ./design { Design, Tube }
+import ./plates { PlateSize }
 import ./results { WellResult }
 import ./run_results
 import ./runs
 import ./screening
-import ./state { Plan, Run }
+import ./state { Plan, Pooled, Run }
 
 part proofs/run_screening
 
@@ -63,23 +64,91 @@ pub proof fn few_positives_are_named_exactly(
     }
   }
 
-  // The readings are right, and the rack's design is still disjunct, so each verdict is exact.
   pooled = run.pooled else return
   prove decoding.are_truthful(pooled.readings, rack.pools, infected)
-  a_rack_is_disjunct(rack, layout, plan.needs)
-  prove every tube: Tube {
-    if tube < rack.tubes {
-      pooled.decoded.verdicts[tube]
-        == if infected.has(tube) { Verdict.positive } else { Verdict.negative }
+  pools_give_exact_answers(pooled, layout, rack, plan.needs, infected)
+  decoding.right_readings_contradict_nothing(pooled.decoded, rack, pooled.readings, infected)
+  prove if report.retest.first() is some(named) { report.retest.has(named) }
+}
+
+// Whether no well's result, and no retest's, is wrong when `infected` are the positive samples.
+pub spec fn has_no_wrong_result(run: Run, rack: Design, infected: [Tube]) -> Bool {
+  run.pooled is some(pooled)
+    and decoding.are_truthful(pooled.readings, rack.pools, infected)
+    and every tube: Tube {
+      match run.answers.get(tube) {
+        some(:positive(:retest)) => infected.has(tube)
+        some(:negative(:retest)) => not infected.has(tube)
+        else => true
+      }
     }
-  } by {
-    decoding.a_rack_decodes_exactly(
-      plan.needs.max_positives, pooled.decoded, rack, pooled.readings, infected, tube,
-    )
+}
+
+// These two hold of every saved run, whatever rereads and retests it has had, since `State.rules`
+// proves `Run.is_right`.
+
+// However many samples are positive, nobody has a wrong answer unless a result is wrong.
+pub proof fn nobody_is_misinformed(
+  run: Run,
+  rack: Design,
+  d: Int,
+  infected: List<Tube>,
+  tube: Tube,
+) {
+  require run.is_supported(rack, d),
+    has_no_wrong_result(run, rack, infected),
+    tube < run.answers.size
+  claim if run.answers[tube] is :positive(_) { infected.has(tube) }
+  claim if run.answers[tube] is :negative(_) { not infected.has(tube) }
+}
+
+// If up to d samples are positive and no result is wrong, a run that lists no inconclusive well is
+// complete, and calls exactly those samples positive and all the rest negative.
+pub proof fn a_fully_read_run_is_exact(
+  id: Str,
+  run: Run,
+  layout: Design,
+  rack: Design,
+  plan: Plan,
+  infected: List<Tube>,
+) {
+  require design.meets(layout, plan.needs), run.answers.size <= plan.needs.tubes
+  require design.is_rack_of(rack, layout, run.answers.size),
+    run.is_supported(rack, plan.needs.max_positives)
+  require infected.size <= plan.needs.max_positives, has_no_wrong_result(run, rack, infected)
+  require runs.lists_inconclusive([], run, layout, plan.plate_size)
+
+  spec report = runs.report(id, run, layout, plan.plate_size)
+  claim report.status is :complete
+    and report.retest.is_empty()
+    and report.contradicted_wells.is_empty()
+  claim every named: Text {
+    report.positive.has(named)
+      == any tube, barcode in run.barcodes.value { barcode == named and infected.has(Tube(tube)) }
   }
 
-  // So there aren't too many positives, and none is retested.
-  positives_are_no_more_than(pooled.decoded.verdicts, infected)
+  claim every named: Text {
+    report.negative.has(named) == any tube, barcode in run.barcodes.value {
+      barcode == named and not infected.has(Tube(tube))
+    }
+  }
+
+  pooled = run.pooled else return
+  every_used_well_is_read(run, layout, rack, plan.plate_size)
+  pools_give_exact_answers(pooled, layout, rack, plan.needs, infected)
+
+  // So no sample is left to retest, and those that were called earlier were called right.
+  prove every tube: Tube {
+    if tube < rack.tubes {
+      if infected.has(tube) {
+        run.answers[tube] is :positive(_)
+      } else {
+        run.answers[tube] is :negative(_)
+      }
+    }
+  } by {
+    nobody_is_misinformed(run, rack, plan.needs.max_positives, infected, tube)
+  }
 
   decoding.right_readings_contradict_nothing(pooled.decoded, rack, pooled.readings, infected)
   prove if report.retest.first() is some(named) { report.retest.has(named) }

@@ -81,7 +81,12 @@ fn barcodes_called(verdict: Verdict, run: Run) -> List<Text> {
 }
 
 // Whether `wells` are just those that hold one of the run's samples and are inconclusive.
-spec fn lists_inconclusive(wells: [NamedWell], run: Run, layout: Design, size: PlateSize) -> Bool {
+pub spec fn lists_inconclusive(
+  wells: [NamedWell],
+  run: Run,
+  layout: Design,
+  size: PlateSize,
+) -> Bool {
   pooled = run.pooled else return wells.is_empty()
   every named: NamedWell {
     wells.has(named) == any number, pool in layout.pools {

@@ -95,7 +95,7 @@ fn Run.keeps_answers_of(self, earlier: Run) -> Bool {
 }
 
 // Whether each well that was positive or negative still has that result.
-fn Run.keeps_readings_of(self, earlier: Run) -> Bool {
+pub fn Run.keeps_readings_of(self, earlier: Run) -> Bool {
   was = earlier.pooled else return true
   @pooled is some(now)
     and now.readings.size == was.readings.size
@@ -177,27 +177,25 @@ spec fn State.run_at(self, key: RunKey) -> Run? {
   stored.read(private_rows.read_as(stored.owner))
 }
 
-// Whether every run fits its plan, has an answer for each sample once it has results, and has a
-// negative well for each sample that its pools are said to have cleared.
+// Whether every run is right by its own plan.
 spec fn State.are_runs_right(self) -> Bool {
   every key: RunKey {
     if @run_at(key) is some(run) {
-      @plan_at((key.0, key.1)) is some(plan)
-        and plan.status is :ready(layout)
-        and 1 <= run.answers.size <= plan.needs.tubes
-        and if run.pooled is some(pooled) { are_backed_by(run.answers, pooled, layout) }
+      @plan_at((key.0, key.1)) is some(plan) and run.is_right(plan)
     }
   }
 }
 
-pub spec fn are_backed_by(given: [Answer], pooled: Pooled, layout: Design) -> Bool {
-  not given.has(:pending) and every tube: design.Tube {
-    if given.get(tube) is some(:negative(:pools)) {
-      any number, pool in layout.pools {
-        pool.has(tube) and pooled.readings.get(number) is some(:negative)
-      }
-    }
-  }
+// Whether the run fits the plan's design, and its results, if it has any, support its answers.
+pub spec fn Run.is_right(self, plan: Plan) -> Bool {
+  plan.status is :ready(layout)
+    and 1 <= @answers.size <= plan.needs.tubes
+    and @is_supported(layout.for_rack(@sample_count()), plan.needs.max_positives)
+}
+
+pub spec fn Run.is_supported(self, rack: Design, max_positives: Int) -> Bool {
+  pooled = @pooled else return true
+  answers.are_supported(@answers, rack, pooled.readings, pooled.decoded, max_positives)
 }
 
 pub proof fn a_new_state_is_right() {

@@ -1,7 +1,7 @@
 // What `decode` works out for each tube, and why that's right.
 part of decoding
 
-spec fn is_cleared(pools: [Pool], readings: [Reading], tube: Tube) -> Bool {
+pub spec fn is_cleared(pools: [Pool], readings: [Reading], tube: Tube) -> Bool {
   any number, pool in pools { readings.get(number) is some(:negative) and pool.has(tube) }
 }
 
