@@ -172,7 +172,6 @@ pub fn positions_by_pool(wells: [WellResult], pools: [Pool], size: PlateSize) ->
   pool_in = plates.WellIndex(pools.size, size)
   var positions: List<Size?> = List.filled(pools.size, none)
   for at, given in wells {
-    invariant are_distinct_used_wells(wells[..at], pools, size)
     invariant are_positions_of(positions, wells[..at], pools, size)
 
     pool = pool_in.find(given.plate, given.well) else fail unused_well(at)

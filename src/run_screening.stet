@@ -65,10 +65,8 @@ pub proof fn few_positives_are_named_exactly(
   }
 
   pooled = run.pooled else return
-  prove decoding.are_truthful(pooled.readings, rack.pools, infected)
   pools_give_exact_answers(pooled, layout, rack, plan.needs, infected)
   decoding.right_readings_contradict_nothing(pooled.decoded, rack, pooled.readings, infected)
-  prove if report.retest.first() is some(named) { report.retest.has(named) }
 }
 
 // Whether no well's result, and no retest's, is wrong when `infected` are the positive samples.

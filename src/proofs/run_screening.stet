@@ -48,9 +48,6 @@ proof fn every_used_well_is_read(run: Run, layout: Design, rack: Design, size: P
     pool.is_empty() or pooled.readings[number] is not :inconclusive
   } by {
     prove not List<plates.NamedWell>().has(plates.well_of(number, size))
-    prove if pool.first() is some(tube) {
-      tube < run.answers.size and layout.pools[number].has(tube)
-    }
   }
 }
 
