@@ -4,7 +4,7 @@ An HTTP service that plans how a screening lab pools its tubes, and decodes the 
 lab says how many tubes it has, the most positives to expect (d) and the most tubes that a pool may
 hold. The service searches for a design with few pools, gives a pipetting sheet for each plate, and
 turns the plate reader's results into positive tubes, negative tubes and tubes to retest. A **run**
-follows one rack of barcoded samples, through its retests, until each has an answer.
+follows one rack of barcoded samples, through its rereads and retests, until each has an answer.
 
 ## Running it
 
@@ -53,11 +53,14 @@ tubes. `RUN` is `127.0.0.1:8080/designs/$ID/runs/` and then the first reply's `i
     curl $RUN/results -H "Authorization: Bearer $KEY" --json '{"wells": [
       {"well": "A1", "result": "negative"}, {"well": "A2", "result": "inconclusive"},
       {"well": "A4", "result": "inconclusive"}]}'
+    curl $RUN/rereads -H "Authorization: Bearer $KEY" \
+      --json '{"wells": [{"well": "A2", "result": "inconclusive"}]}'
     curl $RUN/retests -H "Authorization: Bearer $KEY" \
       --json '{"samples": [{"sample": "S2", "result": "positive"}]}'
     curl $RUN/answers.csv -H "Authorization: Bearer $TOKEN"
 
-Under its heading, that file has `S1,negative,pools` and `S2,positive,retest`.
+A2 is still inconclusive when it's read again, so S2 is retested by itself. Under its heading, the
+last file has `S1,negative,pools` and `S2,positive,retest`.
 
 ## Routes
 
@@ -74,13 +77,14 @@ Under its heading, that file has `S1,negative,pools` and `S2,positive,retest`.
 | `DELETE /designs/:id`, `DELETE /designs/:id/results/:batch_id` | Delete a design **with all its results and runs**, or one batch |
 | `POST /designs/:id/runs` | Starts a run. Takes an optional `name`, and `samples`: a barcode for each tube from 1, up to the design's number of tubes. A barcode is 1 to 40 ASCII letters, digits, `-`, `_` or `.`, and begins with a letter or a digit |
 | `GET /designs/:id/runs` | A page of runs, newest first. Takes `?limit=` and `?from=` |
-| `GET /designs/:id/runs/:run_id` | The run's `status`, which is `awaiting_results`, `awaiting_retests` or `complete`, its `sample_count` and `contradicted_wells`, and the barcodes that are `positive`, `negative` and to `retest` |
+| `GET /designs/:id/runs/:run_id` | The run's `status`, which is `awaiting_results`, `awaiting_retests` or `complete`, its `sample_count`, `contradicted_wells` and `inconclusive_wells`, and the barcodes that are `positive`, `negative` and to `retest` |
 | `GET /designs/:id/runs/:run_id/plates/:plate/sheet.csv` | One plate's sheet for the run's tubes alone, as `sample,tube,plate,well` |
 | `POST /designs/:id/runs/:run_id/results` | Takes `wells`: every well on the run's sheets, once. If more samples come out positive than `max_positives`, they're retested instead, except any that's alone in a positive well |
+| `POST /designs/:id/runs/:run_id/rereads` | Takes `wells`: any of the run's `inconclusive_wells`, each with its new result. All the wells are then decoded again, but **a sample that was already called keeps its answer**, so look at `contradicted_wells` even if the run is complete |
 | `POST /designs/:id/runs/:run_id/retests` | Takes `samples`, each with a `sample` that awaits a retest, and its `result` when tested by itself |
 | `GET /designs/:id/runs/:run_id/answers.csv` | Each sample's `answer`, which is `pending`, `retest`, `positive` or `negative`. The `basis` of the last two is `pools` or `retest` |
 | `DELETE /designs/:id/runs/:run_id` | Deletes a run |
-| `POST /keys`, `GET /keys`, `DELETE /keys/:id` | Make, list and revoke readers' keys. A key is shown once, and can only post results and retests |
+| `POST /keys`, `GET /keys`, `DELETE /keys/:id` | Make, list and revoke readers' keys. A key is shown once, and can only post results, rereads and retests |
 | `GET /healthz` | Whether the server is up |
 
 A write that's repeated with the same `Idempotency-Key` header is done once. An error is JSON, with
@@ -98,9 +102,11 @@ those of up to d other tubes, every tube is in a pool, and no pool is over the l
 - A saved batch belongs to a ready design, has the verdicts that its readings give by that design,
   and never changes.
 - A run belongs to a ready design, and has no more samples than that has tubes. Its barcodes never
-  change, nor do its results once they're posted.
+  change, and a well's result is never replaced once it's positive or negative.
 - Once a sample is called positive or negative, that answer and its basis never change.
 - A sample is negative by its pools only if the saved reading of a pool that holds it is negative.
+  It's positive by its pools only if it's in a positive one whose other samples are all in negative
+  ones. It awaits a retest only if the saved readings don't call it.
 - A lab changes only its own designs, results and runs.
 
 **Proved of deletions:** deleting a design takes no other design, and no other design's results or
@@ -132,14 +138,22 @@ runs. Deleting a batch takes no other batch, and deleting a run no other run.
 - Results call a sample negative only if a well that its sheet put it in was posted as negative.
 - However short the rack, with at most d positives and every well read correctly, the run names
   exactly those barcodes as positive and all the rest as negative, and is complete.
+- Rereads are accepted if the run has results, there's at least one, and each names a different well
+  that the run uses and that's inconclusive, and otherwise refused. Each of those wells gets its new
+  result, and no other changes. All the wells are then decoded as first results are, which gives the
+  contradicted wells, and the answer of each sample that hadn't been called.
+- Its inconclusive wells are just those that hold one of its samples and are saved as inconclusive.
+- Whatever rereads and retests a run has had, no sample has a wrong answer unless a saved result is
+  wrong. If none is, there are at most d positives and no inconclusive well is left, the run names
+  exactly those barcodes as positive and all the rest as negative, and is complete.
 - Retests are accepted if there's at least one, and each names a different sample that awaits one,
   and otherwise refused. Each of those samples gets what its own retest says, and no other changes.
 - A run's lists and its export give each barcode the answer that's saved for it. It awaits retests
   just when some sample needs one.
 
 **Proved of privacy:** what a lab is sent when it reads or deletes a design, a batch or a run,
-starts a run, downloads a sheet or an export, or posts results or retests doesn't depend on any
-other lab's designs, results or runs, even if it's a refusal.
+starts a run, downloads a sheet or an export, or posts results, rereads or retests doesn't depend on
+any other lab's designs, results or runs, even if it's a refusal.
 
 **Where the proofs stop.** They take the store's word for its tables. They don't look at rows that
 were saved by an earlier release, and nothing checks those again. The proofs of deletions, sheets,
@@ -158,8 +172,9 @@ batches and 50 runs.
 - That a deletion finishes, even when memory is full, and stops the design's search.
 - That a post of results, or a repeat of it, is answered with the batch that it saved, and a repeat
   of a post about a run with that run as it now stands.
-- Which barcodes are well formed, that a run's lists have each of theirs once and in tube order, and
-  which status a refusal has.
+- Which barcodes are well formed, that a run's lists have each of theirs once and in tube order,
+  that its inconclusive wells come once each and in order, and which status a refusal has.
+- That a run which was saved before there were rereads lists its inconclusive wells, and takes them.
 - Signing in, what a key may do, and that each route acts for the lab that called it.
 - Reading requests and writing JSON, that a design is saved with the numbers that were sent, and a
   design's `pool_count` and `plate_count`.

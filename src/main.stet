@@ -5,10 +5,11 @@
 //   that a saved one meets the needs of its own plan.
 // - A tube gets the wrong answer from right readings. The lemmas in decoding.stet rule that out,
 //   and screening.stet carries them from the posted wells to the report. run_screening.stet does
-//   the same for a rack of any length.
+//   the same for a rack of any length, whatever rereads and retests it has had.
 // - A sample's answer changes, or it's called negative with no negative test. `State.rules` proves
 //   that answers are final and that a pool cleared it, or else `run_results.add_retests` claims
 //   that its own retest did.
+// - A reread replaces a well that was positive or negative. `State.rules` proves that none does.
 // - Results are decoded by another layout than the sheet's. `State.rules` proves that a finished
 //   design never changes, and that a batch is decoded by its own plan's. The claims about sheets,
 //   results and reports all place pools by `plates.plate_of` and `plates.name_of`.
