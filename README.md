@@ -92,6 +92,10 @@ an `error` code and a `message`.
 
 ## What's proved, and what's tested
 
+A **batch** is a set of results that's posted straight to a design, with no run. A sample is
+**called** once it's positive or negative. A well is **contradicted** if it's positive, though each
+of its tubes is also in a negative well.
+
 **Checked on every design.** The search itself isn't proved, so each design has to pass a check
 before it's saved. It's proved that in a design that passes, no tube's pools are all covered by
 those of up to d other tubes, every tube is in a pool, and no pool is over the limit.
@@ -104,52 +108,59 @@ those of up to d other tubes, every tube is in a pool, and no pool is over the l
 - A run belongs to a ready design, and has no more samples than that has tubes. Its barcodes never
   change, and a well's result is never replaced once it's positive or negative.
 - Once a sample is called positive or negative, that answer and its basis never change.
-- A sample is negative by its pools only if the saved reading of a pool that holds it is negative.
-  It's positive by its pools only if it's in a positive one whose other samples are all in negative
-  ones. It awaits a retest only if the saved readings don't call it.
+- A sample is negative by its pools only if it's in a negative well. It's positive by its pools only
+  if it's in a positive well whose other samples are each in a negative one. It awaits a retest only
+  if the wells don't call it.
 - A lab changes only its own designs, results and runs.
 
 **Proved of deletions:** deleting a design takes no other design, and no other design's results or
 runs. Deleting a batch takes no other batch, and deleting a run no other run.
 
-**Proved of sheets and reports:**
+**Proved of a design's sheets and batches:**
 - Each pool has a well of its own, on one of the design's plates. However a well's name is spelled,
   it can't stand for another pool than it does on the sheet.
 - Each plate of a ready design has a sheet, with one line for each tube of each pool on that plate,
   and no other lines but the heading.
 - Results are accepted if they give each of a ready design's wells once and no others, and otherwise
   refused. Each well's result is saved as its own pool's reading.
-- A report calls a tube negative only if a well that holds it was posted as negative, and never
-  calls all the tubes of a positive well negative.
-- With at most d positives and every well read correctly, it calls exactly those tubes positive, and
-  all the rest negative.
+- A batch's report calls a tube negative only if a well that holds it was posted as negative, and
+  never calls all the tubes of a positive well negative.
+- With at most d positives and no well wrong or inconclusive, it calls exactly those tubes positive,
+  and all the rest negative.
 - With any number of positives or inconclusive wells, it gives no tube a wrong answer unless a
   reading is wrong. It may ask for retests.
-- Its contradicted wells are just the positive ones whose tubes are all in negative ones too. Their
-  tubes are all retested, and right readings contradict no well.
+- It lists just the wells that are contradicted, and asks for a retest of all their tubes. Right
+  readings contradict no well.
 
 **Proved of runs:**
 - A run is started if it has from one barcode up to a ready design's number of tubes, with none
   repeated, and is otherwise refused. It has those barcodes in that order, all pending.
 - Its sheets have the design's lines for the run's tubes, each with its own barcode, and no others.
 - Results are accepted if they're the run's first, and give each well on its sheets once and no
-  others. They're decoded as a batch's are, as if the other tubes didn't exist. If there are more
-  than d positives, just those that aren't alone in a positive well are retested instead.
+  others. They're decoded as a batch's are, as if the other tubes didn't exist. But if more than d
+  samples come out positive, they're retested instead, except any that's alone in a positive well.
 - Results call a sample negative only if a well that its sheet put it in was posted as negative.
-- However short the rack, with at most d positives and every well read correctly, the run names
-  exactly those barcodes as positive and all the rest as negative, and is complete.
-- Rereads are accepted if the run has results, there's at least one, and each names a different well
-  that the run uses and that's inconclusive, and otherwise refused. Each of those wells gets its new
-  result, and no other changes. All the wells are then decoded as first results are, which gives the
-  contradicted wells, and the answer of each sample that hadn't been called.
-- Its inconclusive wells are just those that hold one of its samples and are saved as inconclusive.
-- Whatever rereads and retests a run has had, no sample has a wrong answer unless a saved result is
-  wrong. If none is, there are at most d positives and no inconclusive well is left, the run names
-  exactly those barcodes as positive and all the rest as negative, and is complete.
-- Retests are accepted if there's at least one, and each names a different sample that awaits one,
-  and otherwise refused. Each of those samples gets what its own retest says, and no other changes.
+- Rereads are accepted if they name one or more of the run's inconclusive wells, each once, and no
+  others. Otherwise they're refused. Those wells get their new results, and no other well changes.
+- After a reread, all the wells are decoded as first results are. That gives the contradicted wells,
+  and the answer of each sample that hadn't been called.
+- A run's inconclusive wells are just those that hold one of its samples and are saved as
+  inconclusive.
+- Retests are accepted if they name one or more samples that await a retest, each once, and no
+  others. Otherwise they're refused. Each gets what its retest says, and no other sample changes.
+- No sample has a wrong answer unless a well's result or a retest is wrong.
+- Say that a run has results, at most d positives, no wrong result and no inconclusive well left.
+  Then it's complete, with exactly those barcodes positive and all the rest negative. That holds
+  however short the rack, and whatever rereads and retests it has had.
 - A run's lists and its export give each barcode the answer that's saved for it. It awaits retests
   just when some sample needs one.
+
+**A complete run can still disagree with its wells.** If a well's result or a retest is wrong, a run
+doesn't keep all of a batch's safeguards once it has had rereads or retests:
+- All the samples of a positive well can end up negative. If a retest cleared one of them, the well
+  may not show in `contradicted_wells`.
+- When a reread makes a well contradicted, its samples that were already called aren't retested.
+- Earlier calls don't count toward d, so a reread can take a run past d positives with no retest.
 
 **Proved of privacy:** what a lab is sent when it reads or deletes a design, a batch or a run,
 starts a run, downloads a sheet or an export, or posts results, rereads or retests doesn't depend on
@@ -169,7 +180,8 @@ batches and 50 runs.
 - That the search finds a design, and how few pools it uses, which isn't always the fewest possible.
 - That labs take turns, that searches survive a crash, a full disk or a job that the queue drops,
   and that one which runs out of memory or panics is marked `failed` and doesn't hold up the next.
-- That a deletion finishes, even when memory is full, and stops the design's search.
+- That a deletion finishes, and stops the design's search. When memory is full, that's tested only
+  for a lab that has just signed in. Logging in or leaving can fail then, as REVIEWS.md shows.
 - That a post of results, or a repeat of it, is answered with the batch that it saved, and a repeat
   of a post about a run with that run as it now stands.
 - Which barcodes are well formed, that a run's lists have each of theirs once and in tube order,
