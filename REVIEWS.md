@@ -64,3 +64,74 @@ tubes, 1 positive and pools of 3, with S1 to S9. A1 to A6 hold tubes 147, 258, 3
 - SIGKILL and SIGTERM during writes and searches, which lost nothing that was acknowledged.
 - A data folder reached by a link, which works. A second server on the same data, and a journal
   that's cut short, are both refused at the start.
+
+## 2027-01-07, a second review, of 2621fea
+The code is the same as above, and this review looked where that one didn't. One new bug was found,
+and four more gaps are for the owner. All were seen in `stet build`'s program.
+
+### Bug: once a lab has filled the memory with runs, the server can't be restarted
+**Input.** Start with `STET_MEMORY=512M` and no data.
+1. Sign up `ann`, and ask for `{"tubes": 10000, "max_positives": 0, "max_pool_size": 10000}`.
+2. Start runs of the barcodes `S000000001` to `S000010000` until one is refused. About 826 get 201,
+   which is within her quota.
+3. Stop the server with SIGTERM, and start it with the same settings.
+
+**Right answer.** It serves the data that it was serving before, and Ann can delete runs. NOTES.md
+says that when memory is full, "every lab's writes then get 507", and that "a lab can delete its
+results and runs, or leave, even when they've filled the server's memory".
+
+**What happened.** `/healthz` got 200, and about a second later the server exited with 2: "the
+loaded data leaves no room to serve requests within the 512 MiB memory limit". It did that on each
+of three starts. So no lab can read a sheet or an answer, or make room, until the operator finds it
+more memory. Anyone who can sign up can bring that about. Nothing was lost: with the 632M that the
+message asks for, all 826 runs were there, and their design could be deleted.
+
+The exit is the library's, but it counts as a bug because the program accepted that data under the
+same limit. The first review's runs had barcodes of 40 characters, and those do restart.
+
+| `STET_MEMORY` | Runs | After the restart |
+|-|-|-|
+| 128M, 256M | Until refused | Stays up. Deleting the design gets 507 for about 30 s, and then works |
+| 320M | 503, until refused | Exits with 2 |
+| 512M | 810, with none refused | Stays up |
+| 512M | 826, until refused | Exits with 2 |
+| 1024M | 1,693 in two labs, until refused | Exits with 2, and asks for 1276M |
+
+The first review's bug is still open: at 256M, logins got 503 throughout 140 seconds of trying.
+
+### For the owner to decide
+README.md or NOTES.md allows each of these. The numbers go on from the first review's.
+
+5. **A reread with no `plate` can answer the wrong sample, for good.** Use 200 tubes, 200 positives
+   and pools of 1, with S1 to S200. Post A5 of plates 1 and 2 as inconclusive, and the rest as
+   negative. Read plate 2 again, and post `{"well": "A5", "result": "negative"}`. It gets 200, and
+   the export has `S5,negative,pools`, though S5 is on plate 1 and was never read. Its true result
+   then gets 409, as a reread or as a retest. First results can't go wrong that way, since they need
+   every well. Should `plate` be required when a design has more than one?
+6. **One misread well can give a batch a false positive, with no warning.** With 9 tubes, 1 positive
+   and pools of 3, say that only tube 5 is positive, and A6 is misread: `- + - - + +`. The report
+   has 5 and 8 positive, nothing to retest and no contradicted well. A run retests both.
+7. **Two designs that the disk refuses hold up every lab's searches.** With the server's files
+   limited to 1.5 MB, two labs each asked for 10,000 tubes, 98 positives and pools of 10,000. A
+   third lab's design for 9 tubes was still `waiting` after two minutes, though small writes were
+   being saved. It was ready 2 seconds after one of the large ones was deleted. Rule 6 says that
+   another lab's backlog doesn't hold a search up.
+8. **A lab can't shut out a technician who has left.** They all share one password, which no route
+   changes, and no route ends another's session. That password also makes keys, and deletes the lab
+   with all its data. And a lab's 21st login silently ends one of its other sessions, which neither
+   README.md nor NOTES.md mentions.
+
+### What else was tried, with nothing found
+- Data saved by the first release (81b2e6f), opened by 83a5400 and then by this one. Designs,
+  sheets, reports, keys and repeats were unchanged. The first release refuses data that has runs.
+- 40 callers at once with the largest design's runs, sheets, results and rereads, during two long
+  searches, on four cores and on one. All were right, and another lab's reads took under 0.1 s.
+- 10,000 retests posted one at a time, and then SIGKILL. None was lost, and the data took 18 MB.
+- Races for the last of the 200 designs, 1,000 runs and 10,000 batches, and paging while deleting.
+- 300 labs with three searches each, of which 100 labs left, and then SIGKILL.
+- Memory filled with the largest designs or batches, at 128M, and then a restart.
+- A disk that refuses writes and then has room. Just the acknowledged runs were kept.
+- One `Idempotency-Key` sent by two keys and two sessions of a lab, which all share it.
+- Bodies that are chunked, cut short, compressed, in UTF-16 or have a byte order mark. Each was read
+  rightly or refused. No barcode, name, password or token reached the log.
+- Pool counts for 25 common requests. Allowing larger pools never took more of them.
