@@ -23,6 +23,8 @@
 7. No other lab can see or change our designs, results and runs.
 8. Once a sample is called positive or negative, that answer never changes.
 9. Once a well's result is positive or negative, it's never replaced.
+10. With a memory limit of 256M or more, whatever the server has accepted, it starts again with the
+    same settings, and every lab can log in, read, delete and leave.
 
 ## Other rules
 - An account is a lab, anyone may sign one up, and its technicians each log in to it.
@@ -74,8 +76,13 @@
 - A repeated post that starts a run, or gives it results, rereads or retests, gets the run as it now
   stands, or 404 once that has been deleted.
 - A lab may keep 200 designs, 10,000 batches, 1,000 runs and 100 keys, and gets 409 past that. A
-  name or a label may have 200 characters. The quotas count rows and not bytes, so a few labs can
-  fill the server's memory, and every lab's writes then get 507.
+  name or a label may have 200 characters. The quotas count rows and not bytes, so one lab can
+  fill the server for everyone.
+- Once designs, results and runs have filled their share of memory, any more of them get 507, and so
+  do a run's first results. Rereads and retests add nothing, so they're still taken. A request that
+  is wrong gets its own refusal first, and a repeat gets its reply.
+- Accounts, keys and the replies that are kept for repeats use memory too. While 55% of the limit is
+  in use, every write gets 507, except for logging in or out, deleting, revoking and leaving.
 - A lab can delete its results and runs, or leave, even when they've filled the server's memory. So
   a design's results and runs go a part at a time, and the design goes last. If that's cut short,
   the design stays with the rest of them until it's deleted again.

@@ -17,7 +17,30 @@ follows one rack of barcoded samples, through its rereads and retests, until eac
 | `HOSTS` | | The names that it answers to |
 | `DATA` | data | The folder for its data |
 | `SEARCH_EFFORT` | 5000 | Millions of steps for each search. The default takes up to about 10 seconds |
-| `STET_MEMORY` | the machine's | Its memory limit. All data is in memory, and a lab that fills its quotas with the largest designs and results takes about 900 MB, and with the largest runs about as much again |
+| `STET_MEMORY` | the machine's | Its memory limit, which should be **256M or more** |
+
+### How much fits
+
+All data is in memory. With a limit of 256M or more, the server refuses new data with 507 early
+enough that it can restart with the same settings, and every lab can still log in, read, delete and
+leave. With less, a full server may not manage that.
+
+Designs, results and runs get 45% of the limit, shared by all labs, and each is counted at the most
+that it could take after a restart. That's room for about one of these:
+
+| `STET_MEMORY` | 256M | 512M | 1024M |
+|-|-|-|-|
+| Runs of 10,000 barcodes of up to 16 characters | 175 | 350 | 700 |
+| Runs of 10,000 barcodes of 40 characters | 120 | 240 | 480 |
+| Runs of 96 barcodes of up to 16 characters | 13,000 | 27,000 | 54,000 |
+| Batches of 10,000 tubes, in up to 500 wells | 5,000 | 10,000 | 20,000 |
+| The largest designs | 26 | 52 | 105 |
+
+Eight labs can sign up for each M of the limit.
+
+An earlier release may have accepted more than that. If the server exits with "the loaded data
+leaves no room", or logins get 503 or 507, start it with a higher limit. Nothing is lost, and it can
+go back to the old limit once labs have deleted enough.
 
 ## An example
 
@@ -180,8 +203,9 @@ batches and 50 runs.
 - That the search finds a design, and how few pools it uses, which isn't always the fewest possible.
 - That labs take turns, that searches survive a crash, a full disk or a job that the queue drops,
   and that one which runs out of memory or panics is marked `failed` and doesn't hold up the next.
-- That a deletion finishes, and stops the design's search. When memory is full, that's tested only
-  for a lab that has just signed in. Logging in or leaving can fail then, as REVIEWS.md shows.
+- That a deletion finishes, and stops the design's search.
+- That a full server restarts, and lets labs log in, read, delete and leave. The sizes that rows are
+  counted at were measured, so a new toolchain could make them wrong.
 - That a post of results, or a repeat of it, is answered with the batch that it saved, and a repeat
   of a post about a run with that run as it now stands.
 - Which barcodes are well formed, that a run's lists have each of theirs once and in tube order,

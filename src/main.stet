@@ -22,6 +22,8 @@
 // - A lab's rows are kept after it leaves. `State.remove_part_of_lab` won't compile until it lists
 //   every table.
 // - A lab can't make room when memory is full. `State.rules` keeps each deletion small.
+// - The server accepts more than it can restart with, or log labs in beside. room.stet refuses data
+//   early enough, and the claim below keeps a route from going round it.
 
 import cores
 import settings
@@ -42,6 +44,7 @@ import ./privacy
 import ./queue
 import ./reader_keys
 import ./results
+import ./room
 import ./run_results
 import ./run_screening
 import ./runs
@@ -57,6 +60,16 @@ claim never uses private_rows.read_as except [
   access.writer_for,
   access.waiting_needs,
   state.State.rules,
+]
+
+// Only a removal may skip the check that there's room. Making a key has a check of its own.
+claim never uses saved_state.Database.write except [
+  room.write,
+  plans.delete,
+  results.delete,
+  runs.delete,
+  reader_keys.create,
+  reader_keys.revoke,
 ]
 
 fn add_routes(edit router: http.Router<Text>, searcher: queue.Searcher) {
@@ -95,7 +108,7 @@ pub fn serve(take find_design: fn(Needs, Int) -> Found) {
 
   // Check the settings first, since opening the data may upgrade it, and that can't be undone.
   http_config.validate(host)
-  with saved_state.Store = database.open(), queue.Searches = queue.new() {
+  with saved_state.Store = database.open(room.store_options()), queue.Searches = queue.new() {
     // Up to four cores serve requests. They share what's provided above, and each has its own
     // copy of anything that's created inside this call.
     cores.each(config.core_count(port), _ => {

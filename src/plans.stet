@@ -6,6 +6,7 @@ import server/verbs { Verbs }
 import ./access { Viewer }
 import ./design { Needs, PositiveCount, TubeCount }
 import ./plates { PlateSize }
+import ./room
 import ./state { BatchKey, database, Label, Plan, PlanKey, RunKey, State, Status }
 
 pub fn add_routes(edit router: http.Router<Text>) {
@@ -66,7 +67,7 @@ table status_name(status: Status) -> Str {
 fn create(caller: SignedIn<Text>, request: Request, new: NewPlan) -> Response {
   NewPlan { name, tubes, max_positives, max_pool_size, plate_size } = new
   needs = Needs { tubes, max_positives, max_pool_size }
-  database.write(request, caller, (state, tx) => {
+  room.write(request, caller, (state, tx) => {
     viewer = access.writer_for(tx)
     id = tx.new_id()
     plan = Plan { name, needs, plate_size, created_at: tx.now }

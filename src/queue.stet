@@ -17,6 +17,7 @@ import server/slots
 import server/work_queue
 import ./access
 import ./design { Needs }
+import ./room
 import ./search { Found }
 import ./state { database, Plan, PlanKey, Status }
 
@@ -104,8 +105,10 @@ fn wait_until_deleted(key: PlanKey) {
 
 fn save(operator: Operator, key: PlanKey, outcome: Outcome) {
   (lab, id) = key
+  space = room.measure()
   database.change(rules.no_caller(), (state, tx) => {
     if access.waiting_needs(state, key) is none { return }  // The lab deleted it meanwhile.
+    if outcome is :found(_) { space.check_growth(state.row_bytes()) }
 
     tx.act_for(operator, lab)
     plan = access.plan(state, access.writer_for(tx), id)

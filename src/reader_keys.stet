@@ -6,6 +6,7 @@ import server/api_keys
 import server/http { Reply, Request, Response, SignedIn }
 import server/members
 import server/verbs { Verbs }
+import ./room
 import ./state { database, Label }
 
 pub fn add_routes(edit router: http.Router<Text>) {
@@ -20,6 +21,7 @@ data Keys is Json { keys: List<api_keys.Key> }
 // A key outlasts the session that makes it, so this always needs the password. The key is added to
 // the response as "key", and that's the only time it's shown.
 fn create(caller: SignedIn<Text>, request: Request, new: NewKey) -> Response {
+  room.measure().check_memory()
   api_keys.create(
     request,
     caller,

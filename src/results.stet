@@ -9,6 +9,7 @@ import ./decoding { Decoded, Reading, Verdict }
 import ./design { Design, Pool }
 import ./plates { NamedWell, PlateSize, well_of }
 import ./receipts
+import ./room
 import ./state { Batch, BatchKey, database, Label, State }
 
 pub fn add_routes(edit router: http.Router<Text>) {
@@ -214,7 +215,7 @@ fn missing_well(named: NamedWell) -> error.Error {
 }
 
 fn post(caller: SignedIn<Text>, request: Request, id: Str, new: NewResults) -> Response {
-  kept = database.write(request, caller, (state, tx) => {
+  kept = room.write(request, caller, (state, tx) => {
     batch_id = tx.new_id()
     add_batch(edit state, access.writer_for(tx), id, batch_id, tx.now, new)
     receipts.of(batch_id)

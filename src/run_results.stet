@@ -10,6 +10,7 @@ import ./decoding { Reading }
 import ./design { Design, Pool, Tube }
 import ./plates { PlateSize }
 import ./results { WellResult }
+import ./room
 import ./runs { Report }
 import ./state { database, Plan, Pooled, Run, State }
 
@@ -36,7 +37,7 @@ fn post_results(
   run_id: Str,
   new: NewResults,
 ) -> Report {
-  _ = database.write(request, caller, (state, tx) => {
+  _ = room.write(request, caller, (state, tx) => {
     add_results(edit state, access.writer_for(tx), id, run_id, new)
     http.empty(204)
   })
@@ -144,7 +145,7 @@ fn post_rereads(
   run_id: Str,
   new: NewResults,
 ) -> Report {
-  _ = database.write(request, caller, (state, tx) => {
+  _ = room.write(request, caller, (state, tx) => {
     add_rereads(edit state, access.writer_for(tx), id, run_id, new)
     http.empty(204)
   })
@@ -239,7 +240,7 @@ fn post_retests(
   run_id: Str,
   new: NewRetests,
 ) -> Report {
-  _ = database.write(request, caller, (state, tx) => {
+  _ = room.write(request, caller, (state, tx) => {
     add_retests(edit state, access.writer_for(tx), id, run_id, new)
     http.empty(204)
   })

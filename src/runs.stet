@@ -12,6 +12,7 @@ import ./design { Design }
 import ./plates { NamedWell, PlateSize }
 import ./receipts
 import ./results { Wanted }
+import ./room
 import ./state { Barcode, database, Label, Run, RunKey, State }
 
 pub fn add_routes(edit router: http.Router<Text>) {
@@ -148,7 +149,7 @@ pub fn report(id: Str, run: Run, layout: Design, size: PlateSize) -> Report {
 }
 
 fn start(caller: SignedIn<Text>, request: Request, id: Str, new: NewRun) -> Response {
-  kept = database.write(request, caller, (state, tx) => {
+  kept = room.write(request, caller, (state, tx) => {
     run_id = tx.new_id()
     add_run(edit state, access.writer_for(tx), id, run_id, new)
     receipts.of(run_id)

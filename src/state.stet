@@ -111,12 +111,52 @@ pub type PlanKey = (Text, Text)
 pub type BatchKey = (Text, Text, Text)
 pub type RunKey = (Text, Text, Text)
 
+// These say how much memory a row takes at most, even after a restart, when a list may have room
+// for twice its items. The numbers were measured, and test/full_of_anything.py tries them.
+
+// A row's key, its name and its index entries.
+const bytes_per_row = 2_000
+
+fn Plan.bytes(self) -> Size {
+  :ready(layout) = @status else return bytes_per_row
+  bytes_per_row + layout.pools.sum(pool => 64 + 4 * pool.size)
+}
+
+fn decoding_bytes(decoded: Decoded) -> Size {
+  2 * decoded.verdicts.size + 4 * decoded.contradicted.size  // Each pool has a reading too.
+}
+
+fn Batch.bytes(self) -> Size { bytes_per_row + decoding_bytes(@decoded) }
+
+fn Run.bytes(self) -> Size {
+  samples = @barcodes.value.sum(barcode => 52 + barcode.size.round_up(16))
+  bytes_per_row + samples + if @pooled is some(pooled) { decoding_bytes(pooled.decoded) } else { 0 }
+}
+
+// Each table's `bytes` index adds up its rows under this one key.
+const all_rows = 0
+
 // `waiting` has the lab of each plan that still needs a search.
-pub data PlanIndexes { waiting: store.Index<Text> }
+pub data PlanIndexes { waiting: store.Index<Text>, bytes: store.Index<Int> }
+pub data BatchIndexes { bytes: store.Index<Int> }
+pub data RunIndexes { bytes: store.Index<Int> }
 
 pub PlanIndexes is store.Indexes<PlanKey, Private<Plan>> {
   fn add_keys(edit self, _key: PlanKey, stored: Private<Plan>) {
     if stored.read_for_index(@waiting).status is :waiting { @waiting.add(stored.owner) }
+    @bytes.add_amount(all_rows, stored.read_for_index(@bytes).bytes())
+  }
+}
+
+pub BatchIndexes is store.Indexes<BatchKey, Private<Batch>> {
+  fn add_keys(edit self, _key: BatchKey, stored: Private<Batch>) {
+    @bytes.add_amount(all_rows, stored.read_for_index(@bytes).bytes())
+  }
+}
+
+pub RunIndexes is store.Indexes<RunKey, Private<Run>> {
+  fn add_keys(edit self, _key: RunKey, stored: Private<Run>) {
+    @bytes.add_amount(all_rows, stored.read_for_index(@bytes).bytes())
   }
 }
 
@@ -124,13 +164,21 @@ pub PlanIndexes is store.Indexes<PlanKey, Private<Plan>> {
 // access.stet. So a handler that finds the wrong row can't show it.
 pub type State {
   pub plans: store.Table<PlanKey, Private<Plan>, store.InMemory, PlanIndexes> = store.Table(),
-  pub batches: store.Table<BatchKey, Private<Batch>> = store.Table(),
-  pub runs: store.Table<RunKey, Private<Run>> = store.Table(),
+  pub batches: store.Table<BatchKey, Private<Batch>, store.InMemory, BatchIndexes> = store.Table(),
+  pub runs: store.Table<RunKey, Private<Run>, store.InMemory, RunIndexes> = store.Table(),
 }
 
 pub State is store.Tables
 
 pub const database = saved_state.Database<State>.new()
+
+// The most memory that all labs' rows take, now or after a restart.
+pub fn State.row_bytes(self) -> Int {
+  State { plans, batches, runs } = self  // A new table won't compile until it's listed here.
+  plans.sum_by(it => it.bytes, all_rows)
+    + batches.sum_by(it => it.bytes, all_rows)
+    + runs.sum_by(it => it.bytes, all_rows)
+}
 
 // Returns each lab's oldest waiting plan, and the oldest of those first.
 pub fn State.next_searches(self) -> List<PlanKey> {

@@ -250,6 +250,25 @@ test "a change removes at most one design, 250 results and 50 runs" {
   expect (tx.broken_rule is none) == (plan_count == 1 and batch_count == 250 and run_count == 50)
 }
 
+test "each kind of row counts toward the memory that's used, until it's removed" {
+  var state = State {}, tx = saved_state.fake_tx("ann", Moment.epoch()), before = 0
+  for step in 0..5 {
+    match step {
+      0 => add_plan(edit state, "ann", 0)
+      1 => set_status(edit state, ("ann", "0"), ready([[0], [1]]))
+      2 => add_batch(edit state, "ann", "0", 0)
+      3 => add_run(edit state, "ann", "0", 0)
+      else => add_run(edit state, "ann", "0", 0, run_with_results())
+    }
+
+    expect state.row_bytes() > before
+    before = state.row_bytes()
+  }
+
+  while state.remove_part_of_lab(edit tx, "ann") {}
+  expect state.row_bytes() == 0
+}
+
 test "a removed lab's rows are deleted, and nobody else's are" {
   var state = State {}, tx = saved_state.fake_tx("ann", Moment.epoch())
   for lab in ["ann", "bo"] {

@@ -1,6 +1,28 @@
 #!/usr/bin/env python3
 """Fills the built server with runs and restarts it. slow/full_server.py does so with real waits."""
-from filling import check_long_barcodes, check_short_barcodes
+from built_server import call, longest_barcodes, ready_design, running, send, sign_up
+from filling import check_long_barcodes, check_short_barcodes, post_until_full
 
 check_short_barcodes(512, at_least=300, seconds=2)
 check_long_barcodes(seconds=2, session_age=0)
+
+# A full server finishes the runs that have results, and takes more as soon as there's room.
+with running(STET_MEMORY="256M", SEARCH_EFFORT="0"):
+    ann = sign_up("ann")
+    runs, largest = f"{ready_design(ann, 10_000, 0)}/runs", {"samples": longest_barcodes(10_000)}
+    start_once = lambda: send("POST", runs, ann, {"samples": ["S1"]}, {"idempotency-key": "k"})[0]
+    a1 = lambda result: {"wells": [{"well": "A1", "result": result}]}
+    assert start_once() == 201
+    run = f"{runs}/" + call("POST", runs, ann, {"samples": ["S1", "S2"]})["id"]
+    call("POST", f"{run}/results", ann, a1("inconclusive"))
+    ids = post_until_full(ann, runs, largest)
+
+    status, refusal = send("POST", f"{runs}/{ids[0]}/results", ann, a1("negative"))
+    assert (status, refusal["error"]) == (507, "memory")
+    assert call("GET", f"{runs}/{ids[0]}", ann)["status"] == "awaiting_results"
+    assert send("POST", runs, ann, {"samples": []})[0] == 400 and start_once() == 201
+    call("POST", f"{run}/retests", ann, {"samples": [{"sample": "S1", "result": "negative"}]})
+    assert call("POST", f"{run}/rereads", ann, a1("negative"))["status"] == "complete"
+
+    call("DELETE", f"{runs}/{ids[0]}", ann)
+    assert len(post_until_full(ann, runs, largest)) == 1
