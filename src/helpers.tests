@@ -97,7 +97,7 @@ pub fn read_rack(bench: Bench, infected: [Int]) -> Text {
   read_plates(bench, infected).replace(`"name":"",`, "")
 }
 
-data WellRead is json.Json { plate: Int, well: Text, result: Text }
+data WellRead is json.Json { plate: Int?, well: Text, result: Text }
 
 // Makes a key, and returns its id and a client that signs in with it.
 pub fn add_reader(lab: TestClient) -> (Text, TestClient) {
@@ -134,11 +134,13 @@ pub fn post_wells(sender: TestClient, run: Str, marks: Str) -> Reply {
   sender.post("{run}/results", json.object().put("wells", wells).finish())
 }
 
-// Posts rereads. Each word of `marked` is a well of the first plate and then one of those marks.
+// Posts rereads. Each word of `marked` is a well and then one of those marks. It names a plate only
+// if it begins with one, as "2:A5-" does.
 pub fn send_rereads(sender: TestClient, run: Str, marked: Str) -> Reply {
   wells = marked.words().map(word => {
     last = word.size - 1
-    WellRead { plate: 1, well: word[..last], result: result_for(word[last]) }
+    (first, rest) = word[..last].cut_text(":")
+    WellRead { plate: first.to_int(), well: rest else first, result: result_for(word[last]) }
   })
 
   sender.post("{run}/rereads", json.object().put("wells", wells).finish())

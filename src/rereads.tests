@@ -71,7 +71,11 @@ test "rereads that are refused record nothing" {
       expect send_rereads(ann, run, rereads).status() == 400
     }
 
-    for well in [`{"well":"A6","result":"maybe"}`, `{"plate":2,"well":"A6","result":"negative"}`] {
+    for well in [
+      `{"well":"A6","result":"maybe"}`,
+      `{"plate":2,"well":"A6","result":"negative"}`,
+      `{"plate":null,"well":"A6","result":"negative"}`,
+    ] {
       expect ann.post("{run}/rereads", "\{\"wells\":[{well}]}").status() == 400
     }
 
@@ -102,6 +106,55 @@ test "a short run takes rereads once it has results, and only of the wells that 
     retested = send_retests(ann, run, "S2- S5+")
     expect outline(retested) == "complete +[S5] -[S1,S2,S3,S4] ?[]"
     expect wells_in(retested, "inconclusive_wells") == "A2 A4 A5"
+  })
+}
+
+// Each tube has a well of its own, so S5 is in A5 of plate 1, and S101 in A5 of plate 2.
+fn design_of_three_plates(lab: TestClient) -> Text { ready_design(lab, 200, 200, 1) }
+
+test "on a design of several plates, each reread has to name its plate" {
+  with_server(() => {
+    ann = sign_up("ann")
+    id = design_of_three_plates(ann)
+    run = new_run(ann, id, 200)
+    results = read_rack(pipette(ann, id, run), [5, 101]).replace("positive", "inconclusive")
+    before = ann.post("{run}/results", results)
+    expect before.json_at("retest") == `["S5","S101"]`
+
+    // A6 is negative, and a 400 comes before that 409.
+    for rereads in ["A5-", "2:A5- A5-", "A6-", "1:A6- A5-"] {
+      expect send_rereads(ann, run, rereads).status() == 400
+    }
+
+    expect send_rereads(sign_up("bo"), run, "A5-").status() == 404
+    expect ann.get(run).body == before.body
+    reread = send_rereads(ann, run, "2:A5-")
+    expect reread.status() == 200 and reread.json_at("retest") == `["S5"]`
+  })
+}
+
+test "so does a reread of a rack that fits on the first plate, though its first results needn't" {
+  with_server(() => {
+    ann = sign_up("ann")
+    id = design_of_three_plates(ann)
+    run = new_run(ann, id, 5)
+    expect send_rereads(ann, run, "A5-").status() == 400
+    expect send_rereads(ann, run, "1:A5-").status() == 409
+
+    results = read_rack(pipette(ann, id, run), [5]).replace("positive", "inconclusive")
+    expect ann.post("{run}/results", results.replace(`"plate":1,`, "")).status() == 200
+    expect send_rereads(ann, run, "A5-").status() == 400
+    expect outline(send_rereads(ann, run, "1:A5-")) == "complete +[] -[S1,S2,S3,S4,S5] ?[]"
+  })
+}
+
+test "a design of one full plate takes rereads with no plate, and one with a well more doesn't" {
+  with_server(() => {
+    ann = sign_up("ann")
+    (tubes, plate_size, status) = each((96, 96, 200), (97, 96, 400), (97, 384, 200))
+    run = new_run(ann, ready_design(ann, tubes, tubes, 1, plate_size), 1)
+    expect post_wells(ann, run, "?").status() == 200
+    expect send_rereads(ann, run, "A1-").status() == status
   })
 }
 
