@@ -27,7 +27,7 @@ pub type Asked =
   | delete_run(id: Text, run_id: Text)
   | run_sheet(id: Text, run_id: Text, plate: Int)
   | post_run_results(id: Text, run_id: Text, new: run_results.NewResults)
-  | post_rereads(id: Text, run_id: Text, new: run_results.NewResults)
+  | post_rereads(id: Text, run_id: Text, new: run_results.NewRereads)
   | post_retests(id: Text, run_id: Text, new: run_results.NewRetests)
   | answers(id: Text, run_id: Text)
 

@@ -26,6 +26,12 @@ pub fn add_routes(edit router: http.Router<Text>) {
 
 pub data NewResults is Json { wells: List<WellResult> }
 
+// First results list every well, so a plate that's wrongly left out shows up as a repeated well.
+// Nothing would give it away in a reread.
+pub data Reread { plate: Int?, well: Text, result: Reading }
+pub Reread is Json { null_is_none = false }
+pub data NewRereads is Json { wells: List<Reread> }
+
 pub data Retest is Json { sample: Text, result: Reading }
 pub data NewRetests is Json { samples: List<Retest> }
 
@@ -143,7 +149,7 @@ fn post_rereads(
   request: Request,
   id: Str,
   run_id: Str,
-  new: NewResults,
+  new: NewRereads,
 ) -> Report {
   _ = room.write(request, caller, (state, tx) => {
     add_rereads(edit state, access.writer_for(tx), id, run_id, new)
@@ -153,12 +159,13 @@ fn post_rereads(
   runs.saved_report(database.state(), access.viewer_for(caller), id, run_id)
 }
 
-pub fn add_rereads(edit state: State, viewer: Viewer, id: Str, run_id: Str, new: NewResults) {
+pub fn add_rereads(edit state: State, viewer: Viewer, id: Str, run_id: Str, new: NewRereads) {
+  spec posted = new.wells.map(reread => reread.as_result())
   claim succeeds
     == (access.own_plan(old state, viewer, id) is some(plan)
       and plan.status is :ready(layout)
       and access.own_run(old state, viewer, id, run_id) is some(run)
-      and are_wanted(new.wells, run, layout.for_rack(run.sample_count()).pools, plan.plate_size))
+      and are_wanted(posted, run, layout.for_rack(run.sample_count()).pools, plan.plate_size))
 
   claim if succeeds {
     access.own_plan(state, viewer, id) is some(plan)
@@ -166,7 +173,8 @@ pub fn add_rereads(edit state: State, viewer: Viewer, id: Str, run_id: Str, new:
       and access.own_run(old state, viewer, id, run_id) is some(earlier)
       and access.own_run(state, viewer, id, run_id) is some(run)
       and run.pooled is some(pooled)
-      and are_readings_after(pooled.readings, new.wells, earlier, plan.plate_size)
+      and are_readings_after(pooled.readings, posted, earlier, plan.plate_size)
+      and (every reread in new.wells { means_one_well(reread, pooled.readings, plan.plate_size) })
       and is_decoded_from(run, earlier, layout.for_rack(earlier.sample_count()), plan)
       and if earlier.is_right(plan) { run.is_right(plan) }
   }
@@ -175,9 +183,27 @@ pub fn add_rereads(edit state: State, viewer: Viewer, id: Str, run_id: Str, new:
 
   (plan, run) = (access.plan(state, viewer, id), access.run(state, viewer, id, run_id))
   rack = plan.ready_design().for_rack(run.sample_count())
-  changed = with_readings(run, readings_after(new.wells, run, rack, plan.plate_size), rack, plan)
+  wells = new.wells.map(reread => reread.as_result())
+  changed = with_readings(run, readings_after(wells, run, rack, plan.plate_size), rack, plan)
   prove changed.keeps_readings_of(run)
   state.runs.put(viewer.run_key(id, run_id), Private(viewer.lab(), changed))
+}
+
+fn Reread.as_result(self) -> WellResult {
+  WellResult { plate: @plate else 1, well: @well, result: @result }
+}
+
+// One that has no plate could mean the well of that name on any plate.
+spec fn could_mean(reread: Reread, pool: Int, size: PlateSize) -> Bool {
+  plates.names_pool(reread.plate else plates.plate_of(pool, size), reread.well, pool, size)
+}
+
+// Whether there's just one well in the design that this could mean, and that well has its result.
+spec fn means_one_well(reread: Reread, readings: [Reading], size: PlateSize) -> Bool {
+  any pool, reading in readings {
+    reading == reread.result
+      and every other in 0..readings.size { could_mean(reread, other, size) == (other == pool) }
+  }
 }
 
 // Whether these name at least one well, none twice, and only those that the run uses and has an
