@@ -71,8 +71,10 @@
   All the wells are then decoded as first results are, without regard to retests. That gives the
   `contradicted_wells`, and the answer of each sample that awaited a retest. A sample that was
   already called keeps its answer and its basis. A design's own results have no rereads.
-- Rereads get 400 if there are none, or if any well is repeated or unused. Otherwise they get 409 if
-  the run has no results, or if any well is positive or negative. A refused post records nothing.
+- Rereads get 400 if there are none, or if any well is repeated or unused. They also do if any well
+  lacks its `plate` and the design has more than one, even if the rack fits on the first. Otherwise
+  they get 409 if the run has no results, or if any well is positive or negative. A refused post
+  records nothing.
 - A repeated post that starts a run, or gives it results, rereads or retests, gets the run as it now
   stands, or 404 once that has been deleted.
 - A lab may keep 200 designs, 10,000 batches, 1,000 runs and 100 keys, and gets 409 past that. A

@@ -103,7 +103,7 @@ last file has `S1,negative,pools` and `S2,positive,retest`.
 | `GET /designs/:id/runs/:run_id` | The run's `status`, which is `awaiting_results`, `awaiting_retests` or `complete`, its `sample_count`, `contradicted_wells` and `inconclusive_wells`, and the barcodes that are `positive`, `negative` and to `retest` |
 | `GET /designs/:id/runs/:run_id/plates/:plate/sheet.csv` | One plate's sheet for the run's tubes alone, as `sample,tube,plate,well` |
 | `POST /designs/:id/runs/:run_id/results` | Takes `wells`: every well on the run's sheets, once. If more samples come out positive than `max_positives`, they're retested instead, except any that's alone in a positive well |
-| `POST /designs/:id/runs/:run_id/rereads` | Takes `wells`: any of the run's `inconclusive_wells`, each with its new result. All the wells are then decoded again, but **a sample that was already called keeps its answer**, so look at `contradicted_wells` even if the run is complete |
+| `POST /designs/:id/runs/:run_id/rereads` | Takes `wells`: any of the run's `inconclusive_wells`, each with its new result. Each needs its `plate`, unless the design has only one. All the wells are then decoded again, but **a sample that was already called keeps its answer**, so look at `contradicted_wells` even if the run is complete |
 | `POST /designs/:id/runs/:run_id/retests` | Takes `samples`, each with a `sample` that awaits a retest, and its `result` when tested by itself |
 | `GET /designs/:id/runs/:run_id/answers.csv` | Each sample's `answer`, which is `pending`, `retest`, `positive` or `negative`. The `basis` of the last two is `pools` or `retest` |
 | `DELETE /designs/:id/runs/:run_id` | Deletes a run |
@@ -164,7 +164,8 @@ runs. Deleting a batch takes no other batch, and deleting a run no other run.
   samples come out positive, they're retested instead, except any that's alone in a positive well.
 - Results call a sample negative only if a well that its sheet put it in was posted as negative.
 - Rereads are accepted if they name one or more of the run's inconclusive wells, each once, and no
-  others. Otherwise they're refused. Those wells get their new results, and no other well changes.
+  others, and each has its plate if the design has several. Otherwise they're refused. So a reread
+  can mean only one well. Those wells get their new results, and no other well changes.
 - After a reread, all the wells are decoded as first results are. That gives the contradicted wells,
   and the answer of each sample that hadn't been called.
 - A run's inconclusive wells are just those that hold one of its samples and are saved as

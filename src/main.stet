@@ -10,6 +10,8 @@
 //   that answers are final and that a pool cleared it, or else `run_results.add_retests` claims
 //   that its own retest did.
 // - A reread replaces a well that was positive or negative. `State.rules` proves that none does.
+// - A reread is taken for another plate's well. `run_results.add_rereads` claims that it can mean
+//   only one.
 // - Results are decoded by another layout than the sheet's. `State.rules` proves that a finished
 //   design never changes, and that a batch is decoded by its own plan's. The claims about sheets,
 //   results and reports all place pools by `plates.plate_of` and `plates.name_of`.

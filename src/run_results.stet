@@ -14,6 +14,8 @@ import ./room
 import ./runs { Report }
 import ./state { database, Plan, Pooled, Run, State }
 
+part proofs/run_results
+
 pub fn add_routes(edit router: http.Router<Text>) {
   // The largest run has 10,000 wells or retests. "_" is a session, and "key" is a plate reader's
   // key.
@@ -165,6 +167,7 @@ pub fn add_rereads(edit state: State, viewer: Viewer, id: Str, run_id: Str, new:
     == (access.own_plan(old state, viewer, id) is some(plan)
       and plan.status is :ready(layout)
       and access.own_run(old state, viewer, id, run_id) is some(run)
+      and have_needed_plates(new.wells, layout.pools.size, plan.plate_size)
       and are_wanted(posted, run, layout.for_rack(run.sample_count()).pools, plan.plate_size))
 
   claim if succeeds {
@@ -183,14 +186,41 @@ pub fn add_rereads(edit state: State, viewer: Viewer, id: Str, run_id: Str, new:
 
   (plan, run) = (access.plan(state, viewer, id), access.run(state, viewer, id, run_id))
   rack = plan.ready_design().for_rack(run.sample_count())
-  wells = new.wells.map(reread => reread.as_result())
+  wells = with_plates(new.wells, rack.pools.size, plan.plate_size)
   changed = with_readings(run, readings_after(wells, run, rack, plan.plate_size), rack, plan)
   prove changed.keeps_readings_of(run)
+  spec readings = changed.pooled?.readings else []
+  prove readings.size == rack.pools.size
+  prove every at, reread in new.wells { means_one_well(reread, readings, plan.plate_size) } by {
+    prove wells[at] == reread.as_result()
+    a_placed_reread_means_one_well(reread, readings, plan.plate_size)
+  }
+
   state.runs.put(viewer.run_key(id, run_id), Private(viewer.lab(), changed))
 }
 
 fn Reread.as_result(self) -> WellResult {
   WellResult { plate: @plate else 1, well: @well, result: @result }
+}
+
+spec fn have_needed_plates(rereads: [Reread], pool_count: Size, size: PlateSize) -> Bool {
+  pool_count <= size or every reread in rereads { reread.plate is not none }
+}
+
+// A short rack has all of its design's plates, even if it leaves some empty.
+fn with_plates(rereads: [Reread], pool_count: Size, size: PlateSize) -> List<WellResult> {
+  claim succeeds == have_needed_plates(rereads, pool_count, size)
+  claim if succeeds { result == rereads.map(reread => reread.as_result()) }
+
+  if plates.plate_count(pool_count, size) > 1 {
+    for at, reread in rereads {
+      if reread.plate is none {
+        fail results.about_well(at, error.bad_request("needs its plate", code: "missing_plate"))
+      }
+    }
+  }
+
+  rereads.map(reread => reread.as_result())
 }
 
 // One that has no plate could mean the well of that name on any plate.
