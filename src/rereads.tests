@@ -191,6 +191,17 @@ test "a sample that was called keeps its answer, even if a reread disagrees" {
   })
 }
 
+test "a well that's reread as positive is contradicted if a retest had cleared its last sample" {
+  with_server(() => {
+    ann = sign_up("ann")
+    run = run_with(ann, doubtful)
+    expect wells_in(send_retests(ann, run, "S5-"), "contradicted_wells") == ""
+    reread = send_rereads(ann, run, "A5+ A6-")
+    expect outline(reread) == "complete +[] -[S1,S2,S3,S4,S5,S6,S7,S8,S9] ?[]"
+    expect wells_in(reread, "contradicted_wells") == "A2 A5"
+  })
+}
+
 test "a retest that was conclusive outlasts a reread, and one that wasn't doesn't" {
   with_server(() => {
     ann = sign_up("ann")

@@ -200,6 +200,44 @@ test "a well stays contradicted once its samples' retests are all negative" {
   })
 }
 
+test "a well stays contradicted though one of its samples is retested as positive" {
+  with_server(() => {
+    ann = sign_up("ann")
+    run = new_run(ann, ready_design(ann, 9, 1, 3), 9)
+    expect wells_in(post_wells(ann, run, "-+----"), "contradicted_wells") == "A2"
+    expect wells_in(send_retests(ann, run, "S2- S5+ S8-"), "contradicted_wells") == "A2"
+  })
+}
+
+test "a positive well is contradicted once retests have cleared the last of its samples" {
+  with_server(() => {
+    ann = sign_up("ann")
+    (s5, after_s5, s6, after_s6, outcome) = each(
+      ("S5-", "A2", "S6-", "A2 A3 A5", "complete +[] -[S1,S2,S3,S4,S5,S6,S7,S8,S9] ?[]"),
+      ("S5+", "", "S6-", "A3", "complete +[S5] -[S1,S2,S3,S4,S6,S7,S8,S9] ?[]"),
+      ("S5+", "", "S6+", "", "complete +[S5,S6] -[S1,S2,S3,S4,S7,S8,S9] ?[]"),
+    )
+
+    run = new_run(ann, ready_design(ann, 9, 1, 3), 9)
+    posted = post_wells(ann, run, "-++-+-")
+    expect posted.json_at("retest") == `["S5","S6"]`
+      and wells_in(posted, "contradicted_wells") == ""
+    expect wells_in(send_retests(ann, run, s5), "contradicted_wells") == after_s5
+    retested = send_retests(ann, run, s6)
+    expect outline(retested) == outcome and wells_in(retested, "contradicted_wells") == after_s6
+    expect ann.get(run).body == retested.body
+  })
+}
+
+test "the tubes that a short rack lacks don't explain a positive well" {
+  with_server(() => {
+    ann = sign_up("ann")
+    run = new_run(ann, ready_design(ann, 9, 1, 3), 5)
+    expect post_wells(ann, run, "??--+").json_at("retest") == `["S4","S5"]`
+    expect wells_in(send_retests(ann, run, "S4- S5-"), "contradicted_wells") == "A5"
+  })
+}
+
 test "each of a run's posts can be repeated until the run is deleted" {
   with_server(() => {
     ann = sign_up("ann")
