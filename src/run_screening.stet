@@ -82,7 +82,7 @@ pub spec fn has_no_wrong_result(run: Run, rack: Design, infected: [Tube]) -> Boo
     }
 }
 
-// These two hold of every saved run, whatever rereads and retests it has had, since `State.rules`
+// These hold of every saved run, whatever rereads and retests it has had, since `State.rules`
 // proves `Run.is_right`.
 
 // However many samples are positive, nobody has a wrong answer unless a result is wrong.
@@ -98,6 +98,24 @@ pub proof fn nobody_is_misinformed(
     tube < run.answers.size
   claim if run.answers[tube] is :positive(_) { infected.has(tube) }
   claim if run.answers[tube] is :negative(_) { not infected.has(tube) }
+}
+
+// However many samples are positive, a well is listed as contradicted only if some result is wrong.
+pub proof fn right_results_contradict_no_well(
+  id: Str,
+  run: Run,
+  layout: Design,
+  rack: Design,
+  plan: Plan,
+  infected: List<Tube>,
+) {
+  require design.is_rack_of(rack, layout, run.answers.size),
+    run.is_supported(rack, plan.needs.max_positives)
+  require has_no_wrong_result(run, rack, infected)
+  claim runs.report(id, run, layout, plan.plate_size).contradicted_wells.is_empty()
+
+  pooled = run.pooled else return
+  decoding.right_readings_contradict_nothing(pooled.decoded, rack, pooled.readings, infected)
 }
 
 // If up to d samples are positive and no result is wrong, a run that lists no inconclusive well is

@@ -115,6 +115,14 @@ fn inconclusive_wells(run: Run, layout: Design, size: PlateSize) -> List<NamedWe
   wells
 }
 
+// Whether this well is positive, though each of the run's samples in it has been called negative.
+spec fn is_unexplained(number: Int, run: Run, layout: Design) -> Bool {
+  run.pooled is some(pooled)
+    and pooled.readings.get(number) is some(:positive)
+    and layout.pools.get(number) is some(pool)
+    and every tube in pool { run.answers.get(tube) is none | some(:negative(_)) }
+}
+
 pub fn report(id: Str, run: Run, layout: Design, size: PlateSize) -> Report {
   require if run.pooled is some(pooled) { pooled.readings.size == layout.pools.size }
   claim result.id == id and result.name == run.name and result.sample_count == run.answers.size
@@ -127,6 +135,13 @@ pub fn report(id: Str, run: Run, layout: Design, size: PlateSize) -> Report {
     results.lists_contradicted(result.contradicted_wells, pooled.decoded, size)
   } else {
     result.contradicted_wells.is_empty()
+  }
+
+  // A positive is never lost unseen.
+  claim every number in 0..layout.pools.size {
+    if is_unexplained(number, run, layout) {
+      result.contradicted_wells.has(plates.well_of(number, size))
+    }
   }
 
   claim lists_inconclusive(result.inconclusive_wells, run, layout, size)
