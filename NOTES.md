@@ -25,6 +25,8 @@
 9. Once a well's result is positive or negative, it's never replaced.
 10. With a memory limit of 256M or more, whatever the server has accepted, it starts again with the
     same settings, and every lab can log in, read, delete and leave.
+11. A positive well whose samples are all negative is always in its run's `contradicted_wells`, and
+    right results never put a well there.
 
 ## Other rules
 - An account is a lab, anyone may sign one up, and its technicians each log in to it.
@@ -51,7 +53,9 @@
   may be in lower case, or have a leading zero, as in `a01`.
 - A repeated post of results gets the saved batch's report, or 404 once that has been deleted. A
   repeated request for a design gets the first reply for a day, even after the design is deleted.
-- A report's `contradicted_wells` are the positive wells whose tubes were all cleared by others.
+- A batch's `contradicted_wells` are the positive wells whose tubes were all cleared by others. A
+  run's also have each positive well whose samples are all negative by now, on either basis. Being
+  listed for that changes no answer or status, and sends nobody to retest.
 - A run has from one barcode up to the design's number of tubes, and the first is tube 1. A barcode
   is 1 to 40 ASCII letters, digits, `-`, `_` or `.`, and begins with a letter or a digit. Case
   matters, and none repeats within a run. Anything else gets 400, even if the design isn't ready.
@@ -62,15 +66,15 @@
 - If more of a run's samples come out positive than `max_positives`, they're all retested instead,
   except any that's alone in a positive well. A design's own results aren't treated that way.
 - A retest that's positive or negative is that sample's answer, and an inconclusive one leaves it to
-  retest. No other sample changes, and nor do the run's `contradicted_wells`.
+  retest. No other sample changes.
 - Retests get 400 if there are none, or if any barcode is repeated or isn't in the run. Otherwise
   they get 409 if any sample isn't awaiting a retest. A refused post records nothing.
 - A run's `inconclusive_wells` are those that it uses whose result is now inconclusive, in the
   plates' order. There are none before it has results.
 - A reread replaces an inconclusive result, even in a complete run, and may be inconclusive itself.
   All the wells are then decoded as first results are, without regard to retests. That gives the
-  `contradicted_wells`, and the answer of each sample that awaited a retest. A sample that was
-  already called keeps its answer and its basis. A design's own results have no rereads.
+  answer of each sample that awaited a retest. A sample that was already called keeps its answer and
+  its basis. A design's own results have no rereads.
 - Rereads get 400 if there are none, or if any well is repeated or unused. They also do if any well
   lacks its `plate` and the design has more than one, even if the rack fits on the first. Otherwise
   they get 409 if the run has no results, or if any well is positive or negative. A refused post

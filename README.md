@@ -117,7 +117,8 @@ an `error` code and a `message`.
 
 A **batch** is a set of results that's posted straight to a design, with no run. A sample is
 **called** once it's positive or negative. A well is **contradicted** if it's positive, though each
-of its tubes is also in a negative well.
+of its tubes is also in a negative well. In a run, so is a positive well whose samples have all been
+called negative, whether by pools or by retest.
 
 **Checked on every design.** The search itself isn't proved, so each design has to pass a check
 before it's saved. It's proved that in a design that passes, no tube's pools are all covered by
@@ -166,8 +167,10 @@ runs. Deleting a batch takes no other batch, and deleting a run no other run.
 - Rereads are accepted if they name one or more of the run's inconclusive wells, each once, and no
   others, and each has its plate if the design has several. Otherwise they're refused. So a reread
   can mean only one well. Those wells get their new results, and no other well changes.
-- After a reread, all the wells are decoded as first results are. That gives the contradicted wells,
-  and the answer of each sample that hadn't been called.
+- After a reread, all the wells are decoded as first results are. That gives the answer of each
+  sample that hadn't been called.
+- A run lists just the wells that are contradicted, each once, so a positive well whose samples are
+  all negative is always listed. If no well's result or retest is wrong, it lists none.
 - A run's inconclusive wells are just those that hold one of its samples and are saved as
   inconclusive.
 - Retests are accepted if they name one or more samples that await a retest, each once, and no
@@ -181,8 +184,8 @@ runs. Deleting a batch takes no other batch, and deleting a run no other run.
 
 **A complete run can still disagree with its wells.** If a well's result or a retest is wrong, a run
 doesn't keep all of a batch's safeguards once it has had rereads or retests:
-- All the samples of a positive well can end up negative. If a retest cleared one of them, the well
-  may not show in `contradicted_wells`.
+- All the samples of a positive well can end up negative. The only sign is that the well is in
+  `contradicted_wells`.
 - When a reread makes a well contradicted, its samples that were already called aren't retested.
 - Earlier calls don't count toward d, so a reread can take a run past d positives with no retest.
 
@@ -210,8 +213,10 @@ batches and 50 runs.
 - That a post of results, or a repeat of it, is answered with the batch that it saved, and a repeat
   of a post about a run with that run as it now stands.
 - Which barcodes are well formed, that a run's lists have each of theirs once and in tube order,
-  that its inconclusive wells come once each and in order, and which status a refusal has.
-- That a run which was saved before there were rereads lists its inconclusive wells, and takes them.
+  that its inconclusive wells come once each, that both its lists of wells are in the plates' order,
+  and which status a refusal has.
+- That a run which an earlier release saved keeps its answers, lists its inconclusive and
+  contradicted wells, and takes rereads.
 - Signing in, what a key may do, and that each route acts for the lab that called it.
 - Reading requests and writing JSON, that a design is saved with the numbers that were sent, and a
   design's `pool_count` and `plate_count`.

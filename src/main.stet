@@ -9,6 +9,8 @@
 // - A sample's answer changes, or it's called negative with no negative test. `State.rules` proves
 //   that answers are final and that a pool cleared it, or else `run_results.add_retests` claims
 //   that its own retest did.
+// - A positive is lost unseen. `runs.report` claims to list each positive well whose samples are
+//   all negative.
 // - A reread replaces a well that was positive or negative. `State.rules` proves that none does.
 // - A reread is taken for another plate's well. `run_results.add_rereads` claims that it can mean
 //   only one.

@@ -5,7 +5,7 @@ import server/http { Created, Reply, Request, Response, SignedIn }
 import server/private_rows { Private }
 import server/verbs { Verbs }
 import ./access { Viewer }
-import ./decoding { Decoded, Reading, Verdict }
+import ./decoding { Reading, Verdict }
 import ./design { Design, Pool }
 import ./plates { NamedWell, PlateSize, well_of }
 import ./receipts
@@ -56,9 +56,9 @@ fn tubes_called(verdict: Verdict, verdicts: [Verdict]) -> List<Int> {
 }
 
 // Whether `wells` are just those of the contradicted pools, each once.
-pub spec fn lists_contradicted(wells: [NamedWell], decoded: Decoded, size: PlateSize) -> Bool {
-  wells.size == decoded.contradicted.count_of(true) and every named: NamedWell {
-    wells.has(named) == any pool, is_contradicted in decoded.contradicted {
+pub spec fn lists_contradicted(wells: [NamedWell], contradicted: [Bool], size: PlateSize) -> Bool {
+  wells.size == contradicted.count_of(true) and every named: NamedWell {
+    wells.has(named) == any pool, is_contradicted in contradicted {
       is_contradicted
         and named.plate == plates.plate_of(pool, size)
         and named.well == plates.name_of(pool, size)
@@ -66,11 +66,11 @@ pub spec fn lists_contradicted(wells: [NamedWell], decoded: Decoded, size: Plate
   }
 }
 
-pub fn contradicted_wells(decoded: Decoded, size: PlateSize) -> List<NamedWell> {
-  claim lists_contradicted(result, decoded, size)
+pub fn contradicted_wells(contradicted: [Bool], size: PlateSize) -> List<NamedWell> {
+  claim lists_contradicted(result, contradicted, size)
 
   var wells = List<NamedWell>()
-  for pool, is_contradicted in decoded.contradicted {
+  for pool, is_contradicted in contradicted {
     if is_contradicted { wells.push(well_of(pool, size)) }
   }
 
@@ -82,7 +82,7 @@ pub fn report(id: Str, batch: Batch, size: PlateSize) -> Report {
   claim lists_tubes(result.positive, :positive, batch.decoded.verdicts)
   claim lists_tubes(result.negative, :negative, batch.decoded.verdicts)
   claim lists_tubes(result.retest, :retest, batch.decoded.verdicts)
-  claim lists_contradicted(result.contradicted_wells, batch.decoded, size)
+  claim lists_contradicted(result.contradicted_wells, batch.decoded.contradicted, size)
 
   Report {
     id,
@@ -91,7 +91,7 @@ pub fn report(id: Str, batch: Batch, size: PlateSize) -> Report {
     positive: tubes_called(:positive, batch.decoded.verdicts),
     negative: tubes_called(:negative, batch.decoded.verdicts),
     retest: tubes_called(:retest, batch.decoded.verdicts),
-    contradicted_wells: contradicted_wells(batch.decoded, size),
+    contradicted_wells: contradicted_wells(batch.decoded.contradicted, size),
   }
 }
 

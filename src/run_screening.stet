@@ -166,6 +166,6 @@ pub proof fn a_fully_read_run_is_exact(
     nobody_is_misinformed(run, rack, plan.needs.max_positives, infected, tube)
   }
 
-  decoding.right_readings_contradict_nothing(pooled.decoded, rack, pooled.readings, infected)
+  right_results_contradict_no_well(id, run, layout, rack, plan, infected)
   prove if report.retest.first() is some(named) { report.retest.has(named) }
 }

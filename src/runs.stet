@@ -123,19 +123,33 @@ spec fn is_unexplained(number: Int, run: Run, layout: Design) -> Bool {
     and every tube in pool { run.answers.get(tube) is none | some(:negative(_)) }
 }
 
+// Returns whether each pool is contradicted, either by other wells or by its samples' answers.
+fn contradicted_pools(run: Run, layout: Design) -> List<Bool> {
+  require if run.pooled is some(pooled) { pooled.fits(layout) }
+  claim result.size == layout.pools.size and every number, is_contradicted in result {
+    is_contradicted
+      == (run.pooled is some(pooled)
+        and (pooled.decoded.contradicted[number] or is_unexplained(number, run, layout)))
+  }
+
+  pooled = run.pooled else return List.filled(layout.pools.size, false)
+  List.filled_by(layout.pools.size, number => {
+    pooled.decoded.contradicted[number]
+      or (pooled.readings[number] is :positive and layout.pools[number].all(tube => {
+        tube >= run.sample_count() or run.answers[tube] is :negative(_)
+      }))
+  })
+}
+
 pub fn report(id: Str, run: Run, layout: Design, size: PlateSize) -> Report {
-  require if run.pooled is some(pooled) { pooled.readings.size == layout.pools.size }
+  require if run.pooled is some(pooled) { pooled.fits(layout) }
   claim result.id == id and result.name == run.name and result.sample_count == run.answers.size
   claim lists_barcodes(result.positive, :positive, run)
   claim lists_barcodes(result.negative, :negative, run)
   claim lists_barcodes(result.retest, :retest, run)
   claim (result.status is :awaiting_results) == (run.pooled is none)
   claim (result.status is :awaiting_retests) == run.answers.has(:retest)
-  claim if run.pooled is some(pooled) {
-    results.lists_contradicted(result.contradicted_wells, pooled.decoded, size)
-  } else {
-    result.contradicted_wells.is_empty()
-  }
+  claim results.lists_contradicted(result.contradicted_wells, contradicted_pools(run, layout), size)
 
   // A positive is never lost unseen.
   claim every number in 0..layout.pools.size {
@@ -154,11 +168,7 @@ pub fn report(id: Str, run: Run, layout: Design, size: PlateSize) -> Report {
     positive: barcodes_called(:positive, run),
     negative: barcodes_called(:negative, run),
     retest: barcodes_called(:retest, run),
-    contradicted_wells: if run.pooled is some(pooled) {
-      results.contradicted_wells(pooled.decoded, size)
-    } else {
-      []
-    },
+    contradicted_wells: results.contradicted_wells(contradicted_pools(run, layout), size),
     inconclusive_wells: inconclusive_wells(run, layout, size),
   }
 }

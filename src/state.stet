@@ -71,6 +71,10 @@ fn is_barcode(text: Str) -> Bool {
 // What a run's wells last read, and what that decoded to by the design for its rack.
 pub data Pooled { readings: List<Reading>, decoded: Decoded }
 
+pub fn Pooled.fits(self, layout: Design) -> Bool {
+  @readings.size == layout.pools.size and @decoded.contradicted.size == layout.pools.size
+}
+
 // One rack of samples, which has a barcode and an answer for each of a design's first tubes. The
 // barcodes are Frozen for the same reason that a design is.
 pub data Run {

@@ -57,6 +57,12 @@ with running(DATA="data", SEARCH_EFFORT="0"):
     report = call("POST", f"{run}/retests", ann, {"samples": retests})
     assert report["status"] == "complete" and report["negative"] == BARCODES
 
+    # Every well is positive and every retest is negative, so each well is contradicted.
+    cleared_run, wells = start_run(ann, ready_design(ann, 10_000, 0, max_pool_size=2), BARCODES)
+    assert post_results(ann, cleared_run, wells, lambda _: "positive")["contradicted_wells"] == []
+    listed = call("POST", f"{cleared_run}/retests", ann, {"samples": retests})["contradicted_wells"]
+    assert listed == in_order[:5_000]
+
 with running(DATA="data"):
     assert call("GET", run, ann) == report
     answers = [{"sample": barcode, "answer": "negative", "basis": "retest"} for barcode in BARCODES]
