@@ -170,6 +170,60 @@ test "rereads are held to the limit on positives, and can be contradicted" {
   })
 }
 
+test "a sample that's already positive counts toward the limit, though its retest may pass that" {
+  with_server(() => {
+    ann = sign_up("ann")
+    run = run_with(ann, doubtful)
+    expect send_retests(ann, run, "S5+").status() == 200
+    reread = send_rereads(ann, run, "A5-")
+    expect outline(reread) == "awaiting_retests +[S5] -[S1,S2,S3,S4,S6,S7,S9] ?[S8]"
+    expect send_rereads(ann, run, "A6?").body == reread.body
+
+    (retest, outcome) = each(
+      ("S8-", "complete +[S5] -[S1,S2,S3,S4,S6,S7,S8,S9] ?[]"),
+      ("S8+", "complete +[S5,S8] -[S1,S2,S3,S4,S6,S7,S9] ?[]"),
+    )
+
+    retested = send_retests(ann, run, retest)
+    expect outline(retested) == outcome and wells_in(retested, "contradicted_wells") == ""
+  })
+}
+
+test "a sample that's alone in a positive well is called positive, even past the limit" {
+  with_server(() => {
+    ann = sign_up("ann")
+    run = new_run(ann, ready_design(ann, 9, 1, 3), 7)
+    expect post_wells(ann, run, "??--??").json_at("retest") == `["S4","S5","S7"]`
+    expect send_retests(ann, run, "S5+").status() == 200
+    expect outline(send_rereads(ann, run, "A6+"))
+      == "awaiting_retests +[S5,S7] -[S1,S2,S3,S6] ?[S4]"
+    expect ann.get("{run}/answers.csv").body.lines()[7] == "S7,positive,pools"
+  })
+}
+
+test "a sample counts once if it's both already positive and positive by the wells" {
+  with_server(() => {
+    ann = sign_up("ann")
+    id = ready_design(ann, 20, 2, 5)
+    run = new_run(ann, id, 20)
+    results = read_rack(pipette(ann, id, run), [3, 17])
+    unread = results.replace("positive", "inconclusive").replace("negative", "inconclusive")
+    expect ann.post("{run}/results", unread).status() == 200
+    expect send_retests(ann, run, "S3+").status() == 200
+    expect ann.post("{run}/rereads", results).json_at("positive") == `["S3","S17"]`
+  })
+}
+
+test "a sample that the wells single out counts toward the limit, even if its retest was negative" {
+  with_server(() => {
+    ann = sign_up("ann")
+    run = run_with(ann, "-??-+-")
+    expect send_retests(ann, run, "S5-").status() == 200
+    expect outline(send_rereads(ann, run, "A2+ A3+"))
+      == "awaiting_retests +[] -[S1,S2,S3,S4,S5,S7,S8,S9] ?[S6]"
+  })
+}
+
 test "a sample that was called keeps its answer, even if a reread disagrees" {
   with_server(() => {
     ann = sign_up("ann")
@@ -205,16 +259,16 @@ test "a well that's reread as positive is contradicted if a retest had cleared i
 test "a retest that was conclusive outlasts a reread, and one that wasn't doesn't" {
   with_server(() => {
     ann = sign_up("ann")
-    (retests, s5, s8) = each(
-      ("S5+ S8-", "positive,retest", "negative,retest"),
-      ("S5-", "negative,retest", "negative,pools"),
-      ("S8+", "positive,pools", "positive,retest"),
-      ("S5? S8?", "positive,pools", "negative,pools"),
+    (retests, status, s5, s8) = each(
+      ("S5+ S8-", "complete", "positive,retest", "negative,retest"),
+      ("S5-", "complete", "negative,retest", "negative,pools"),
+      ("S8+", "awaiting_retests", "retest,", "positive,retest"),  // S5 would be one too many.
+      ("S5? S8?", "complete", "positive,pools", "negative,pools"),
     )
 
     run = run_with(ann, doubtful)
     expect send_retests(ann, run, retests).status() == 200
-    expect send_rereads(ann, run, "A5+ A6-").text_at("status") == "complete"
+    expect send_rereads(ann, run, "A5+ A6-").text_at("status") == status
     lines = ann.get("{run}/answers.csv").body.lines()
     expect lines[5] == "S5,{s5}" and lines[8] == "S8,{s8}"
   })
