@@ -103,6 +103,22 @@ pub spec fn are_supported(
   }
 }
 
+// Whether nobody has become positive past the limit since `earlier`, except for samples that had a
+// positive well to themselves.
+pub spec fn are_within_limit(
+  given: [Answer],
+  earlier: [Answer],
+  rack: Design,
+  readings: [Reading],
+  max_positives: Int,
+) -> Bool {
+  given.count(answer => answer is :positive(_)) <= max_positives or every tube: Tube {
+    if given.get(tube) is some(:positive(_)) and earlier.get(tube) != given.get(tube) {
+      is_alone_in_a_positive_pool(tube, rack, readings)
+    }
+  }
+}
+
 spec fn is_alone_in_a_positive_pool(tube: Tube, rack: Design, readings: [Reading]) -> Bool {
   any number, pool in rack.pools {
     readings.get(number) is some(:positive) and pool.size == 1 and pool.has(tube)

@@ -137,6 +137,14 @@ fn with_readings(run: Run, take readings: List<Reading>, rack: Design, plan: Pla
     result.is_supported(rack, plan.needs.max_positives)
   }
 
+  claim answers.are_within_limit(
+    result.answers,
+    run.answers,
+    rack,
+    old readings,
+    plan.needs.max_positives,
+  )
+
   decoded = decoding.decode(rack, readings)
   by_pools = answers.from_pools(rack, readings, decoded, plan.needs.max_positives)
   given = List.filled_by(run.sample_count(), tube => {
@@ -179,6 +187,13 @@ pub fn add_rereads(edit state: State, viewer: Viewer, id: Str, run_id: Str, new:
       and are_readings_after(pooled.readings, posted, earlier, plan.plate_size)
       and (every reread in new.wells { means_one_well(reread, pooled.readings, plan.plate_size) })
       and is_decoded_from(run, earlier, layout.for_rack(earlier.sample_count()), plan)
+      and answers.are_within_limit(
+        run.answers,
+        earlier.answers,
+        layout.for_rack(earlier.sample_count()),
+        pooled.readings,
+        plan.needs.max_positives,
+      )
       and if earlier.is_right(plan) { run.is_right(plan) }
   }
 
