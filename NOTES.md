@@ -5,9 +5,6 @@
   what all its wells now decode to, but rule 8 says that a call is final, so rule 8 wins. If a well
   is reread as positive after all its samples were called negative, they stay negative and can't be
   retested. The run may be `complete`, with that well in `contradicted_wells` as the only warning.
-- Should earlier calls count toward `max_positives` after a reread? They don't now, since the wells
-  are decoded just as first results are. So with a limit of 1, a reread may call one sample positive
-  by its pools though another is already positive, by its retest or by wells that now disagree.
 
 ## Rules that must always hold
 1. In a design that we're given, no tube's pools are all covered by those of up to d other tubes.
@@ -27,6 +24,8 @@
     same settings, and every lab can log in, read, delete and leave.
 11. A positive well whose samples are all negative is always in its run's `contradicted_wells`, and
     right results never put a well there.
+12. No reread calls a sample positive if the run would then have more than `max_positives`
+    positives, unless that sample is alone in a positive well.
 
 ## Other rules
 - An account is a lab, anyone may sign one up, and its technicians each log in to it.
@@ -72,9 +71,12 @@
 - A run's `inconclusive_wells` are those that it uses whose result is now inconclusive, in the
   plates' order. There are none before it has results.
 - A reread replaces an inconclusive result, even in a complete run, and may be inconclusive itself.
-  All the wells are then decoded as first results are, without regard to retests. That gives the
-  answer of each sample that awaited a retest. A sample that was already called keeps its answer and
-  its basis. A design's own results have no rereads.
+  All the wells are then decoded as first results are, which gives the answer of each sample that
+  awaited a retest. A sample that was already called keeps its answer and its basis. A design's own
+  results have no rereads.
+- For a reread, the count against `max_positives` is of the samples that are already positive and
+  those that the wells now make positive, each once. That includes one which the wells make positive
+  though its retest was negative. Retests themselves may take a run past the limit.
 - Rereads get 400 if there are none, or if any well is repeated or unused. They also do if any well
   lacks its `plate` and the design has more than one, even if the rack fits on the first. Otherwise
   they get 409 if the run has no results, or if any well is positive or negative. A refused post

@@ -103,7 +103,7 @@ last file has `S1,negative,pools` and `S2,positive,retest`.
 | `GET /designs/:id/runs/:run_id` | The run's `status`, which is `awaiting_results`, `awaiting_retests` or `complete`, its `sample_count`, `contradicted_wells` and `inconclusive_wells`, and the barcodes that are `positive`, `negative` and to `retest` |
 | `GET /designs/:id/runs/:run_id/plates/:plate/sheet.csv` | One plate's sheet for the run's tubes alone, as `sample,tube,plate,well` |
 | `POST /designs/:id/runs/:run_id/results` | Takes `wells`: every well on the run's sheets, once. If more samples come out positive than `max_positives`, they're retested instead, except any that's alone in a positive well |
-| `POST /designs/:id/runs/:run_id/rereads` | Takes `wells`: any of the run's `inconclusive_wells`, each with its new result. Each needs its `plate`, unless the design has only one. All the wells are then decoded again, but **a sample that was already called keeps its answer**, so look at `contradicted_wells` even if the run is complete |
+| `POST /designs/:id/runs/:run_id/rereads` | Takes `wells`: any of the run's `inconclusive_wells`, each with its new result. Each needs its `plate`, unless the design has only one. All the wells are then decoded again, and samples that are already positive count toward `max_positives`. But **a sample that was already called keeps its answer**, so look at `contradicted_wells` even if the run is complete |
 | `POST /designs/:id/runs/:run_id/retests` | Takes `samples`, each with a `sample` that awaits a retest, and its `result` when tested by itself |
 | `GET /designs/:id/runs/:run_id/answers.csv` | Each sample's `answer`, which is `pending`, `retest`, `positive` or `negative`. The `basis` of the last two is `pools` or `retest` |
 | `DELETE /designs/:id/runs/:run_id` | Deletes a run |
@@ -134,7 +134,7 @@ those of up to d other tubes, every tube is in a pool, and no pool is over the l
 - Once a sample is called positive or negative, that answer and its basis never change.
 - A sample is negative by its pools only if it's in a negative well. It's positive by its pools only
   if it's in a positive well whose other samples are each in a negative one. It awaits a retest only
-  if the wells don't call it.
+  if the wells don't call it, or the limit of d positives holds it back.
 - A lab changes only its own designs, results and runs.
 
 **Proved of deletions:** deleting a design takes no other design, and no other design's results or
@@ -167,8 +167,10 @@ runs. Deleting a batch takes no other batch, and deleting a run no other run.
 - Rereads are accepted if they name one or more of the run's inconclusive wells, each once, and no
   others, and each has its plate if the design has several. Otherwise they're refused. So a reread
   can mean only one well. Those wells get their new results, and no other well changes.
-- After a reread, all the wells are decoded as first results are. That gives the answer of each
-  sample that hadn't been called.
+- After a reread, all the wells are decoded as first results are, except that samples which are
+  already positive count toward d too. That gives the answer of each sample that hadn't been called.
+- No reread calls a sample positive if the run then has more than d positives, unless that sample is
+  alone in a positive well.
 - A run lists just the wells that are contradicted, each once, so a positive well whose samples are
   all negative is always listed. If no well's result or retest is wrong, it lists none.
 - A run's inconclusive wells are just those that hold one of its samples and are saved as
@@ -187,7 +189,6 @@ doesn't keep all of a batch's safeguards once it has had rereads or retests:
 - All the samples of a positive well can end up negative. The only sign is that the well is in
   `contradicted_wells`.
 - When a reread makes a well contradicted, its samples that were already called aren't retested.
-- Earlier calls don't count toward d, so a reread can take a run past d positives with no retest.
 
 **Proved of privacy:** what a lab is sent when it reads or deletes a design, a batch or a run,
 starts a run, downloads a sheet or an export, or posts results, rereads or retests doesn't depend on

@@ -21,17 +21,28 @@ pub fn Answer.verdict(self) -> Verdict? {
 // Returns each sample's answer once the wells have been read.
 //
 // One misread well can make a healthy sample positive. So if there are more positives than the
-// design is for, they're all retested, except those that were tested by themselves already.
+// design is for, they're all retested, except those that were tested by themselves already. Those
+// that are positive in `earlier` count too, though the wells may no longer show it.
 pub fn from_pools(
+  earlier: [Answer],
   rack: Design,
   readings: [Reading],
   decoded: Decoded,
   max_positives: Int,
 ) -> List<Answer> {
-  require readings.size == rack.pools.size, decoded.verdicts.size == rack.tubes
-  claim are_from_pools(result, rack, readings, decoded, max_positives)
+  require readings.size == rack.pools.size,
+    decoded.verdicts.size == rack.tubes,
+    earlier.size == rack.tubes
+  claim are_from_pools(result, earlier, rack, readings, decoded, max_positives)
 
-  are_too_many = decoded.verdicts.count(verdict => verdict is :positive) > max_positives
+  var positives = 0
+  for tube, verdict in decoded.verdicts {
+    invariant positives == positive_count(earlier, decoded.verdicts[..tube])
+
+    if verdict is :positive or earlier[tube] is :positive(_) { positives += 1 }
+  }
+
+  are_too_many = positives > max_positives
   is_positive_single = List.filled_by(readings.size, number => {
     readings[number] is :positive and rack.pools[number].size == 1
   })
@@ -47,6 +58,7 @@ pub fn from_pools(
 // Whether these are the verdicts as answers, except for the positives that have to be retested.
 pub spec fn are_from_pools(
   given: [Answer],
+  earlier: [Answer],
   rack: Design,
   readings: [Reading],
   decoded: Decoded,
@@ -54,14 +66,24 @@ pub spec fn are_from_pools(
 ) -> Bool {
   given.size == rack.tubes and decoded.verdicts.size == rack.tubes and every tube: Tube {
     if tube < rack.tubes {
-      given[tube] == by_pools(tube, rack, readings, decoded, max_positives)
+      given[tube] == by_pools(tube, earlier, rack, readings, decoded, max_positives)
     }
   }
 }
 
-// The answer that the wells alone give a sample.
+// How many samples are positive, either in `earlier` or by these verdicts.
+pub spec fn positive_count(earlier: [Answer], verdicts: [Verdict]) -> Int {
+  if verdicts.is_empty() { return 0 }
+
+  last = verdicts.size - 1
+  is_positive = verdicts[last] is :positive or earlier.get(last) is some(:positive(_))
+  positive_count(earlier, verdicts[..last]) + Int(is_positive)
+}
+
+// The answer that the wells give a sample, in a run that has the `earlier` answers.
 pub spec fn by_pools(
   tube: Tube,
+  earlier: [Answer],
   rack: Design,
   readings: [Reading],
   decoded: Decoded,
@@ -71,7 +93,7 @@ pub spec fn by_pools(
     none => :pending
     some(:negative) => :negative(:pools)
     some(:retest) => :retest
-    some(:positive) => if decoded.verdicts.count(verdict => verdict is :positive) > max_positives
+    some(:positive) => if positive_count(earlier, decoded.verdicts) > max_positives
         and not is_alone_in_a_positive_pool(tube, rack, readings) {
       :retest
     } else {
@@ -94,7 +116,7 @@ pub spec fn are_supported(
     if tube < rack.tubes {
       match given[tube] {
         :pending => false
-        :retest => by_pools(tube, rack, readings, decoded, max_positives) is :retest
+        :retest => by_pools(tube, given, rack, readings, decoded, max_positives) is :retest
         :positive(:pools) => decoding.is_singled_out(rack.pools, readings, tube)
         :negative(:pools) => decoding.is_cleared(rack.pools, readings, tube)
         :positive(:retest) | :negative(:retest) => true

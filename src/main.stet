@@ -12,8 +12,8 @@
 // - A positive is lost unseen. `runs.report` claims to list each positive well whose samples are
 //   all negative.
 // - A reread replaces a well that was positive or negative. `State.rules` proves that none does.
-// - A reread is taken for another plate's well. `run_results.add_rereads` claims that it can mean
-//   only one.
+// - A reread is taken for another plate's well, or calls too many samples positive.
+//   `run_results.add_rereads` claims that it can mean only one well, and keeps within the limit.
 // - Results are decoded by another layout than the sheet's. `State.rules` proves that a finished
 //   design never changes, and that a batch is decoded by its own plan's. The claims about sheets,
 //   results and reports all place pools by `plates.plate_of` and `plates.name_of`.

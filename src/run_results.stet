@@ -60,7 +60,12 @@ pub spec fn is_run_of(run: Run, wells: [WellResult], rack: Design, plan: Plan) -
     and results.are_readings_of(pooled.readings, wells, rack.pools, plan.plate_size)
     and decoding.is_decoding(pooled.decoded, rack, pooled.readings)
     and answers.are_from_pools(
-      run.answers, rack, pooled.readings, pooled.decoded, plan.needs.max_positives,
+      run.answers,
+      [],
+      rack,
+      pooled.readings,
+      pooled.decoded,
+      plan.needs.max_positives,
     )
 }
 
@@ -122,7 +127,10 @@ spec fn is_decoded_from(run: Run, earlier: Run, rack: Design, plan: Plan) -> Boo
           == if earlier.answers[tube] is :positive(_) | :negative(_) {
             earlier.answers[tube]
           } else {
-            answers.by_pools(tube, rack, pooled.readings, pooled.decoded, plan.needs.max_positives)
+            answers.by_pools(
+              tube, earlier.answers, rack, pooled.readings, pooled.decoded,
+              plan.needs.max_positives,
+            )
           }
       }
     }
@@ -146,7 +154,7 @@ fn with_readings(run: Run, take readings: List<Reading>, rack: Design, plan: Pla
   )
 
   decoded = decoding.decode(rack, readings)
-  by_pools = answers.from_pools(rack, readings, decoded, plan.needs.max_positives)
+  by_pools = answers.from_pools(run.answers, rack, readings, decoded, plan.needs.max_positives)
   given = List.filled_by(run.sample_count(), tube => {
     if run.answers[tube].is_final() { run.answers[tube] } else { by_pools[tube] }
   })

@@ -65,7 +65,7 @@ pub proof fn few_positives_are_named_exactly(
   }
 
   pooled = run.pooled else return
-  pools_give_exact_answers(pooled, layout, rack, plan.needs, infected)
+  pools_give_exact_answers(pooled, [], layout, rack, plan.needs, infected)
   decoding.right_readings_contradict_nothing(pooled.decoded, rack, pooled.readings, infected)
 }
 
@@ -151,7 +151,15 @@ pub proof fn a_fully_read_run_is_exact(
 
   pooled = run.pooled else return
   every_used_well_is_read(run, layout, rack, plan.plate_size)
-  pools_give_exact_answers(pooled, layout, rack, plan.needs, infected)
+  prove every tube: Tube {
+    if run.answers.get(tube) is some(:positive(_)) { infected.has(tube) }
+  } by {
+    if tube < rack.tubes {
+      nobody_is_misinformed(run, rack, plan.needs.max_positives, infected, tube)
+    }
+  }
+
+  pools_give_exact_answers(pooled, run.answers, layout, rack, plan.needs, infected)
 
   // So no sample is left to retest, and those that were called earlier were called right.
   prove every tube: Tube {

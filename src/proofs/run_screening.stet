@@ -3,6 +3,7 @@ part of run_screening
 
 proof fn pools_give_exact_answers(
   pooled: Pooled,
+  earlier: [Answer],
   layout: Design,
   rack: Design,
   needs: design.Needs,
@@ -13,9 +14,13 @@ proof fn pools_give_exact_answers(
   require decoding.is_decoding(pooled.decoded, rack, pooled.readings)
   require decoding.are_truthful(pooled.readings, rack.pools, infected),
     decoding.are_all_read(pooled.readings, rack.pools)
+  require every tube: Tube {
+    if earlier.get(tube) is some(:positive(_)) { infected.has(tube) }
+  }
+
   claim every tube: Tube {
     if tube < rack.tubes {
-      answers.by_pools(tube, rack, pooled.readings, pooled.decoded, needs.max_positives)
+      answers.by_pools(tube, earlier, rack, pooled.readings, pooled.decoded, needs.max_positives)
         == if infected.has(tube) { Answer.positive(:pools) } else { Answer.negative(:pools) }
     }
   }
@@ -34,7 +39,7 @@ proof fn pools_give_exact_answers(
   }
 
   // So there aren't too many positives, and none is retested.
-  positives_are_no_more_than(pooled.decoded.verdicts, infected)
+  positives_are_no_more_than(earlier, pooled.decoded.verdicts, infected)
 }
 
 proof fn every_used_well_is_read(run: Run, layout: Design, rack: Design, size: PlateSize) {
@@ -65,13 +70,16 @@ proof fn a_rack_is_disjunct(rack: Design, layout: Design, needs: design.Needs) {
   }
 }
 
-proof fn positives_are_no_more_than(verdicts: [Verdict], infected: [Tube]) {
+proof fn positives_are_no_more_than(earlier: [Answer], verdicts: [Verdict], infected: [Tube]) {
   require verdicts.size <= design.max_tubes
-  require every tube, verdict in verdicts { verdict is not :positive or infected.has(Tube(tube)) }
-  claim verdicts.count(verdict => verdict is :positive) <= infected.size
+  require every tube, verdict in verdicts {
+    if verdict is :positive or earlier.get(tube) is some(:positive(_)) { infected.has(Tube(tube)) }
+  }
+
+  claim answers.positive_count(earlier, verdicts) <= infected.size
 
   if verdicts.size > 0 {
     last = verdicts.size - 1
-    positives_are_no_more_than(verdicts[..last], infected.filter(tube => tube != last))
+    positives_are_no_more_than(earlier, verdicts[..last], infected.filter(tube => tube != last))
   }
 }
