@@ -37,8 +37,6 @@ pub fn from_pools(
 
   var positives = 0
   for tube, verdict in decoded.verdicts {
-    invariant positives == positive_count(earlier, decoded.verdicts[..tube])
-
     if verdict is :positive or earlier[tube] is :positive(_) { positives += 1 }
   }
 

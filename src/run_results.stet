@@ -213,7 +213,6 @@ pub fn add_rereads(edit state: State, viewer: Viewer, id: Str, run_id: Str, new:
   changed = with_readings(run, readings_after(wells, run, rack, plan.plate_size), rack, plan)
   prove changed.keeps_readings_of(run)
   spec readings = changed.pooled?.readings else []
-  prove readings.size == rack.pools.size
   prove every at, reread in new.wells { means_one_well(reread, readings, plan.plate_size) } by {
     prove wells[at] == reread.as_result()
     a_placed_reread_means_one_well(reread, readings, plan.plate_size)

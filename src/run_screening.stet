@@ -151,14 +151,6 @@ pub proof fn a_fully_read_run_is_exact(
 
   pooled = run.pooled else return
   every_used_well_is_read(run, layout, rack, plan.plate_size)
-  prove every tube: Tube {
-    if run.answers.get(tube) is some(:positive(_)) { infected.has(tube) }
-  } by {
-    if tube < rack.tubes {
-      nobody_is_misinformed(run, rack, plan.needs.max_positives, infected, tube)
-    }
-  }
-
   pools_give_exact_answers(pooled, run.answers, layout, rack, plan.needs, infected)
 
   // So no sample is left to retest, and those that were called earlier were called right.

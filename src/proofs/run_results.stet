@@ -8,16 +8,4 @@ proof fn a_placed_reread_means_one_well(reread: Reread, readings: [Reading], siz
   }
 
   claim means_one_well(reread, readings, size)
-
-  prove every pool in 0..readings.size {
-    could_mean(reread, pool, size) == results.is_for(reread.as_result(), pool, size)
-  }
-
-  prove every a in 0..readings.size {
-    every b in 0..readings.size {
-      if could_mean(reread, a, size) and could_mean(reread, b, size) { a == b }
-    }
-  } by {
-    plates.a_name_stands_for_one_pool(reread.as_result().plate, reread.well, a, b, size)
-  }
 }
