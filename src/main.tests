@@ -38,7 +38,7 @@ fn add_run(lab: TestClient, id: Str) -> Text {
   started = start_run(lab, id, List.filled_by(3, at => "{lab.name}-{at + 1}"), lab.name)
   run = "/designs/{id}/runs/{started.text_at("id")}"
   _ = post_wells(lab, run, "-??+")
-  _ = send_rereads(lab, run, "A3?")
+  _ = send_rereads(lab, run, "1:A3?")
   for mark in ["?", "-"] { _ = send_retests(lab, run, "{lab.name}-2{mark}") }
   run
 }
