@@ -198,7 +198,8 @@ any other lab's designs, results or runs, even if it's a refusal.
 were saved by an earlier release, and nothing checks those again. The proofs of deletions, sheets,
 reports, runs and privacy start from a request that has been read, and from the lab that it's said
 to come from, and end at a file's text or a report's fields. They leave out how long a reply takes,
-and a request that runs out of memory or disk.
+a request that runs out of memory or disk, and the 507 of a full server, which depends on how much
+all labs have saved.
 
 **Checked on every change:** the limits of 200 designs, 10,000 batches and 1,000 runs, which may
 refuse a request that's otherwise right, and that no change removes more than one design, 250
