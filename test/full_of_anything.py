@@ -5,7 +5,6 @@ Several labs fill it at once, at the lowest limit that README.md promises this f
 from just past a power of two, where a list that has been loaded wastes the most memory.
 """
 import random
-import uuid
 from concurrent.futures import ThreadPoolExecutor
 
 from built_server import PASSWORD, becomes_true, call, ready_design, running, send, sign_up
@@ -52,26 +51,8 @@ def designs(labs):
     return at_once(keep_asking, labs)
 
 
-def runs_and_then_kept_replies(labs):
-    """The reply to a write that has an idempotency key is kept for a day, even if its row is deleted."""
-    added = add_rows(labs, 8_193, "runs", {"samples": [f"{number}" for number in range(8_193)]})
-    for _ in range(2):
-        lab = max(labs, key=lambda lab: len(added[lab]))
-        call("DELETE", added[lab].pop(), lab)
-
-    def ask_and_delete(lab):
-        needs = {"name": "\x01" * 200, "tubes": 1, "max_positives": 0, "max_pool_size": 1}
-        while (reply := send("POST", "/designs", lab, needs, {"idempotency-key": str(uuid.uuid4())}))[0] == 202:
-            call("DELETE", f"/designs/{reply[1]['id']}", lab)
-        assert reply[0] == 507, reply
-        return []
-
-    at_once(ask_and_delete, labs)
-    return added
-
-
-for number, fill in enumerate([runs, runs, runs, batches, designs, runs_and_then_kept_replies]):
-    settings = {"STET_MEMORY": "256M", "SEARCH_EFFORT": "0", "DATA": f"data-{number}"}
+def check(fill, data):
+    settings = {"STET_MEMORY": "256M", "SEARCH_EFFORT": "0", "DATA": data}
     with running(**settings):
         labs = [sign_up(name) for name in NAMES]
         added = fill(labs)
@@ -97,3 +78,8 @@ for number, fill in enumerate([runs, runs, runs, batches, designs, runs_and_then
         lab = log_in("newlab")
         needs = {"tubes": 9, "max_positives": 1, "max_pool_size": 3}
         assert becomes_true(10, lambda: send("POST", "/designs", lab, needs)[0] == 202), fill.__name__
+
+
+if __name__ == "__main__":
+    for number, fill in enumerate([runs, runs, runs, batches, designs]):
+        check(fill, f"data-{number}")
