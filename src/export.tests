@@ -53,3 +53,13 @@ test "barcodes are exported just as they were given, in the order of their tubes
     expect ann.get(run).status() == 404 and ann.get("{run}/answers.csv").status() == 404
   })
 }
+
+test "a run's sheet and its export are named by its id" {
+  with_server(() => {
+    ann = sign_up("ann")
+    run = new_run(ann, ready_design(ann, 9, 1, 3), 9)
+    run_id = ann.get(run).text_at("id")
+    (path, name) = each(("plates/1/sheet.csv", "plate-1.csv"), ("answers.csv", "answers.csv"))
+    expect ann.get("{run}/{path}").header("content-disposition").contains("\"run-{run_id}-{name}\"")
+  })
+}

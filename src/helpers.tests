@@ -174,3 +174,9 @@ pub fn outline(run: Reply) -> Text {
 pub fn wells_in(run: Reply, field: Str) -> Text {
   List.filled_by(run.int_at("{field}.size"), at => run.text_at("{field}.{at}.well")).join(" ")
 }
+
+// A refusal's status, its code and any field that it names, in a line.
+pub fn refusal_in(reply: Reply) -> Text {
+  summary = "{reply.status()} {reply.text_at("error")}"
+  if reply.body.contains(`"field":`) { "{summary} {reply.text_at("field")}" } else { summary }
+}

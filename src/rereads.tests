@@ -4,8 +4,8 @@ import json
 import tasks
 import server/scenarios { TestClient }
 import ./helpers {
-  add_reader, new_run, outline, pipette, post_wells, read_rack, ready_design, send_rereads,
-  send_retests, sign_up, wells_in, with_server,
+  add_reader, new_run, outline, pipette, post_wells, read_rack, ready_design, refusal_in,
+  send_rereads, send_retests, sign_up, wells_in, with_server,
 }
 
 with scenarios
@@ -93,6 +93,22 @@ test "rereads that are refused record nothing" {
   })
 }
 
+test "each refusal of results or rereads says what was wrong, and where" {
+  with_server(() => {
+    ann = sign_up("ann")
+    id = ready_design(ann, 9, 1, 3)
+    run = new_run(ann, id, 9)
+    expect refusal_in(send_rereads(ann, run, "A5-")) == "409 no_results"
+    named = helpers.read_plates(pipette(ann, id, run), [5], "Monday")
+    expect ann.post("{run}/results", named).status() == 400
+
+    expect post_wells(ann, run, doubtful).status() == 200
+    expect refusal_in(post_wells(ann, run, doubtful)) == "409 has_results"
+    expect refusal_in(send_rereads(ann, run, "")) == "400 well_count wells"
+    expect refusal_in(send_rereads(ann, run, "A6- A2+")) == "409 not_inconclusive wells[1]"
+  })
+}
+
 test "a short run takes rereads once it has results, and only of the wells that it uses" {
   with_server(() => {
     ann = sign_up("ann")
@@ -155,6 +171,24 @@ test "a design of one full plate takes rereads with no plate, and one with a wel
     run = new_run(ann, ready_design(ann, tubes, tubes, 1, plate_size), 1)
     expect post_wells(ann, run, "?").status() == 200
     expect send_rereads(ann, run, "A1-").status() == status
+  })
+}
+
+test "a run on two plates of 384 takes its wells in any order, and rereads on both at once" {
+  with_server(() => {
+    ann = sign_up("ann")
+    id = ready_design(ann, 385, 385, 1, plate_size: 384)
+    run = new_run(ann, id, 385)
+    expect ann.get("{run}/plates/2/sheet.csv").body == "sample,tube,plate,well\r\nS385,385,2,A1\r\n"
+
+    last_first = pipette(ann, id, run).map((well, tubes) => (copy well, copy tubes)).reversed()
+    results = read_rack(Map.of_pairs(last_first), [384, 385]).replace("positive", "inconclusive")
+    expect ann.post("{run}/results", results).json_at("inconclusive_wells")
+      == `[{"plate":1,"well":"P24"},{"plate":2,"well":"A1"}]`
+
+    expect refusal_in(send_rereads(ann, run, "2:A2- P24-")) == "400 missing_plate wells[1]"
+    reread = send_rereads(ann, run, "2:a01+ 1:p24-")
+    expect reread.text_at("status") == "complete" and reread.json_at("positive") == `["S385"]`
   })
 }
 

@@ -3,8 +3,8 @@
 import tasks
 import server/scenarios { TestClient }
 import ./helpers {
-  add_reader, new_run, outline, pipette, send_retests, post_wells, read_rack, ready_design, sign_up,
-  start_run, wells_in, with_server,
+  add_reader, new_run, outline, pipette, send_retests, post_wells, read_rack, ready_design,
+  refusal_in, sign_up, start_run, wells_in, with_server,
 }
 
 with scenarios
@@ -76,6 +76,24 @@ test "too many positives are retested, except one that's alone in a positive wel
     short = post_wells(ann, new_run(ann, id, 5), "+-+++.")
     expect outline(short) == "awaiting_retests +[S3] -[S2,S5] ?[S1,S4]"
     expect ann.get("/designs/{id}/runs").text_at("runs.0.status") == "awaiting_retests"
+  })
+}
+
+test "with no positives expected, a sample that's alone in its well is still called positive" {
+  with_server(() => {
+    ann = sign_up("ann")
+    id = ready_design(ann, 5, 0, 2)
+    expect pipette(ann, id)
+      == Map.of_pairs([((1, "A1"), [1, 2]), ((1, "A2"), [3, 4]), ((1, "A3"), [5])])
+    batch = post_wells(ann, "/designs/{id}", "+-+")
+    expect ["positive", "negative", "retest"].map(list => batch.json_at(list))
+      == ["[5]", "[3,4]", "[1,2]"]
+
+    run = new_run(ann, id, 5)
+    expect outline(post_wells(ann, run, "+-+")) == "awaiting_retests +[S5] -[S3,S4] ?[S1,S2]"
+    retested = send_retests(ann, run, "S1- S2-")
+    expect outline(retested) == "complete +[S5] -[S1,S2,S3,S4] ?[]"
+    expect wells_in(retested, "contradicted_wells") == "A1"
   })
 }
 
@@ -175,6 +193,24 @@ test "retests that are refused record nothing" {
     expect ann.post("{run}/retests", `{"samples":[{"sample":"S4","result":"maybe"}]}`).status()
       == 400
     expect ann.get(run).body == before
+  })
+}
+
+test "each refusal of retests says what was wrong, and where" {
+  with_server(() => {
+    ann = sign_up("ann")
+    run = new_run(ann, ready_design(ann, 9, 1, 3), 9)
+    before = post_wells(ann, run, "-+--??")
+    expect before.json_at("retest") == `["S5","S8"]`
+    for (retests, refusal) in [
+      ("", "400 sample_count samples"),
+      ("S10- S5- S5-", "400 repeated_sample samples[2]"),
+      ("S1- S10-", "400 unknown_sample samples[1]"),
+      ("S5- S3- S1-", "409 not_awaiting_retest samples[2]"),  // S1 is in the earlier tube.
+    ] {
+      expect refusal_in(send_retests(ann, run, retests)) == refusal
+      expect ann.get(run).body == before.body
+    }
   })
 }
 

@@ -1,7 +1,7 @@
 import tasks
 import server/scenarios { becomes_true, kill, set_disk_fault, stored_rows }
 import ./helpers {
-  ask_for_design, new_run, numbered, ready_design, sign_up, start_run, with_server,
+  ask_for_design, new_run, numbered, ready_design, refusal_in, sign_up, start_run, with_server,
 }
 
 with scenarios
@@ -46,13 +46,15 @@ test "a run needs well-formed barcodes, each once, and no more than the design h
   })
 }
 
-test "a run is refused until its design is ready" {
+test "a run is refused until its design is ready, but first for its barcodes" {
   with_server(() => {
     ann = sign_up("ann")
     set_disk_fault(:slow(1s))
     ids = tasks.map_index(5, _ => ask_for_design(ann, 9, 1, 3).text_at("id")).sorted()
-    refusal = start_run(ann, ids[4], ["S1"])
-    expect refusal.status() == 409 and refusal.text_at("error") == "not_ready"
+    expect refusal_in(start_run(ann, ids[4], [])) == "400 sample_count samples"
+    expect refusal_in(start_run(ann, ids[4], ["S1", "S2", "S1"]))
+      == "400 repeated_sample samples[2]"
+    expect refusal_in(start_run(ann, ids[4], ["S1"])) == "409 not_ready"
   })
 }
 

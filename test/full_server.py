@@ -1,6 +1,6 @@
 #!/usr/bin/env python3
 """Fills the built server with runs and restarts it. slow/full_server.py does so with real waits."""
-from built_server import call, longest_barcodes, ready_design, running, send, sign_up
+from built_server import PASSWORD, call, longest_barcodes, ready_design, running, send, sign_up
 from filling import check_long_barcodes, check_short_barcodes, post_until_full
 
 check_short_barcodes(512, at_least=300, seconds=2)
@@ -9,7 +9,8 @@ check_long_barcodes(seconds=2, session_age=0)
 # A full server finishes the runs that have results, and takes more as soon as there's room.
 with running(STET_MEMORY="256M", SEARCH_EFFORT="0"):
     ann = sign_up("ann")
-    runs, largest = f"{ready_design(ann, 10_000, 0)}/runs", {"samples": longest_barcodes(10_000)}
+    design = ready_design(ann, 10_000, 0)
+    runs, largest = f"{design}/runs", {"samples": longest_barcodes(10_000)}
     start_once = lambda: send("POST", runs, ann, {"samples": ["S1"]}, {"idempotency-key": "k"})[0]
     a1 = lambda result: {"wells": [{"well": "A1", "result": result}]}
     assert start_once() == 201
@@ -26,3 +27,12 @@ with running(STET_MEMORY="256M", SEARCH_EFFORT="0"):
 
     call("DELETE", f"{runs}/{ids[0]}", ann)
     assert len(post_until_full(ann, runs, largest)) == 1
+
+    # It refuses every kind of row, however small, but a lab can still see to its keys and log out.
+    small_design = {"tubes": 9, "max_positives": 1, "max_pool_size": 3}
+    for path, body in [(runs, largest), ("/designs", small_design), (f"{design}/results", a1("negative"))]:
+        status, refusal = send("POST", path, ann, body)
+        assert (status, refusal["error"]) == (507, "memory"), path
+    status, key = send("POST", "/keys", ann, {"label": "reader", "password": PASSWORD})
+    assert status == 201 and send("DELETE", f"/keys/{key['id']}", ann)[0] == 204
+    assert send("POST", "/logout", ann)[0] == 204
