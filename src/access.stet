@@ -5,7 +5,8 @@ import server/http
 import server/private_rows { Reader }
 import server/saved_state { Tx }
 import ./design { Needs }
-import ./state { Batch, BatchKey, Plan, PlanKey, Run, RunKey, State }
+import ./rows { Batch, Plan, Run }
+import ./state { BatchKey, PlanKey, RunKey, State }
 
 // Who is asking. The field is private, so that handlers can't read a row themselves.
 pub check Viewer { reader: Reader }

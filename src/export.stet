@@ -5,8 +5,10 @@ import server/sheets
 import server/verbs { Verbs }
 import ./access { Viewer }
 import ./answers { Answer }
+import ./barcodes { Barcode }
 import ./pipetting { is_plain }
-import ./state { Barcode, database, Run, State }
+import ./rows { Run }
+import ./state { database, State }
 
 pub fn add_routes(edit router: http.Router<Text>) {
   router.read("GET /designs/:id/runs/:run_id/answers.csv", download)

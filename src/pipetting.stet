@@ -5,9 +5,10 @@ import server/http { Request, Response, SignedIn }
 import server/sheets
 import server/verbs { Verbs }
 import ./access { Viewer }
+import ./barcodes { Barcode }
 import ./design { Design, Tube }
 import ./plates { PlateSize }
-import ./state { Barcode, database, State }
+import ./state { database, State }
 
 pub fn add_routes(edit router: http.Router<Text>) {
   router.read("GET /designs/:id/plates/:plate/sheet.csv", download)

@@ -7,7 +7,8 @@ import ./access { Viewer }
 import ./design { Needs, PositiveCount, TubeCount }
 import ./plates { PlateSize }
 import ./room
-import ./state { BatchKey, database, Label, Plan, PlanKey, RunKey, State, Status }
+import ./rows { Label, Plan, Status }
+import ./state { BatchKey, database, PlanKey, RunKey, State }
 
 pub fn add_routes(edit router: http.Router<Text>) {
   router.write("POST /designs", create)

@@ -10,9 +10,10 @@ import ./export
 import ./pipetting
 import ./plans
 import ./results { NewResults }
+import ./rows { Batch, Plan, Run }
 import ./run_results
 import ./runs
-import ./state { Batch, BatchKey, Plan, PlanKey, Run, RunKey, State }
+import ./state { BatchKey, PlanKey, RunKey, State }
 
 // Each request for one design, batch or run, with its parameters. Add a case for each new one.
 pub type Asked =

@@ -18,8 +18,9 @@ import server/work_queue
 import ./access
 import ./design { Needs }
 import ./room
+import ./rows { Plan, Status }
 import ./search { Found }
-import ./state { database, Plan, PlanKey, Status }
+import ./state { database, PlanKey }
 
 const worker_count = 2
 const one_for_each_plan = slots.Limit { name: "searches", max_per_key: 1 }

@@ -7,7 +7,8 @@ import server/http { Reply, Request, Response, SignedIn }
 import server/members
 import server/verbs { Verbs }
 import ./room
-import ./state { database, Label }
+import ./rows { Label }
+import ./state { database }
 
 pub fn add_routes(edit router: http.Router<Text>) {
   router.with(members.slow, group => group.write("POST /keys", create))

@@ -10,7 +10,8 @@ import ./design { Design, Pool }
 import ./plates { NamedWell, PlateSize, well_of }
 import ./receipts
 import ./room
-import ./state { Batch, BatchKey, database, Label, State }
+import ./rows { Batch, Label }
+import ./state { BatchKey, database, State }
 
 pub fn add_routes(edit router: http.Router<Text>) {
   // The largest design has 10,000 wells. "_" is a session, and "key" is a plate reader's key.

@@ -6,13 +6,15 @@ import server/private_rows { Private }
 import server/verbs { Verbs }
 import ./access { Viewer }
 import ./answers { Answer }
+import ./barcodes
 import ./decoding { Reading }
 import ./design { Design, Pool, Tube }
 import ./plates { PlateSize }
 import ./results { WellResult }
 import ./room
+import ./rows { Plan, Pooled, Run }
 import ./runs { Report }
-import ./state { database, Plan, Pooled, Run, State }
+import ./state { database, State }
 
 part proofs/run_results
 
@@ -350,7 +352,7 @@ pub fn add_retests(edit state: State, viewer: Viewer, id: Str, run_id: Str, new:
 // retest.
 spec fn are_awaited(retests: [Retest], run: Run) -> Bool {
   retests.size > 0
-    and runs.are_distinct(retests.map(retest => retest.sample))
+    and barcodes.are_distinct(retests.map(retest => retest.sample))
     and every retest in retests {
       (any barcode in run.barcodes.value { barcode == retest.sample })
         and every tube, barcode in run.barcodes.value {
@@ -384,18 +386,18 @@ fn answers_after(retests: [Retest], run: Run) -> List<Answer> {
     fail error.with_field(error.bad_request("can't be empty", code: "sample_count"), "samples")
   }
 
-  positions = runs.positions_of(retests.map(retest => retest.sample))
+  positions = barcodes.positions_of(retests.map(retest => retest.sample))
   in_run = Set<Text>.of(run.barcodes.value)
   for at, retest in retests {
     if not in_run.has(retest.sample) {
-      fail runs.about_sample(at, error.bad_request("isn't in the run", code: "unknown_sample"))
+      fail barcodes.about_sample(at, error.bad_request("isn't in the run", code: "unknown_sample"))
     }
   }
 
   List.filled_by(run.sample_count(), tube => {
     at = positions.get(run.barcodes.value[tube]) else return run.answers[tube]
     if run.answers[tube] is not :retest {
-      fail runs.about_sample(
+      fail barcodes.about_sample(
         at,
         error.conflict("isn't awaiting a retest", code: "not_awaiting_retest"),
       )

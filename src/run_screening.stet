@@ -3,13 +3,13 @@
 // so these hold of every post of a run's results.
 import ./answers { Answer }
 import ./decoding { Verdict }
-import ./design { Design, Tube }
+import ./design { Design, Needs, Tube }
 import ./plates { PlateSize }
 import ./results { WellResult }
+import ./rows { Plan, Pooled, Run }
 import ./run_results
 import ./runs
 import ./screening
-import ./state { Plan, Pooled, Run }
 
 part proofs/run_screening
 

@@ -7,13 +7,15 @@ import server/private_rows { Private }
 import server/verbs { Verbs }
 import ./access { Viewer }
 import ./answers { Answer }
+import ./barcodes { Barcode }
 import ./decoding { Verdict }
 import ./design { Design }
 import ./plates { NamedWell, PlateSize }
 import ./receipts
 import ./results { Wanted }
 import ./room
-import ./state { Barcode, database, Label, Run, RunKey, State }
+import ./rows { Label, Run }
+import ./state { database, RunKey, State }
 
 pub fn add_routes(edit router: http.Router<Text>) {
   // The largest run has 10,000 barcodes.
@@ -190,7 +192,7 @@ pub fn add_run(edit state: State, viewer: Viewer, id: Str, run_id: Str, new: New
     == (access.own_plan(old state, viewer, id) is some(plan)
       and plan.status is :ready(_)
       and 1 <= new.samples.size <= plan.needs.tubes
-      and are_distinct(new.samples))
+      and barcodes.are_distinct(new.samples))
 
   // It has those barcodes in that order, and no answers yet.
   claim if succeeds {
@@ -211,44 +213,11 @@ pub fn add_run(edit state: State, viewer: Viewer, id: Str, run_id: Str, new: New
     )
   }
 
-  _ = positions_of(new.samples)  // This fails if a barcode is repeated.
-  _ = plan.ready_design()        // This fails unless there's a design to pipette by.
+  _ = barcodes.positions_of(new.samples)  // This fails if a barcode is repeated.
+  _ = plan.ready_design()                 // This fails unless there's a design to pipette by.
   pending = List.filled(new.samples.size, Answer.pending)
   run = Run { name: new.name, barcodes: Frozen.of(new.samples), answers: pending }
   state.runs.insert(viewer.run_key(id, run_id), Private(viewer.lab(), run))
-}
-
-pub spec fn are_distinct(barcodes: [Text]) -> Bool {
-  every j in 0..barcodes.size {
-    every i in 0..j { barcodes[i] != barcodes[j] }
-  }
-}
-
-// Returns where each barcode is in a request's `samples`, or fails if one is there twice.
-pub fn positions_of(barcodes: [Text]) -> Map<Text, Size> {
-  claim succeeds == are_distinct(barcodes)
-  claim if succeeds {
-    (every at, barcode in barcodes { result.get(barcode) == some(at) })
-      and every barcode, at in result { at < barcodes.size and barcodes[at] == barcode }
-  }
-
-  var positions = Map<Text, Size>()
-  for at, barcode in barcodes {
-    invariant every seen, i in positions { i < at and barcodes[i] == seen }
-
-    if positions.has(barcode) {
-      fail about_sample(at, error.bad_request("is given twice", code: "repeated_sample"))
-    }
-
-    positions[barcode] = at
-  }
-
-  positions
-}
-
-// This names the sample by its position, which keeps its barcode out of the log.
-pub fn about_sample(at: Int, take refusal: error.Error) -> error.Error {
-  error.with_field(refusal, "samples[{at}]")
 }
 
 data Summary is Json { id: Text, name: Text, status: Progress, sample_count: Int }

@@ -2,10 +2,10 @@
 // `results.add_batch` claims `is_batch_of`, and `State.rules` proves that a saved design meets its
 // needs, so these hold of every post.
 import ./decoding { Reading }
-import ./design { Design, Tube }
+import ./design { Design, Needs, Tube }
 import ./plates { PlateSize }
 import ./results { WellResult }
-import ./state { Batch, Plan }
+import ./rows { Batch }
 
 // Whether each well is positive if its pool has one of `infected`, and otherwise negative.
 pub spec fn are_read_right(
@@ -53,7 +53,7 @@ pub proof fn few_positives_are_reported_exactly(
   wells: [WellResult],
   layout: Design,
   size: PlateSize,
-  needs: design.Needs,
+  needs: Needs,
   infected: List<Tube>,
 ) {
   require results.is_batch_of(batch, wells, layout, size), design.meets(layout, needs)

@@ -1,13 +1,11 @@
-// The stored data, and the rules that it follows. Rows are kept in memory, and each change is
-// synced to a log on disk before its response is sent.
-import error
+// The tables, and the rules that they follow. Rows are kept in memory, and each change is synced to
+// a log on disk before its response is sent.
 import server/private_rows { Private }
 import server/saved_state { Tx }
 import server/store
-import ./answers { Answer }
-import ./decoding { Decoded, Reading }
-import ./design { Design, Needs }
-import ./plates { PlateSize }
+import ./decoding { Decoded }
+import ./design
+import ./rows { Batch, Plan, Run }
 
 const max_plans_per_lab = 200
 const max_batches_per_lab = 10_000
@@ -16,97 +14,6 @@ const max_runs_per_lab = 1_000
 // A server whose memory is full still runs small changes, and deleting is how room is made.
 const max_batches_removed = 250
 const max_runs_removed = 50
-
-pub type Label = Text where it.char_count() <= 200
-
-// A search fails only if it runs out of memory or has a bug. A design can take megabytes, so it's
-// Frozen, or each read of its row would copy it, even to delete it.
-pub type Status = waiting | ready(Frozen<Design>) | failed
-
-// A lab's request for a design, and what came of it.
-pub data Plan {
-  name: Label,
-  needs: Needs,
-  plate_size: PlateSize,
-  created_at: Moment,
-  status: Status = :waiting,
-}
-
-pub fn Plan.ready_design(self) -> read Design {
-  match @status {
-    :ready(layout) => layout
-    :waiting => fail error.conflict("The search hasn't finished yet.", code: "not_ready")
-    :failed => fail error.conflict("The search failed. Ask for the design again.", code: "failed")
-  }
-}
-
-// The part of `design.meets` that's quick enough to test in a change.
-fn Plan.has_fitting_design(self) -> Bool {
-  :ready(layout) = @status else return true
-  layout.tubes == @needs.tubes and layout.pools.all(pool => pool.size <= @needs.max_pool_size)
-}
-
-// One set of tubes that was tested by a design. What they decoded to is saved too, so that a later
-// release can't change what the lab was told.
-pub data Batch { name: Label, posted_at: Moment, readings: List<Reading>, decoded: Decoded }
-
-// The part of `decoding.is_decoding` that's quick enough to test in a change.
-fn Batch.fits(self, plan: Plan) -> Bool {
-  plan.status is :ready(layout)
-    and @readings.size == layout.pools.size
-    and @decoded.contradicted.size == layout.pools.size
-    and @decoded.verdicts.size == layout.tubes
-}
-
-pub type Barcode = Text
-  where is_barcode(it),
-    "must be 1 to 40 letters, digits, '-', '_' or '.', and begin with a letter or a digit"
-
-fn is_barcode(text: Str) -> Bool {
-  1 <= text.size <= 40
-    and text[0] is not '-' | '_' | '.'
-    and text.bytes.all(byte => byte is 'A'..='Z' | 'a'..='z' | '0'..='9' | '-' | '_' | '.')
-}
-
-// What a run's wells last read, and what that decoded to by the design for its rack.
-pub data Pooled { readings: List<Reading>, decoded: Decoded }
-
-pub fn Pooled.fits(self, layout: Design) -> Bool {
-  @readings.size == layout.pools.size and @decoded.contradicted.size == layout.pools.size
-}
-
-// One rack of samples, which has a barcode and an answer for each of a design's first tubes. The
-// barcodes are Frozen for the same reason that a design is.
-pub data Run {
-  name: Label,
-  barcodes: Frozen<List<Barcode>>,
-  answers: List<Answer>,
-  pooled: Pooled? = none,
-}
-  where answers.size == barcodes.value.size
-    and (pooled is not none or answers.all(answer => answer is :pending))
-
-pub fn Run.sample_count(self) -> Size { @barcodes.value.size }
-
-fn Run.fits(self, plan: Plan) -> Bool {
-  plan.status is :ready(_) and 1 <= @sample_count() <= plan.needs.tubes
-}
-
-// Whether each sample is still in its tube, and each that was called still has that answer.
-fn Run.keeps_answers_of(self, earlier: Run) -> Bool {
-  @barcodes == earlier.barcodes
-    and every tube, answer in earlier.answers { not answer.is_final() or @answers[tube] == answer }
-}
-
-// Whether each well that was positive or negative still has that result.
-pub fn Run.keeps_readings_of(self, earlier: Run) -> Bool {
-  was = earlier.pooled else return true
-  @pooled is some(now)
-    and now.readings.size == was.readings.size
-    and every pool, reading in was.readings {
-      reading is :inconclusive or now.readings[pool] == reading
-    }
-}
 
 // A lab's id, and then the plan's.
 pub type PlanKey = (Text, Text)
@@ -119,22 +26,10 @@ pub type RunKey = (Text, Text, Text)
 // for twice its items. The numbers were measured, and test/full_of_anything.py tries them.
 
 // A row's key, its name and its index entries.
-const bytes_per_row = 2_000
+pub const bytes_per_row = 2_000
 
-fn Plan.bytes(self) -> Size {
-  :ready(layout) = @status else return bytes_per_row
-  bytes_per_row + layout.pools.sum(pool => 64 + 4 * pool.size)
-}
-
-fn decoding_bytes(decoded: Decoded) -> Size {
+pub fn decoding_bytes(decoded: Decoded) -> Size {
   2 * decoded.verdicts.size + 4 * decoded.contradicted.size  // Each pool has a reading too.
-}
-
-fn Batch.bytes(self) -> Size { bytes_per_row + decoding_bytes(@decoded) }
-
-fn Run.bytes(self) -> Size {
-  samples = @barcodes.value.sum(barcode => 52 + barcode.size.round_up(16))
-  bytes_per_row + samples + if @pooled is some(pooled) { decoding_bytes(pooled.decoded) } else { 0 }
 }
 
 // Each table's `bytes` index adds up its rows under this one key.
@@ -236,18 +131,6 @@ spec fn State.are_runs_right(self) -> Bool {
       @plan_at((key.0, key.1)) is some(plan) and run.is_right(plan)
     }
   }
-}
-
-// Whether the run fits the plan's design, and its results, if it has any, support its answers.
-pub spec fn Run.is_right(self, plan: Plan) -> Bool {
-  plan.status is :ready(layout)
-    and 1 <= @answers.size <= plan.needs.tubes
-    and @is_supported(layout.for_rack(@sample_count()), plan.needs.max_positives)
-}
-
-pub spec fn Run.is_supported(self, rack: Design, max_positives: Int) -> Bool {
-  pooled = @pooled else return true
-  answers.are_supported(@answers, rack, pooled.readings, pooled.decoded, max_positives)
 }
 
 pub proof fn a_new_state_is_right() {

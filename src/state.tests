@@ -1,5 +1,10 @@
 // These tests break each rule in `State.rules` on purpose. The routes never do, so nothing else
 // would notice if a rule were weakened or removed.
+import ./answers { Answer }
+import ./barcodes { Barcode }
+import ./decoding { Reading }
+import ./design { Needs }
+import ./rows { Pooled, Status }
 
 const needs = Needs { tubes: 2, max_positives: 1, max_pool_size: 2 }
 

@@ -6,7 +6,7 @@ proof fn pools_give_exact_answers(
   earlier: [Answer],
   layout: Design,
   rack: Design,
-  needs: design.Needs,
+  needs: Needs,
   infected: List<Tube>,
 ) {
   require design.meets(layout, needs), rack.tubes <= needs.tubes
@@ -56,7 +56,7 @@ proof fn every_used_well_is_read(run: Run, layout: Design, rack: Design, size: P
   }
 }
 
-proof fn a_rack_is_disjunct(rack: Design, layout: Design, needs: design.Needs) {
+proof fn a_rack_is_disjunct(rack: Design, layout: Design, needs: Needs) {
   require design.meets(layout, needs), rack.tubes <= needs.tubes
   require design.is_rack_of(rack, layout, rack.tubes)
   claim design.is_disjunct(rack.pools, rack.tubes, needs.max_positives)
