@@ -1,4 +1,4 @@
-// Decides when the server is full.
+// Estimates how much memory the rows take, and decides when the server is full.
 //
 // The store refuses data at 75% of the memory limit. That's too late, since rows can take a third
 // more once a restart has loaded them, and from 77% nobody can log in. So there are two lower
@@ -8,6 +8,8 @@ import runtime
 import server/http { Request, Response, SignedIn }
 import server/members
 import server/saved_state
+import ./decoding { Decoded }
+import ./rows { Batch, Plan, Run }
 import ./state { database, State }
 
 // The share of memory for designs, results and runs, at the size that they'd be after a restart.
@@ -23,6 +25,41 @@ const bytes_per_lab = 128 << 10
 
 // A server with less is given the shares of this much, and so isn't sure to restart once it's full.
 const smallest_limit = 256 << 20
+
+// A row is counted at the most that it can take. These sizes were measured, so a new toolchain
+// could change them, and test/full_of_anything.py tries them.
+const row_overhead = 2_000  // a row's key, its name and its index entries
+const header_bytes = 24     // what a list or a text takes, apart from its items
+const block_bytes = 16      // Those items' memory is rounded up to a multiple of this.
+const tube_bytes = 2        // a tube's number in a pool
+const answer_bytes = 2      // a sample's answer and its basis
+
+// A list that a restart has loaded may have room for this many times its items.
+const list_slack = 2
+
+pub fn plan_bytes(plan: Plan) -> Size {
+  :ready(layout) = plan.status else return row_overhead
+  row_overhead + layout.pools.sum(pool => {
+    list_slack * (header_bytes + tube_bytes * pool.size) + block_bytes
+  })
+}
+
+pub fn batch_bytes(batch: Batch) -> Size { row_overhead + decoding_bytes(batch.decoded) }
+
+pub fn run_bytes(run: Run) -> Size {
+  samples = run.barcodes.value.sum(barcode => {
+    list_slack * (header_bytes + answer_bytes) + barcode.size.round_up(block_bytes)
+  })
+
+  wells = if run.pooled is some(pooled) { decoding_bytes(pooled.decoded) } else { 0 }
+  row_overhead + samples + wells
+}
+
+// A tube's verdict takes a byte. A pool takes one for its reading, and one to say whether it's
+// contradicted.
+fn decoding_bytes(decoded: Decoded) -> Size {
+  list_slack * (decoded.verdicts.size + 2 * decoded.contradicted.size)
+}
 
 // How memory stands as a write begins, which a change can't find out for itself.
 pub type Room { max_row_bytes: Int, is_memory_short: Bool }

@@ -5,7 +5,6 @@ import ./barcodes { Barcode }
 import ./decoding { Decoded, Reading }
 import ./design { Design, Needs }
 import ./plates { PlateSize }
-import ./state
 
 pub type Label = Text where it.char_count() <= 200
 
@@ -86,20 +85,6 @@ pub fn Run.keeps_readings_of(self, earlier: Run) -> Bool {
     and every pool, reading in was.readings {
       reading is :inconclusive or now.readings[pool] == reading
     }
-}
-
-pub fn Plan.bytes(self) -> Size {
-  :ready(layout) = @status else return state.bytes_per_row
-  state.bytes_per_row + layout.pools.sum(pool => 64 + 4 * pool.size)
-}
-
-pub fn Batch.bytes(self) -> Size { state.bytes_per_row + state.decoding_bytes(@decoded) }
-
-pub fn Run.bytes(self) -> Size {
-  samples = @barcodes.value.sum(barcode => 52 + barcode.size.round_up(16))
-  state.bytes_per_row
-    + samples
-    + if @pooled is some(pooled) { state.decoding_bytes(pooled.decoded) } else { 0 }
 }
 
 // Whether the run fits the plan's design, and its results, if it has any, support its answers.

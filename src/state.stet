@@ -3,8 +3,9 @@
 import server/private_rows { Private }
 import server/saved_state { Tx }
 import server/store
-import ./decoding { Decoded }
+import ./decoding
 import ./design
+import ./room
 import ./rows { Batch, Plan, Run }
 
 const max_plans_per_lab = 200
@@ -22,16 +23,6 @@ pub type PlanKey = (Text, Text)
 pub type BatchKey = (Text, Text, Text)
 pub type RunKey = (Text, Text, Text)
 
-// These say how much memory a row takes at most, even after a restart, when a list may have room
-// for twice its items. The numbers were measured, and test/full_of_anything.py tries them.
-
-// A row's key, its name and its index entries.
-pub const bytes_per_row = 2_000
-
-pub fn decoding_bytes(decoded: Decoded) -> Size {
-  2 * decoded.verdicts.size + 4 * decoded.contradicted.size  // Each pool has a reading too.
-}
-
 // Each table's `bytes` index adds up its rows under this one key.
 const all_rows = 0
 
@@ -43,19 +34,19 @@ pub data RunIndexes { bytes: store.Index<Int> }
 pub PlanIndexes is store.Indexes<PlanKey, Private<Plan>> {
   fn add_keys(edit self, _key: PlanKey, stored: Private<Plan>) {
     if stored.read_for_index(@waiting).status is :waiting { @waiting.add(stored.owner) }
-    @bytes.add_amount(all_rows, stored.read_for_index(@bytes).bytes())
+    @bytes.add_amount(all_rows, room.plan_bytes(stored.read_for_index(@bytes)))
   }
 }
 
 pub BatchIndexes is store.Indexes<BatchKey, Private<Batch>> {
   fn add_keys(edit self, _key: BatchKey, stored: Private<Batch>) {
-    @bytes.add_amount(all_rows, stored.read_for_index(@bytes).bytes())
+    @bytes.add_amount(all_rows, room.batch_bytes(stored.read_for_index(@bytes)))
   }
 }
 
 pub RunIndexes is store.Indexes<RunKey, Private<Run>> {
   fn add_keys(edit self, _key: RunKey, stored: Private<Run>) {
-    @bytes.add_amount(all_rows, stored.read_for_index(@bytes).bytes())
+    @bytes.add_amount(all_rows, room.run_bytes(stored.read_for_index(@bytes)))
   }
 }
 

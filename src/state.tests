@@ -2,7 +2,7 @@
 // would notice if a rule were weakened or removed.
 import ./answers { Answer }
 import ./barcodes { Barcode }
-import ./decoding { Reading }
+import ./decoding { Decoded, Reading }
 import ./design { Needs }
 import ./rows { Pooled, Status }
 
