@@ -7,13 +7,13 @@
 //   and screening.stet carries them from the posted wells to the report. run_screening.stet does
 //   the same for a rack of any length, whatever rereads and retests it has had.
 // - A sample's answer changes, or it's called negative with no negative test. `State.rules` proves
-//   that answers are final and that a pool cleared it, or else `run_results.add_retests` claims
+//   that answers are final and that a pool cleared it, or else `retests.add_retests` claims
 //   that its own retest did.
 // - A positive is lost unseen. `runs.report` claims to list each positive well whose samples are
 //   all negative.
 // - A reread replaces a well that was positive or negative. `State.rules` proves that none does.
 // - A reread is taken for another plate's well, or calls too many samples positive.
-//   `run_results.add_rereads` claims that it can mean only one well, and keeps within the limit.
+//   `rereads.add_rereads` claims that it can mean only one well, and keeps within the limit.
 // - Results are decoded by another layout than the sheet's. `State.rules` proves that a finished
 //   design never changes, and that a batch is decoded by its own plan's. The claims about sheets,
 //   results and reports all place pools by `plates.plate_of` and `plates.name_of`.
@@ -47,7 +47,9 @@ import ./plans
 import ./privacy
 import ./queue
 import ./reader_keys
+import ./rereads
 import ./results
+import ./retests
 import ./room
 import ./run_results
 import ./run_screening
@@ -83,6 +85,8 @@ fn add_routes(edit router: http.Router<Text>, searcher: queue.Searcher) {
   results.add_routes(edit router)
   runs.add_routes(edit router)
   run_results.add_routes(edit router)
+  rereads.add_routes(edit router)
+  retests.add_routes(edit router)
   export.add_routes(edit router)
   reader_keys.add_routes(edit router)
   queue.add_background_work(edit router, searcher)

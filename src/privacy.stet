@@ -9,7 +9,9 @@ import ./access { Viewer }
 import ./export
 import ./pipetting
 import ./plans
+import ./rereads
 import ./results { NewResults }
+import ./retests
 import ./rows { Batch, Plan, Run }
 import ./run_results
 import ./runs
@@ -28,8 +30,8 @@ pub type Asked =
   | delete_run(id: Text, run_id: Text)
   | run_sheet(id: Text, run_id: Text, plate: Int)
   | post_run_results(id: Text, run_id: Text, new: run_results.NewResults)
-  | post_rereads(id: Text, run_id: Text, new: run_results.NewRereads)
-  | post_retests(id: Text, run_id: Text, new: run_results.NewRetests)
+  | post_rereads(id: Text, run_id: Text, new: rereads.NewRereads)
+  | post_retests(id: Text, run_id: Text, new: retests.NewRetests)
   | answers(id: Text, run_id: Text)
 
 type Outcome =
@@ -73,11 +75,11 @@ fn reply_to(edit state: State, viewer: Viewer, asked: Asked) -> Outcome {
       :run(runs.saved_report(state, viewer, id, run_id))
     }
     :post_rereads(id, run_id, new) => {
-      run_results.add_rereads(edit state, viewer, id, run_id, new)
+      rereads.add_rereads(edit state, viewer, id, run_id, new)
       :run(runs.saved_report(state, viewer, id, run_id))
     }
     :post_retests(id, run_id, new) => {
-      run_results.add_retests(edit state, viewer, id, run_id, new)
+      retests.add_retests(edit state, viewer, id, run_id, new)
       :run(runs.saved_report(state, viewer, id, run_id))
     }
     :answers(id, run_id) => :sheet(export.answers_reply(state, viewer, id, run_id))

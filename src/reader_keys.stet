@@ -10,6 +10,10 @@ import ./room
 import ./rows { Label }
 import ./state { database }
 
+// What each of those routes is added with. "_" is a session, and "key" is a plate reader's key. The
+// largest post has 10,000 wells or retests.
+pub const post_options = http.Options { max_body: 2_000_000, caller_kinds: ["_", "key"] }
+
 pub fn add_routes(edit router: http.Router<Text>) {
   router.with(members.slow, group => group.write("POST /keys", create))
   router.read("GET /keys", list)

@@ -8,17 +8,14 @@ import ./access { Viewer }
 import ./decoding { Reading, Verdict }
 import ./design { Design, Pool }
 import ./plates { NamedWell, PlateSize, well_of }
+import ./reader_keys
 import ./receipts
 import ./room
 import ./rows { Batch, Label }
 import ./state { BatchKey, database, State }
 
 pub fn add_routes(edit router: http.Router<Text>) {
-  // The largest design has 10,000 wells. "_" is a session, and "key" is a plate reader's key.
-  router.with(http.Options { max_body: 2_000_000, caller_kinds: ["_", "key"] }, group => {
-    group.write("POST /designs/:id/results", post)
-  })
-
+  router.with(reader_keys.post_options, group => group.write("POST /designs/:id/results", post))
   router.read("GET /designs/:id/results", list)
   router.read("GET /designs/:id/results/:batch_id", show)
   router.write("DELETE /designs/:id/results/:batch_id", delete)

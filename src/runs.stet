@@ -262,6 +262,23 @@ pub fn saved_report(state: State, viewer: Viewer, id: Str, run_id: Str) -> Repor
   report(run_id, run, plan.ready_design(), plan.plate_size)
 }
 
+// Makes a change to a run, and returns the run as it then stands. The reply isn't kept, so a repeat
+// gets the run as it is by then.
+pub inline fn update(
+  caller: SignedIn<Text>,
+  request: Request,
+  id: Str,
+  run_id: Str,
+  change: fn(edit State, Viewer) fails error.Error,
+) -> Report {
+  _ = room.write(request, caller, (state, tx) => {
+    change(edit state, access.writer_for(tx))
+    http.empty(204)
+  })
+
+  saved_report(database.state(), access.viewer_for(caller), id, run_id)
+}
+
 fn delete(caller: SignedIn<Text>, request: Request, id: Str, run_id: Str) -> Response {
   database.write(request, caller, (state, tx) => {
     delete_run(edit state, access.writer_for(tx), id, run_id)

@@ -1,7 +1,7 @@
 // Puts the other proofs together, to say what a lab is told in terms of the wells that it posted.
 // `results.add_batch` claims `is_batch_of`, and `State.rules` proves that a saved design meets its
 // needs, so these hold of every post.
-import ./decoding { Reading }
+import ./decoding
 import ./design { Design, Needs, Tube }
 import ./plates { PlateSize }
 import ./results { WellResult }

@@ -1,5 +1,5 @@
 // Why a reread can't be taken for another well.
-part of run_results
+part of rereads
 
 proof fn a_placed_reread_means_one_well(reread: Reread, readings: [Reading], size: PlateSize) {
   require readings.size <= size or reread.plate is not none
