@@ -18,7 +18,8 @@ pub fn Answer.verdict(self) -> Verdict? {
   }
 }
 
-// Returns each sample's answer once the wells have been read.
+// Returns each sample's answer once the wells have been read. One that was called in `earlier`
+// keeps its answer.
 //
 // One misread well can make a healthy sample positive. So if there are more positives than the
 // design is for, they're all retested, except those that were tested by themselves already. Those
@@ -46,14 +47,19 @@ pub fn from_pools(
   })
 
   alone = decoding.tubes_in(rack, is_positive_single)
-  List.filled_by(rack.tubes, tube => match decoded.verdicts[tube] {
-    :positive if alone[tube] or not are_too_many => Answer.positive(:pools)
-    :negative => Answer.negative(:pools)
-    :positive | :retest => Answer.retest
+  List.filled_by(rack.tubes, tube => {
+    if earlier[tube].is_final() { return earlier[tube] }
+
+    match decoded.verdicts[tube] {
+      :positive if alone[tube] or not are_too_many => Answer.positive(:pools)
+      :negative => Answer.negative(:pools)
+      :positive | :retest => Answer.retest
+    }
   })
 }
 
-// Whether these are the verdicts as answers, except for the positives that have to be retested.
+// Whether each sample that `earlier` had called has that answer, and each other has what the wells
+// give it.
 pub spec fn are_from_pools(
   given: [Answer],
   earlier: [Answer],
@@ -62,9 +68,14 @@ pub spec fn are_from_pools(
   decoded: Decoded,
   max_positives: Int,
 ) -> Bool {
-  given.size == rack.tubes and decoded.verdicts.size == rack.tubes and every tube: Tube {
+  given.size == rack.tubes and earlier.size == rack.tubes and every tube: Tube {
     if tube < rack.tubes {
-      given[tube] == by_pools(tube, earlier, rack, readings, decoded, max_positives)
+      given[tube]
+        == if earlier[tube] is :positive(_) | :negative(_) {
+          earlier[tube]
+        } else {
+          by_pools(tube, earlier, rack, readings, decoded, max_positives)
+        }
     }
   }
 }

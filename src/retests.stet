@@ -44,8 +44,16 @@ pub fn add_retests(edit state: State, viewer: Viewer, id: Str, run_id: Str, new:
   claim state.runs.differs_only_at((old state).runs, viewer.run_key(id, run_id))
 
   run = access.run(state, viewer, id, run_id)
-  changed = Run { ..run, answers: answers_after(new.samples, run) }
-  state.runs.put(viewer.run_key(id, run_id), Private(viewer.lab(), changed))
+  given = answers_after(new.samples, run)
+  state.runs.put(viewer.run_key(id, run_id), Private(viewer.lab(), with_answers(run, given)))
+}
+
+// A sample awaits a retest only once its run has results. Without that `require`, building the Run
+// would have to test that every answer is pending.
+fn with_answers(take run: Run, take given: List<Answer>) -> Run {
+  require run.pooled is not none, given.size == run.answers.size
+
+  Run { ..run, answers: given }
 }
 
 // Whether these name at least one sample, none twice, and only those of the run that await a

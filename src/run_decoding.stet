@@ -1,7 +1,7 @@
 // How a run's wells give its samples their answers, after first results and rereads alike.
 import ./answers
 import ./decoding { Reading }
-import ./design { Design, Tube }
+import ./design { Design }
 import ./rows { Plan, Pooled, Run }
 
 // Whether `run` is decoded from its readings, but for the samples that `earlier` had called.
@@ -10,19 +10,9 @@ pub spec fn is_decoded_from(run: Run, earlier: Run, rack: Design, plan: Plan) ->
     and run.name == earlier.name
     and run.pooled is some(pooled)
     and decoding.is_decoding(pooled.decoded, rack, pooled.readings)
-    and every tube: Tube {
-      if tube < earlier.answers.size {
-        run.answers[tube]
-          == if earlier.answers[tube] is :positive(_) | :negative(_) {
-            earlier.answers[tube]
-          } else {
-            answers.by_pools(
-              tube, earlier.answers, rack, pooled.readings, pooled.decoded,
-              plan.needs.max_positives,
-            )
-          }
-      }
-    }
+    and answers.are_from_pools(
+      run.answers, earlier.answers, rack, pooled.readings, pooled.decoded, plan.needs.max_positives,
+    )
 }
 
 // Decodes all the wells, which gives each sample its answer unless it has been called already.
@@ -43,10 +33,6 @@ pub fn with_readings(run: Run, take readings: List<Reading>, rack: Design, plan:
   )
 
   decoded = decoding.decode(rack, readings)
-  by_pools = answers.from_pools(run.answers, rack, readings, decoded, plan.needs.max_positives)
-  given = List.filled_by(run.sample_count(), tube => {
-    if run.answers[tube].is_final() { run.answers[tube] } else { by_pools[tube] }
-  })
-
+  given = answers.from_pools(run.answers, rack, readings, decoded, plan.needs.max_positives)
   Run { ..run, answers: given, pooled: Pooled { readings, decoded } }
 }

@@ -5,8 +5,6 @@ import server/http { Request, SignedIn }
 import server/private_rows { Private }
 import server/verbs { Verbs }
 import ./access { Viewer }
-import ./answers
-import ./decoding
 import ./design { Design }
 import ./reader_keys
 import ./results { WellResult }
@@ -29,20 +27,19 @@ fn post(caller: SignedIn<Text>, request: Request, id: Str, run_id: Str, new: New
   })
 }
 
-// Whether the run's results and answers are what these wells come to, by the design for its rack.
-pub spec fn is_run_of(run: Run, wells: [WellResult], rack: Design, plan: Plan) -> Bool {
-  run.pooled is some(pooled)
+// Whether `run` is what `started` comes to, with these wells as its first results.
+pub spec fn is_run_of(
+  run: Run,
+  started: Run,
+  wells: [WellResult],
+  rack: Design,
+  plan: Plan,
+) -> Bool {
+  started.pooled is none
+    and run.pooled is some(pooled)
     and results.lists_each_well_once(wells, rack.pools, plan.plate_size)
     and results.are_readings_of(pooled.readings, wells, rack.pools, plan.plate_size)
-    and decoding.is_decoding(pooled.decoded, rack, pooled.readings)
-    and answers.are_from_pools(
-      run.answers,
-      [],
-      rack,
-      pooled.readings,
-      pooled.decoded,
-      plan.needs.max_positives,
-    )
+    and run_decoding.is_decoded_from(run, started, rack, plan)
 }
 
 pub fn add_results(edit state: State, viewer: Viewer, id: Str, run_id: Str, new: NewResults) {
@@ -62,8 +59,9 @@ pub fn add_results(edit state: State, viewer: Viewer, id: Str, run_id: Str, new:
   claim if succeeds {
     access.own_plan(state, viewer, id) is some(plan)
       and plan.status is :ready(layout)
+      and access.own_run(old state, viewer, id, run_id) is some(started)
       and access.own_run(state, viewer, id, run_id) is some(run)
-      and is_run_of(run, new.wells, layout.for_rack(run.sample_count()), plan)
+      and is_run_of(run, started, new.wells, layout.for_rack(run.sample_count()), plan)
   }
 
   claim state.runs.differs_only_at((old state).runs, viewer.run_key(id, run_id))
@@ -82,8 +80,7 @@ fn with_results(run: Run, wells: [WellResult], layout: Design, plan: Plan) -> Ru
   spec for_rack = layout.for_rack(run.sample_count())
   claim succeeds == results.lists_each_well_once(wells, for_rack.pools, plan.plate_size)
   claim if succeeds {
-    result.barcodes == run.barcodes
-      and is_run_of(result, wells, for_rack, plan)
+    is_run_of(result, run, wells, for_rack, plan)
       and result.is_supported(for_rack, plan.needs.max_positives)
   }
 

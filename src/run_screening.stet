@@ -17,12 +17,13 @@ part proofs/run_screening
 // sheets are made from the same `rack`.
 pub proof fn negative_needs_a_negative_well(
   run: Run,
+  started: Run,
   wells: [WellResult],
   rack: Design,
   plan: Plan,
   tube: Tube,
 ) {
-  require run_results.is_run_of(run, wells, rack, plan), tube < run.answers.size
+  require run_results.is_run_of(run, started, wells, rack, plan), tube < run.answers.size
   claim if run.answers[tube] is :negative(_) {
     any given in wells {
       any at, pool in rack.pools {
@@ -37,6 +38,7 @@ pub proof fn negative_needs_a_negative_well(
 pub proof fn few_positives_are_named_exactly(
   id: Str,
   run: Run,
+  started: Run,
   wells: [WellResult],
   layout: Design,
   rack: Design,
@@ -45,7 +47,7 @@ pub proof fn few_positives_are_named_exactly(
 ) {
   require design.meets(layout, plan.needs), run.answers.size <= plan.needs.tubes
   require design.is_rack_of(rack, layout, run.answers.size),
-    run_results.is_run_of(run, wells, rack, plan)
+    run_results.is_run_of(run, started, wells, rack, plan)
   require infected.size <= plan.needs.max_positives
   require screening.are_read_right(wells, rack, plan.plate_size, infected)
 
@@ -65,7 +67,7 @@ pub proof fn few_positives_are_named_exactly(
   }
 
   pooled = run.pooled else return
-  pools_give_exact_answers(pooled, [], layout, rack, plan.needs, infected)
+  pools_give_exact_answers(pooled, started.answers, layout, rack, plan.needs, infected)
   decoding.right_readings_contradict_nothing(pooled.decoded, rack, pooled.readings, infected)
 }
 
