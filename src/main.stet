@@ -40,6 +40,7 @@ import server/private_rows
 import server/saved_state
 import ./access
 import ./accounts
+import ./batches
 import ./design { Needs }
 import ./export
 import ./pipetting
@@ -48,7 +49,6 @@ import ./privacy
 import ./queue
 import ./reader_keys
 import ./rereads
-import ./results
 import ./retests
 import ./room
 import ./run_results
@@ -72,7 +72,7 @@ claim never uses private_rows.read_as except [
 claim never uses saved_state.Database.write except [
   room.write,
   plans.delete,
-  results.delete,
+  batches.delete,
   runs.delete,
   reader_keys.create,
   reader_keys.revoke,
@@ -82,7 +82,7 @@ fn add_routes(edit router: http.Router<Text>, searcher: queue.Searcher) {
   accounts.add_routes(edit router)
   plans.add_routes(edit router)
   pipetting.add_routes(edit router)
-  results.add_routes(edit router)
+  batches.add_routes(edit router)
   runs.add_routes(edit router)
   run_results.add_routes(edit router)
   rereads.add_routes(edit router)

@@ -112,9 +112,9 @@ fn delete(caller: SignedIn<Text>, request: Request, id: Str) -> Response {
   response
 }
 
-// Deletes the design with its results and runs, or just some of those if there are many.
+// Deletes the design with its batches and runs, or just some of those if there are many.
 pub fn start_deleting(edit state: State, viewer: Viewer, id: Str) {
-  // Every other design is left as it was, and so are its results and runs.
+  // Every other design is left as it was, and so are its batches and runs.
   claim every key: PlanKey {
     key == viewer.plan_key(id) or identical(state.plans.row(key), (old state).plans.row(key))
   }

@@ -1,4 +1,4 @@
-// Proves that what a lab is sent doesn't depend on any other lab's designs, results or runs.
+// Proves that what a lab is sent doesn't depend on any other lab's designs, batches or runs.
 // Nothing calls this code.
 //
 // A proof can't compare two walks of a table, so the lists are left to main.tests.
@@ -6,11 +6,11 @@ import error
 import server/http { Response }
 import server/private_rows { Private }
 import ./access { Viewer }
+import ./batches
 import ./export
 import ./pipetting
 import ./plans
 import ./rereads
-import ./results { NewResults }
 import ./retests
 import ./rows { Batch, Plan, Run }
 import ./run_results
@@ -22,9 +22,9 @@ pub type Asked =
   | show_design(id: Text)
   | delete_design(id: Text)
   | sheet(id: Text, plate: Int)
-  | post_results(id: Text, batch_id: Text, now: Moment, new: NewResults)
-  | show_results(id: Text, batch_id: Text)
-  | delete_results(id: Text, batch_id: Text)
+  | post_batch(id: Text, batch_id: Text, now: Moment, new: batches.NewBatch)
+  | show_batch(id: Text, batch_id: Text)
+  | delete_batch(id: Text, batch_id: Text)
   | start_run(id: Text, run_id: Text, new: runs.NewRun)
   | show_run(id: Text, run_id: Text)
   | delete_run(id: Text, run_id: Text)
@@ -37,7 +37,7 @@ pub type Asked =
 type Outcome =
   | summary(plans.Summary)
   | sheet(Response)
-  | report(results.Report)
+  | report(batches.Report)
   | run(runs.Report)
   | deleted
   | refused(error.Error)
@@ -50,13 +50,13 @@ fn reply_to(edit state: State, viewer: Viewer, asked: Asked) -> Outcome {
       :deleted
     }
     :sheet(id, plate) => :sheet(pipetting.sheet_reply(state, viewer, id, plate))
-    :post_results(id, batch_id, now, new) => {
-      results.add_batch(edit state, viewer, id, batch_id, now, new)
-      :report(results.saved_report(state, viewer, id, batch_id))
+    :post_batch(id, batch_id, now, new) => {
+      batches.add_batch(edit state, viewer, id, batch_id, now, new)
+      :report(batches.saved_report(state, viewer, id, batch_id))
     }
-    :show_results(id, batch_id) => :report(results.saved_report(state, viewer, id, batch_id))
-    :delete_results(id, batch_id) => {
-      results.delete_batch(edit state, viewer, id, batch_id)
+    :show_batch(id, batch_id) => :report(batches.saved_report(state, viewer, id, batch_id))
+    :delete_batch(id, batch_id) => {
+      batches.delete_batch(edit state, viewer, id, batch_id)
       :deleted
     }
     :start_run(id, run_id, new) => {
@@ -111,7 +111,7 @@ pub fn other_labs_designs_change_no_reply(
   proof_only(identical(before, after))
 }
 
-pub fn other_labs_results_change_no_reply(
+pub fn other_labs_batches_change_no_reply(
   edit state: State,
   viewer: Viewer,
   asked: Asked,

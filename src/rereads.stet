@@ -10,11 +10,11 @@ import ./decoding { Reading }
 import ./design { Design, Pool }
 import ./plates { PlateSize }
 import ./reader_keys
-import ./results { WellResult }
 import ./rows { Run }
 import ./run_decoding
 import ./runs { Report }
 import ./state { State }
+import ./well_lists { WellResult }
 
 part proofs/rereads
 
@@ -102,7 +102,7 @@ fn with_plates(rereads: [Reread], pool_count: Size, size: PlateSize) -> List<Wel
   if plates.plate_count(pool_count, size) > 1 {
     for at, reread in rereads {
       if reread.plate is none {
-        fail results.about_well(at, error.bad_request("needs its plate", code: "missing_plate"))
+        fail well_lists.about_well(at, error.bad_request("needs its plate", code: "missing_plate"))
       }
     }
   }
@@ -132,11 +132,11 @@ spec fn are_of_inconclusive_wells(
   size: PlateSize,
 ) -> Bool {
   rereads.size > 0
-    and results.are_distinct_used_wells(rereads, pools, size)
+    and well_lists.are_distinct_used_wells(rereads, pools, size)
     and run.pooled is some(pooled)
     and every pool, reading in pooled.readings {
       every reread in rereads {
-        if results.is_for(reread, pool, size) { reading is :inconclusive }
+        if well_lists.is_for(reread, pool, size) { reading is :inconclusive }
       }
     }
 }
@@ -152,9 +152,9 @@ spec fn are_readings_after(
     and after.size == pooled.readings.size
     and every pool, reading in after {
       (reading == pooled.readings[pool]
-          or any reread in rereads { results.is_for(reread, pool, size) })
+          or any reread in rereads { well_lists.is_for(reread, pool, size) })
         and every reread in rereads {
-          if results.is_for(reread, pool, size) { reading == reread.result }
+          if well_lists.is_for(reread, pool, size) { reading == reread.result }
         }
     }
 }
@@ -168,13 +168,13 @@ fn readings_after(rereads: [WellResult], run: Run, rack: Design, size: PlateSize
     fail error.with_field(error.bad_request("can't be empty", code: "well_count"), "wells")
   }
 
-  positions = results.positions_by_pool(rereads, rack.pools, size)
+  positions = well_lists.positions_by_pool(rereads, rack.pools, size)
   pooled = run.pooled else fail error.conflict("The run has no results yet.", code: "no_results")
   List.filled_by(pooled.readings.size, pool => {
     at = positions[pool] else return pooled.readings[pool]
-    prove results.is_for(rereads[at], pool, size)
+    prove well_lists.is_for(rereads[at], pool, size)
     if pooled.readings[pool] is not :inconclusive {
-      fail results.about_well(at, error.conflict("isn't inconclusive", code: "not_inconclusive"))
+      fail well_lists.about_well(at, error.conflict("isn't inconclusive", code: "not_inconclusive"))
     }
 
     rereads[at].result

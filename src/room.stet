@@ -12,7 +12,7 @@ import ./decoding { Decoded }
 import ./rows { Batch, Plan, Run }
 import ./state { database, State }
 
-// The share of memory for designs, results and runs, at the size that they'd be after a restart.
+// The share of memory for designs, batches and runs, at the size that they'd be after a restart.
 // They're counted in the change itself, so writes that race can't all take the last of it.
 const rows_percent = 45
 

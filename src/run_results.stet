@@ -7,11 +7,11 @@ import server/verbs { Verbs }
 import ./access { Viewer }
 import ./design { Design }
 import ./reader_keys
-import ./results { WellResult }
 import ./rows { Plan, Run }
 import ./run_decoding
 import ./runs { Report }
 import ./state { State }
+import ./well_lists { WellResult }
 
 pub fn add_routes(edit router: http.Router<Text>) {
   router.with(reader_keys.post_options, group => {
@@ -37,8 +37,8 @@ pub spec fn is_run_of(
 ) -> Bool {
   started.pooled is none
     and run.pooled is some(pooled)
-    and results.lists_each_well_once(wells, rack.pools, plan.plate_size)
-    and results.are_readings_of(pooled.readings, wells, rack.pools, plan.plate_size)
+    and well_lists.lists_each_well_once(wells, rack.pools, plan.plate_size)
+    and well_lists.are_readings_of(pooled.readings, wells, rack.pools, plan.plate_size)
     and run_decoding.is_decoded_from(run, started, rack, plan)
 }
 
@@ -49,7 +49,7 @@ pub fn add_results(edit state: State, viewer: Viewer, id: Str, run_id: Str, new:
       and plan.status is :ready(layout)
       and access.own_run(old state, viewer, id, run_id) is some(run)
       and run.pooled is none
-      and results.lists_each_well_once(
+      and well_lists.lists_each_well_once(
         new.wells,
         layout.for_rack(run.sample_count()).pools,
         plan.plate_size,
@@ -78,7 +78,7 @@ pub fn add_results(edit state: State, viewer: Viewer, id: Str, run_id: Str, new:
 fn with_results(run: Run, wells: [WellResult], layout: Design, plan: Plan) -> Run {
   proved require run.pooled is none
   spec for_rack = layout.for_rack(run.sample_count())
-  claim succeeds == results.lists_each_well_once(wells, for_rack.pools, plan.plate_size)
+  claim succeeds == well_lists.lists_each_well_once(wells, for_rack.pools, plan.plate_size)
   claim if succeeds {
     is_run_of(result, run, wells, for_rack, plan)
       and result.is_supported(for_rack, plan.needs.max_positives)
@@ -87,7 +87,7 @@ fn with_results(run: Run, wells: [WellResult], layout: Design, plan: Plan) -> Ru
   rack = layout.for_rack(run.sample_count())
   run_decoding.with_readings(
     run,
-    results.readings_by_pool(wells, rack.pools, plan.plate_size),
+    well_lists.readings_by_pool(wells, rack.pools, plan.plate_size),
     rack,
     plan,
   )

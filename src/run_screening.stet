@@ -5,11 +5,11 @@ import ./answers { Answer }
 import ./decoding { Verdict }
 import ./design { Design, Needs, Tube }
 import ./plates { PlateSize }
-import ./results { WellResult }
 import ./rows { Plan, Pooled, Run }
 import ./run_results
 import ./runs
 import ./screening
+import ./well_lists { WellResult }
 
 part proofs/run_screening
 
@@ -27,7 +27,9 @@ pub proof fn negative_needs_a_negative_well(
   claim if run.answers[tube] is :negative(_) {
     any given in wells {
       any at, pool in rack.pools {
-        given.result is :negative and results.is_for(given, at, plan.plate_size) and pool.has(tube)
+        given.result is :negative
+          and well_lists.is_for(given, at, plan.plate_size)
+          and pool.has(tube)
       }
     }
   }

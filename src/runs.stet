@@ -10,12 +10,13 @@ import ./answers { Answer }
 import ./barcodes { Barcode }
 import ./decoding { Verdict }
 import ./design { Design }
+import ./paging { PageQuery }
 import ./plates { NamedWell, PlateSize }
 import ./receipts
-import ./results { Wanted }
 import ./room
 import ./rows { Label, Run }
 import ./state { database, RunKey, State }
+import ./well_lists
 
 pub fn add_routes(edit router: http.Router<Text>) {
   // The largest run has 10,000 barcodes.
@@ -151,7 +152,11 @@ pub fn report(id: Str, run: Run, layout: Design, size: PlateSize) -> Report {
   claim lists_barcodes(result.retest, :retest, run)
   claim (result.status is :awaiting_results) == (run.pooled is none)
   claim (result.status is :awaiting_retests) == run.answers.has(:retest)
-  claim results.lists_contradicted(result.contradicted_wells, contradicted_pools(run, layout), size)
+  claim well_lists.lists_contradicted(
+    result.contradicted_wells,
+    contradicted_pools(run, layout),
+    size,
+  )
 
   // A positive is never lost unseen.
   claim every number in 0..layout.pools.size {
@@ -170,7 +175,7 @@ pub fn report(id: Str, run: Run, layout: Design, size: PlateSize) -> Report {
     positive: barcodes_called(:positive, run),
     negative: barcodes_called(:negative, run),
     retest: barcodes_called(:retest, run),
-    contradicted_wells: results.contradicted_wells(contradicted_pools(run, layout), size),
+    contradicted_wells: well_lists.contradicted_wells(contradicted_pools(run, layout), size),
     inconclusive_wells: inconclusive_wells(run, layout, size),
   }
 }
@@ -225,12 +230,12 @@ data Summary is Json { id: Text, name: Text, status: Progress, sample_count: Int
 data Summaries { runs: List<Summary>, next: Text? }
 Summaries is Json { writes_null = true }
 
-fn list(caller: SignedIn<Text>, request: Request, id: Str, wanted: Wanted) -> Summaries {
+fn list(caller: SignedIn<Text>, request: Request, id: Str, query: PageQuery) -> Summaries {
   database.read(request, state => {
     viewer = access.viewer_for(caller)
     _ = access.plan(state, viewer, id)  // This fails unless the lab has such a plan.
     newest_first = state.runs.all().under(viewer.plan_key(id)).reversed()
-    page = newest_first.page(wanted.from, wanted.limit, ((_, _, run_id), _) => {
+    page = newest_first.page(query.from, query.limit, ((_, _, run_id), _) => {
       run = access.run(state, viewer, id, run_id)
       Summary {
         id: run_id,

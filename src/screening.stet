@@ -1,11 +1,12 @@
 // Puts the other proofs together, to say what a lab is told in terms of the wells that it posted.
-// `results.add_batch` claims `is_batch_of`, and `State.rules` proves that a saved design meets its
+// `batches.add_batch` claims `is_batch_of`, and `State.rules` proves that a saved design meets its
 // needs, so these hold of every post.
+import ./batches
 import ./decoding
 import ./design { Design, Needs, Tube }
 import ./plates { PlateSize }
-import ./results { WellResult }
 import ./rows { Batch }
+import ./well_lists { WellResult }
 
 // Whether each well is positive if its pool has one of `infected`, and otherwise negative.
 pub spec fn are_read_right(
@@ -16,7 +17,7 @@ pub spec fn are_read_right(
 ) -> Bool {
   every given in wells {
     every number, pool in layout.pools {
-      if results.is_for(given, number, size) {
+      if well_lists.is_for(given, number, size) {
         given.result is not :inconclusive
           and (given.result is :positive) == any tube in infected { pool.has(tube) }
       }
@@ -33,12 +34,12 @@ pub proof fn negative_needs_a_negative_well(
   size: PlateSize,
   number: Int,
 ) {
-  require results.is_batch_of(batch, wells, layout, size)
-  claim if results.report(id, batch, size).negative.has(number) {
+  require batches.is_batch_of(batch, wells, layout, size)
+  claim if batches.report(id, batch, size).negative.has(number) {
     any given in wells {
       any at, pool in layout.pools {
         given.result is :negative
-          and results.is_for(given, at, size)
+          and well_lists.is_for(given, at, size)
           and any tube in pool { tube + 1 == number }
       }
     }
@@ -56,10 +57,10 @@ pub proof fn few_positives_are_reported_exactly(
   needs: Needs,
   infected: List<Tube>,
 ) {
-  require results.is_batch_of(batch, wells, layout, size), design.meets(layout, needs)
+  require batches.is_batch_of(batch, wells, layout, size), design.meets(layout, needs)
   require infected.size <= needs.max_positives, are_read_right(wells, layout, size, infected)
 
-  spec report = results.report(id, batch, size)
+  spec report = batches.report(id, batch, size)
   claim every number: Int {
     report.positive.has(number) == (1 <= number <= needs.tubes and infected.has(Tube(number - 1)))
   }
