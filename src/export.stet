@@ -6,7 +6,7 @@ import server/verbs { Verbs }
 import ./access { Viewer }
 import ./answers { Answer }
 import ./barcodes { Barcode }
-import ./pipetting { is_plain }
+import ./plain_csv { is_plain }
 import ./rows { Run }
 import ./state { database, State }
 
@@ -51,7 +51,7 @@ spec fn text_for(run: Run, count: Int) -> [u8] {
 fn sheet_for(run: Run) -> csv.Writer {
   claim result.pending_text() == text_for(run, run.answers.size)
 
-  var sheet = csv.Writer.for_programs(',')
+  var sheet = plain_csv.new()
   sheet.write_row(["sample", "answer", "basis"])
   for tube, answer in run.answers {
     invariant sheet.pending_text() == text_for(run, tube) and is_plain(sheet)

@@ -7,6 +7,7 @@ import server/verbs { Verbs }
 import ./access { Viewer }
 import ./barcodes { Barcode }
 import ./design { Design, Tube }
+import ./plain_csv { is_plain }
 import ./plates { PlateSize }
 import ./state { database, State }
 
@@ -27,7 +28,7 @@ pub fn sheet_reply(state: State, viewer: Viewer, id: Str, plate: Int) -> Respons
     succeeds
       and identical(
         result,
-        sheets.download(file_name(id, plate), sheet_for(layout, plan.plate_size, plate)),
+        sheets.download(file_name(id, plate), sheet_for(layout, none, plan.plate_size, plate)),
       )
   } else {
     fails
@@ -36,7 +37,7 @@ pub fn sheet_reply(state: State, viewer: Viewer, id: Str, plate: Int) -> Respons
   plan = access.plan(state, viewer, id)
   layout = plan.ready_design()
   refuse_unknown_plate(layout, plan.plate_size, plate)
-  sheets.download(file_name(id, plate), sheet_for(layout, plan.plate_size, plate))
+  sheets.download(file_name(id, plate), sheet_for(layout, none, plan.plate_size, plate))
 }
 
 fn file_name(id: Str, plate: Int) -> Text { "design-{id}-plate-{plate}.csv" }
@@ -69,7 +70,7 @@ pub fn run_sheet_reply(state: State, viewer: Viewer, id: Str, run_id: Str, plate
         result,
         sheets.download(
           run_file_name(run_id, plate),
-          run_sheet_for(
+          sheet_for(
             layout.for_rack(run.sample_count()),
             run.barcodes.value,
             plan.plate_size,
@@ -84,7 +85,7 @@ pub fn run_sheet_reply(state: State, viewer: Viewer, id: Str, run_id: Str, plate
   (plan, run) = (access.plan(state, viewer, id), access.run(state, viewer, id, run_id))
   rack = plan.ready_design().for_rack(run.sample_count())
   refuse_unknown_plate(rack, plan.plate_size, plate)
-  sheet = run_sheet_for(rack, run.barcodes.value, plan.plate_size, plate)
+  sheet = sheet_for(rack, run.barcodes.value, plan.plate_size, plate)
   sheets.download(run_file_name(run_id, plate), sheet)
 }
 
@@ -127,67 +128,58 @@ fn transfers_for(layout: Design, size: PlateSize, plate: Int) -> List<Transfer> 
   transfers
 }
 
-spec fn line_for(transfer: Transfer, size: PlateSize) -> [u8] {
-  signed_decimal(transfer.tube + 1)
+// A run's sheet has `barcodes`, and begins each line with one. A design's own has none.
+spec fn heading_for(barcodes: [Barcode]?) -> [u8] {
+  if barcodes is none { "tube,plate,well\r\n".bytes } else { "sample,tube,plate,well\r\n".bytes }
+}
+
+spec fn line_for(transfer: Transfer, barcodes: [Barcode]?, size: PlateSize) -> [u8] {
+  line = signed_decimal(transfer.tube + 1)
     + [',']
     + signed_decimal(plates.plate_of(transfer.pool, size))
     + [',']
     + plates.name_of(transfer.pool, size)
     + "\r\n".bytes
+  samples = barcodes else return line
+  barcode = samples.get(transfer.tube) else return []
+  barcode.bytes + [','] + line
 }
 
-fn sheet_for(layout: Design, size: PlateSize, plate: Int) -> csv.Writer {
+fn sheet_for(layout: Design, barcodes: [Barcode]?, size: PlateSize, plate: Int) -> csv.Writer {
+  require if barcodes is some(samples) { samples.size == layout.tubes }
   claim result.pending_text()
-    == "tube,plate,well\r\n".bytes
-      + transfers_for(layout, size, plate).flat_map(transfer => line_for(transfer, size))
+    == heading_for(barcodes)
+      + transfers_for(layout, size, plate).flat_map(transfer => line_for(transfer, barcodes, size))
 
-  var sheet = csv.Writer.for_programs(',')
-  sheet.write_row(["tube", "plate", "well"])
-  for Transfer { tube, pool } in transfers_for(layout, size, plate) {
-    named = plates.well_of(pool, size)
-    sheet.write_row(["{tube + 1}", "{named.plate}", named.well])
+  var sheet = plain_csv.new()
+  if barcodes is none {
+    sheet.write_row(["tube", "plate", "well"])
+  } else {
+    sheet.write_row(["sample", "tube", "plate", "well"])
   }
 
-  sheet
-}
-
-spec fn run_line_for(transfer: Transfer, barcodes: [Barcode], size: PlateSize) -> [u8] {
-  barcode = barcodes.get(transfer.tube) else return []
-  barcode.bytes + [','] + line_for(transfer, size)
-}
-
-fn run_sheet_for(rack: Design, barcodes: [Barcode], size: PlateSize, plate: Int) -> csv.Writer {
-  require barcodes.size == rack.tubes
-  claim result.pending_text()
-    == "sample,tube,plate,well\r\n".bytes + transfers_for(rack, size, plate)
-      .flat_map(transfer => run_line_for(transfer, barcodes, size))
-
-  var sheet = csv.Writer.for_programs(',')
-  sheet.write_row(["sample", "tube", "plate", "well"])
-  transfers = transfers_for(rack, size, plate)
+  transfers = transfers_for(layout, size, plate)
   for done, transfer in transfers {
     invariant is_plain(sheet)
       and sheet.pending_text()
-        == "sample,tube,plate,well\r\n".bytes
-          + transfers[..done].flat_map(earlier => run_line_for(earlier, barcodes, size))
+        == heading_for(barcodes)
+          + transfers[..done].flat_map(earlier => line_for(earlier, barcodes, size))
 
-    add_run_line(edit sheet, barcodes[transfer.tube], transfer, size)
+    add_line(edit sheet, transfer, barcodes, size)
   }
 
   sheet
 }
 
-fn add_run_line(edit sheet: csv.Writer, barcode: Barcode, transfer: Transfer, size: PlateSize) {
+fn add_line(edit sheet: csv.Writer, transfer: Transfer, barcodes: [Barcode]?, size: PlateSize) {
   proved require is_plain(sheet)
   claim is_plain(sheet)
-    and sheet.pending_text()
-      == (old sheet).pending_text() + barcode.bytes + [','] + line_for(transfer, size)
+    and sheet.pending_text() == (old sheet).pending_text() + line_for(transfer, barcodes, size)
 
   named = plates.well_of(transfer.pool, size)
-  sheet.write_row([barcode, "{transfer.tube + 1}", "{named.plate}", named.well])
-}
-
-// Whether `sheet` writes cells as they are, between commas, and ends each line with CR LF.
-pub spec fn is_plain(sheet: csv.Writer) -> Bool {
-  not sheet.escapes_formulas() and sheet.separator_byte() == ',' and sheet.row_ending() is :crlf
+  if barcodes is some(samples) {
+    sheet.write_row([samples[transfer.tube], "{transfer.tube + 1}", "{named.plate}", named.well])
+  } else {
+    sheet.write_row(["{transfer.tube + 1}", "{named.plate}", named.well])
+  }
 }
