@@ -12,8 +12,8 @@ import sys
 from concurrent.futures import ThreadPoolExecutor
 
 sys.path.append(str(pathlib.Path(__file__).resolve().parent.parent / "test"))
-from built_server import PASSWORD, call, ready_design, running, sign_up
-from filling import log_in, post_until_full, restarted
+from built_server import PASSWORD, call, log_in, ready_design, running, sign_up
+from filling import post_until_full, restarted
 
 
 def status_of(path, number):

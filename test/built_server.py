@@ -6,11 +6,14 @@ import contextlib
 import csv
 import json
 import os
+import pathlib
 import subprocess
+import tarfile
 import tempfile
 import time
 import urllib.error
 import urllib.request
+import uuid
 
 PASSWORD = "a long password"
 
@@ -20,7 +23,7 @@ STOPPED = (500, 503, 507)
 
 @contextlib.contextmanager
 def running(**settings):
-    """Starts a server with no data unless DATA is set, and gives its process."""
+    """Starts a server with no data unless DATA is set, and gives its process. It's killed at the end."""
     with tempfile.TemporaryDirectory(dir=".") as data:
         env = os.environ | {"DATA": data} | settings
         server = subprocess.Popen([os.environ["PROGRAM"]], stdout=subprocess.PIPE, env=env)
@@ -32,14 +35,29 @@ def running(**settings):
             server.wait()
 
 
-def send(method, path, token=None, body=None, headers={}):
+@contextlib.contextmanager
+def running_on_archive(name):
+    """Starts a server on an earlier release's data, in which Ann's lab has one design.
+
+    Gives a session of hers, and the path of each of that design's runs by its name.
+    """
+    with tarfile.open(pathlib.Path(__file__).with_name(name)) as archive:
+        archive.extractall(f"{name}.d")
+
+    with running(DATA=f"{name}.d/data"):
+        ann = log_in("ann")
+        runs = "/designs/" + call("GET", "/designs", ann)["designs"][0]["id"] + "/runs"
+        yield ann, {run["name"]: f"{runs}/{run['id']}" for run in call("GET", runs, ann)["runs"]}
+
+
+def send(method, path, token=None, body=None, headers={}, indent=None):
     """Returns the reply's status and its JSON. A connection that was stopped counts as 503."""
     request = urllib.request.Request(os.environ["URL"].rstrip("/") + path, None, headers, method=method)
     if token:
         request.add_header("authorization", f"Bearer {token}")
     if body is not None:
         request.add_header("content-type", "application/json")
-        request.data = json.dumps(body).encode()
+        request.data = json.dumps(body, indent=indent).encode()
     try:
         with urllib.request.urlopen(request, timeout=60) as reply:
             return reply.status, json.loads(reply.read() or "null")
@@ -53,6 +71,16 @@ def call(*request, **options):
     status, reply = send(*request, **options)
     assert status < 300, (status, reply)
     return reply
+
+
+def call_until_served(method, path, token=None, body=None):
+    """At its memory limit the server may stop any request or connection, so this tries again."""
+    headers = {"idempotency-key": str(uuid.uuid4())} if token else {}
+    deadline = time.monotonic() + 30
+    while (reply := send(method, path, token, body, headers))[0] in STOPPED and time.monotonic() < deadline:
+        time.sleep(0.1)
+    assert reply[0] < 300, reply
+    return reply[1]
 
 
 def download(path, token):
@@ -75,16 +103,29 @@ def becomes_true(seconds, test):
     return True
 
 
-def sign_up(name):
-    return call("POST", "/join", body={"name": name, "password": PASSWORD})["token"]
+def sign_up(name, via=call):
+    return via("POST", "/join", body={"name": name, "password": PASSWORD})["token"]
 
 
-def ask(lab, tubes, max_positives, max_pool_size=None):
+def log_in(name):
+    return call("POST", "/login", body={"name": name, "password": PASSWORD})["token"]
+
+
+def ask(lab, tubes, max_positives, max_pool_size=None, via=call):
+    """Asks for a design, and returns its path."""
     needs = {"tubes": tubes, "max_positives": max_positives, "max_pool_size": max_pool_size or tubes}
-    return "/designs/" + call("POST", "/designs", lab, needs)["id"]
+    return "/designs/" + via("POST", "/designs", lab, needs)["id"]
+
+
+def status_after(seconds, lab, design, via=call):
+    """Returns the design's status as soon as its search is over, or when the time is up."""
+    deadline = time.monotonic() + seconds
+    while (status := via("GET", design, lab)["status"]) == "waiting" and time.monotonic() < deadline:
+        time.sleep(0.02)
+    return status
 
 
 def ready_design(lab, tubes, max_positives, max_pool_size=None):
-    path = ask(lab, tubes, max_positives, max_pool_size)
-    assert becomes_true(20, lambda: call("GET", path, lab)["status"] == "ready"), "no design came"
-    return path
+    design = ask(lab, tubes, max_positives, max_pool_size)
+    assert status_after(20, lab, design) == "ready", "no design came"
+    return design

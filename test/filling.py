@@ -2,11 +2,7 @@
 import contextlib
 import time
 
-from built_server import PASSWORD, call, download, ready_design, running, send, sign_up
-
-
-def log_in(name):
-    return call("POST", "/login", body={"name": name, "password": PASSWORD})["token"]
+from built_server import PASSWORD, call, download, log_in, ready_design, running, send, sign_up
 
 
 def post_until_full(lab, path, body):

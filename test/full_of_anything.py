@@ -7,8 +7,8 @@ from just past a power of two, where a list that has been loaded wastes the most
 import random
 from concurrent.futures import ThreadPoolExecutor
 
-from built_server import PASSWORD, becomes_true, call, ready_design, running, send, sign_up
-from filling import listed, log_in, post_until_full, restarted
+from built_server import PASSWORD, becomes_true, call, log_in, ready_design, running, send, sign_up
+from filling import listed, post_until_full, restarted
 
 NAMES = [f"lab{number}" for number in range(8)]
 draw = random.Random(1)

@@ -1,62 +1,24 @@
 #!/usr/bin/env python3
 """Runs searches on the built server until its memory is full, which a scene can't do.
 
-It's run in an empty folder, with the program's path in PROGRAM and its address in URL.
+Its limits of 20M to 30M need an optimized build, as from `stet build` or `stet test --thorough
+--scripts`. The development build that plain `stet test --scripts` makes is too big for them, so
+this fails there.
 """
 import contextlib
-import json
-import os
-import subprocess
-import time
-import urllib.error
-import urllib.request
-import uuid
+import functools
+
+import built_server
+from built_server import call_until_served, running, sign_up
+
+ask = functools.partial(built_server.ask, via=call_until_served)
+status_after = functools.partial(built_server.status_after, via=call_until_served)
 
 
 @contextlib.contextmanager
 def lab_on_server(megabytes):
-    """Starts a server with no data, and gives a lab's token."""
-    limits = {"STET_MEMORY": f"{megabytes}M", "DATA": f"data-{megabytes}", "SEARCH_EFFORT": "0"}
-    server = subprocess.Popen([os.environ["PROGRAM"]], stdout=subprocess.PIPE, env=os.environ | limits)
-    try:
-        assert server.stdout.readline(), "the server didn't start"
-        yield call("POST", "/join", body={"name": "ann", "password": "a long password"})["token"]
-    finally:
-        server.kill()
-        server.wait()
-
-
-def call(method, path, token=None, body=None):
-    """At its memory limit the server may stop any request or connection, so this tries again."""
-    request = urllib.request.Request(os.environ["URL"].rstrip("/") + path, method=method)
-    if token:
-        request.add_header("authorization", f"Bearer {token}")
-        request.add_header("idempotency-key", str(uuid.uuid4()))
-    if body is not None:
-        request.add_header("content-type", "application/json")
-        request.data = json.dumps(body).encode()
-    deadline = time.monotonic() + 30
-    while True:
-        try:
-            with urllib.request.urlopen(request, timeout=60) as reply:
-                return json.loads(reply.read() or "null")
-        except (urllib.error.HTTPError, ConnectionResetError) as failure:
-            was_stopped = isinstance(failure, ConnectionResetError) or failure.code in (500, 503, 507)
-            if not was_stopped or time.monotonic() > deadline:
-                raise
-            time.sleep(0.1)
-
-
-def ask(lab, tubes, max_positives):
-    needs = {"tubes": tubes, "max_positives": max_positives, "max_pool_size": tubes}
-    return "/designs/" + call("POST", "/designs", lab, needs)["id"]
-
-
-def status_after(seconds, lab, path):
-    deadline = time.monotonic() + seconds
-    while (status := call("GET", path, lab)["status"]) == "waiting" and time.monotonic() < deadline:
-        time.sleep(0.02)
-    return status
+    with running(STET_MEMORY=f"{megabytes}M", SEARCH_EFFORT="0"):
+        yield sign_up("ann", via=call_until_served)
 
 
 # A search that needs more memory than there is fails, and the lab's next one runs.
@@ -74,11 +36,11 @@ for megabytes in [22, 26, 30]:
             if status_after(2, lab, path) != "ready":
                 was_full = True
                 while kept:
-                    call("DELETE", kept.pop(), lab)
+                    call_until_served("DELETE", kept.pop(), lab)
                 assert status_after(30, lab, path) != "waiting", "a search was forgotten"
             kept.append(path)
 
         assert was_full, "the memory never filled, so ask for more designs"
         for path in kept:
-            call("DELETE", path, lab)
+            call_until_served("DELETE", path, lab)
         assert status_after(30, lab, ask(lab, 9, 1)) == "ready"
