@@ -27,7 +27,7 @@ const bytes_per_lab = 128 << 10
 const smallest_limit = 256 << 20
 
 // A row is counted at the most that it can take. These sizes were measured, so a new toolchain
-// could change them, and test/full_of_anything.py tries them.
+// could change them, and test/restart_when_full_of_any_rows.py tries them.
 const row_overhead = 2_000  // a row's key, its name and its index entries
 const header_bytes = 24     // what a list or a text takes, apart from its items
 const block_bytes = 16      // Those items' memory is rounded up to a multiple of this.

@@ -1,8 +1,12 @@
 """Helpers for the scripts that fill the built server, and check that it goes on serving."""
 import contextlib
 import time
+from concurrent.futures import ThreadPoolExecutor
 
-from built_server import PASSWORD, call, download, log_in, ready_design, running, send, sign_up
+from built_server import PASSWORD, becomes_true, call, download, log_in, ready_design, running, send, sign_up
+
+# The results for a design that expects no positives, and has all its tubes in one well.
+ONE_NEGATIVE_WELL = {"wells": [{"well": "A1", "result": "negative"}]}
 
 
 def post_until_full(lab, path, body):
@@ -12,6 +16,20 @@ def post_until_full(lab, path, body):
         ids.append(reply[1]["id"])
     assert reply[0] == 507, reply
     return ids
+
+
+def at_once(work, labs, posters=1):
+    """Returns the paths of all the rows that `work` added, by lab."""
+    added = {lab: [] for lab in labs}
+    with ThreadPoolExecutor(len(labs) * posters) as pool:
+        for lab, paths in zip(labs * posters, pool.map(work, labs * posters)):
+            added[lab] += paths
+    return added
+
+
+def add_rows(labs, tubes, table, body):
+    paths = {lab: f"{ready_design(lab, tubes, 0)}/{table}" for lab in labs}
+    return at_once(lambda lab: [f"{paths[lab]}/{row}" for row in post_until_full(lab, paths[lab], body)], labs, 4)
 
 
 def listed(lab, path):
@@ -31,6 +49,40 @@ def restarted(settings, seconds):
         time.sleep(seconds)
         assert server.poll() is None, f"the server exited with {server.returncode}"
         yield server
+
+
+def check_restart_after(fill, data, has_pages=True):
+    """Has eight labs `fill` a new server, which has to restart and let each log in, read, delete and leave.
+
+    `has_pages` says that their rows are runs or batches, whose lists are then read in full.
+    """
+    names = [f"lab{number}" for number in range(8)]
+    settings = {"STET_MEMORY": "256M", "SEARCH_EFFORT": "0", "DATA": data}
+    with running(**settings):
+        labs = [sign_up(name) for name in names]
+        added = fill(labs)
+        for name in names:
+            log_in(name)
+
+    with restarted(settings, seconds=1):
+        sessions = [log_in(name) for name in names]
+        for lab, paths in zip(sessions, added.values()):
+            for path in paths[:1] + paths[-1:]:
+                call("GET", path, lab)
+            if paths and has_pages:
+                table = paths[0].rpartition("/")[0]
+                assert {f"{table}/{row}" for row in listed(lab, table)} == set(paths)
+
+        for lab, paths in zip(sessions, added.values()):
+            for path in paths[:1]:
+                call("DELETE", path, lab)
+            call("DELETE", "/me", lab, {"password": PASSWORD})
+
+        # That makes room for somebody else.
+        assert becomes_true(10, lambda: send("POST", "/join", body={"name": "newlab", "password": PASSWORD})[0] < 300)
+        lab = log_in("newlab")
+        needs = {"tubes": 9, "max_positives": 1, "max_pool_size": 3}
+        assert becomes_true(10, lambda: send("POST", "/designs", lab, needs)[0] == 202), fill.__name__
 
 
 def fill_with_runs(settings, digits, at_least, seconds):

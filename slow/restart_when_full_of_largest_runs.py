@@ -1,5 +1,5 @@
 #!/usr/bin/env python3
-"""Does what test/full_server.py does at three memory limits, and leaves with an old session.
+"""Does what its namesake in test/ does at three memory limits, and leaves with an old session.
 
 It takes about 14 minutes. Run it in an empty folder, with PROGRAM, PORT and URL set as for test/.
 """

@@ -1,10 +1,7 @@
 #!/usr/bin/env python3
-"""Fills the built server with runs and restarts it. slow/full_server.py does so with real waits."""
+"""Checks which requests the built server refuses once runs have filled it, and which it still takes."""
 from built_server import PASSWORD, call, longest_barcodes, ready_design, running, send, sign_up
-from filling import check_long_barcodes, check_short_barcodes, post_until_full
-
-check_short_barcodes(512, at_least=300, seconds=2)
-check_long_barcodes(seconds=2, session_age=0)
+from filling import post_until_full
 
 # A full server finishes the runs that have results, and takes more as soon as there's room.
 with running(STET_MEMORY="256M", SEARCH_EFFORT="0"):

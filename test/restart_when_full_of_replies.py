@@ -1,9 +1,9 @@
 #!/usr/bin/env python3
-"""Does what full_of_anything.py does, on a server that the replies kept for repeats have filled."""
+"""A server that the replies kept for repeats have filled restarts, and labs can log in, read, delete and leave."""
 import uuid
 
 from built_server import call, send
-from full_of_anything import add_rows, at_once, check
+from filling import add_rows, at_once, check_restart_after
 
 
 def runs_and_then_kept_replies(labs):
@@ -24,4 +24,4 @@ def runs_and_then_kept_replies(labs):
     return added
 
 
-check(runs_and_then_kept_replies, "data")
+check_restart_after(runs_and_then_kept_replies, "data")
