@@ -1,12 +1,12 @@
 import tasks
 import server/scenarios { TestClient, becomes_true, kill, set_disk_fault, start, stored_rows }
 import ./helpers {
-  add_reader, ask_for_design, pipette, read_plates, ready_design, sign_up, with_server,
+  add_reader, ask_for_small_design, pipette, read_plates, ready_design, sign_up, small_design,
+  with_server,
 }
 
 with scenarios
 
-// The design for 9 tubes and one positive has tubes 1 to 3 in A4, and tubes 1, 4 and 7 in A1.
 fn post_grid(lab: TestClient, id: Str, results: [(Text, Text)]) -> scenarios.Reply {
   wells =
     results.map(((well, result)) => json.object().put("well", well).put("result", result).finish())
@@ -50,7 +50,7 @@ test "results from several plates are decoded together, and the report is kept" 
 test "too many positives, an inconclusive well and a contradiction each lead to retests" {
   with_server(() => {
     ann = sign_up("ann")
-    id = ready_design(ann, 9, 1, 3)
+    id = small_design(ann)
     too_many = ann.post("/designs/{id}/results", read_plates(pipette(ann, id), [1, 5]))
     expect too_many.json_at("positive") == "[]" and too_many.json_at("retest") == "[1,2,4,5]"
 
@@ -103,7 +103,7 @@ test "wells may be named in lower case, or with a leading zero" {
 test "a well is refused if it's on a plate that the design doesn't have" {
   with_server(() => {
     ann = sign_up("ann")
-    id = ready_design(ann, 9, 1, 3)
+    id = small_design(ann)
     body = read_plates(pipette(ann, id), [5]).replace(`"plate":1`, "\"plate\":{each(-1, 0, 2)}")
     refusal = ann.post("/designs/{id}/results", body)
     expect refusal.status() == 400 and refusal.text_at("error") == "unused_well"
@@ -113,7 +113,7 @@ test "a well is refused if it's on a plate that the design doesn't have" {
 test "each of the design's wells has to be given once, and no others" {
   with_server(() => {
     ann = sign_up("ann")
-    id = ready_design(ann, 9, 1, 3)
+    id = small_design(ann)
     missing = post_grid(ann, id, all_negative()[..5])
     expect missing.status() == 400 and missing.contains("Well A6 of plate 1 has no result.")
 
@@ -131,7 +131,7 @@ test "results are refused until the design is ready" {
   with_server(() => {
     ann = sign_up("ann")
     set_disk_fault(:slow(1s))
-    ids = tasks.map_index(5, _ => ask_for_design(ann, 9, 1, 3).text_at("id")).sorted()
+    ids = tasks.map_index(5, _ => ask_for_small_design(ann).text_at("id")).sorted()
     expect post_grid(ann, ids[4], all_negative()).text_at("error") == "not_ready"
   })
 }
@@ -139,7 +139,7 @@ test "results are refused until the design is ready" {
 test "a design's results are listed in pages, newest first, and can be deleted" {
   with_server(() => {
     ann = sign_up("ann")
-    (id, other) = (ready_design(ann, 9, 1, 3), ready_design(ann, 9, 1, 3))
+    (id, other) = (small_design(ann), small_design(ann))
     (path, bench) = ("/designs/{id}/results", pipette(ann, id))
     monday = ann.post(path, read_plates(bench, [5], "Monday")).text_at("id")
     _ = ann.post(path, read_plates(bench, [1, 5], "Tuesday"))
@@ -163,7 +163,7 @@ test "a design's results are listed in pages, newest first, and can be deleted" 
 test "deleting a design leaves the results of the lab's other designs" {
   with_server(() => {
     ann = sign_up("ann")
-    ids = List.filled_by(3, _ => ready_design(ann, 9, 1, 3))
+    ids = List.filled_by(3, _ => small_design(ann))
     reports = ids.map(id => post_grid(ann, id, all_negative()))
     expect ann.delete("/designs/{ids[1]}").status() == 204
     expect stored_rows("batches").size == 2
@@ -182,7 +182,7 @@ test "results that are too many for one change are deleted with their design, or
   set_time_limit(120s)
   with_server(() => {
     ann = sign_up("ann")
-    (id, _) = (ready_design(ann, 9, 1, 3), ready_design(ann, 9, 1, 3))
+    (id, _) = (small_design(ann), small_design(ann))
     count = each(250, 251, 501)
     post_many(ann, id, count)
     expect stored_rows("batches").size == count
@@ -203,7 +203,7 @@ test "a deletion that's refused takes nothing, and one that's cut short is finis
   set_time_limit(120s)
   with_server(() => {
     ann = sign_up("ann")
-    (id, other) = (ready_design(ann, 9, 1, 3), ready_design(ann, 9, 1, 3))
+    (id, other) = (small_design(ann), small_design(ann))
     post_many(ann, id, 501)
     careless = ann.with_header("idempotency-key", "used")
     expect careless.delete("/designs/{other}").status() == 204
@@ -231,7 +231,7 @@ test "a deletion that's refused takes nothing, and one that's cut short is finis
 test "results that race with their design's deletion aren't left behind" {
   with_server(() => {
     ann = sign_up("ann")
-    id = ready_design(ann, 9, 1, 3)
+    id = small_design(ann)
     expect post_grid(ann, id, all_negative()).status() == 201
     (posted, deleted) = simulate(only: [], () => {
       tasks.all(() => post_grid(ann, id, all_negative()), () => ann.delete("/designs/{id}"))
@@ -245,7 +245,7 @@ test "results that race with their design's deletion aren't left behind" {
 test "whatever fails, acknowledged results are kept, and a retry doesn't save them twice" {
   with_server(() => {
     ann = sign_up("ann")
-    id = ready_design(ann, 9, 1, 3)
+    id = small_design(ann)
     senders = ["a", "b"].map(key => ann.with_header("idempotency-key", key))
     replies = simulate(() => tasks.map(senders, sender => post_grid(sender, id, all_negative())))
     for reply in replies {
@@ -279,7 +279,7 @@ test "a repeat gets its report, but deleted results are neither kept nor sent ag
 test "a repeat that comes while the first post is being saved gets the same report" {
   with_server(() => {
     ann = sign_up("ann")
-    id = ready_design(ann, 9, 1, 3)
+    id = small_design(ann)
     sender = ann.with_header("idempotency-key", "k")
     set_disk_fault(:slow(1s))
     replies =

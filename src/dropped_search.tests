@@ -7,7 +7,7 @@ import server/saved_state
 import server/scenarios { becomes_true }
 import server/work_queue
 import ./accounts
-import ./helpers { ask_for_design, is_ready, sign_up }
+import ./helpers { ask_for_small_design, is_ready, sign_up }
 import ./plans
 import ./queue
 import ./search
@@ -53,7 +53,7 @@ test "a search that the queue drops is run after all" {
     labs = ["ann", "bo", "cy", "dee"][..each(1..=4)].map(name => sign_up(name))
     since = scenarios.checkpoint()
     backlogs =
-      tasks.map(labs, lab => List.filled_by(3, _ => ask_for_design(lab, 9, 1, 3).text_at("id")))
+      tasks.map(labs, lab => List.filled_by(3, _ => ask_for_small_design(lab).text_at("id")))
     expect becomes_true(10s, () => since.was_logged("dropped a job"))
     for at, lab in labs {
       expect becomes_true(2m, () => backlogs[at].all(id => is_ready(lab, id)))
@@ -65,13 +65,13 @@ test "a search that was dropped doesn't have to wait for other labs' backlogs" {
   scenarios.run(main, () => {
     (ann, busy) = (sign_up("ann"), ["bo", "cy", "dee"].map(name => sign_up(name)))
     since = scenarios.checkpoint()
-    id = ask_for_design(ann, 9, 1, 3).text_at("id")
+    id = ask_for_small_design(ann).text_at("id")
     expect becomes_true(1s, () => since.was_logged("dropped a job"))
 
     scenarios.wait(dropping_time)
     scenarios.set_disk_fault(:slow(1s))
     backlogs = tasks.map(busy, lab => {
-      tasks.map_index(30, _ => ask_for_design(lab, 9, 1, 3).text_at("id")).sorted()
+      tasks.map_index(30, _ => ask_for_small_design(lab).text_at("id")).sorted()
     })
 
     expect becomes_true(2m, () => is_ready(ann, id))

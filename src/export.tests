@@ -1,6 +1,6 @@
 import server/scenarios { TestClient }
 import ./helpers {
-  new_run, post_wells, ready_design, send_retests, sign_up, start_run, with_server,
+  post_wells, send_retests, sign_up, small_design, small_run, start_run, with_server,
 }
 
 with scenarios
@@ -16,7 +16,7 @@ fn exported(lab: TestClient, run: Str) -> Text {
 test "samples are pending, and then answered by their pools" {
   with_server(() => {
     ann = sign_up("ann")
-    run = new_run(ann, ready_design(ann, 9, 1, 3), 9)
+    run = small_run(ann)
     expect exported(ann, run).starts_with("S1,pending, S2,pending, ")
     _ = post_wells(ann, run, "-+--+-")
     expect exported(ann, run).contains(" S4,negative,pools S5,positive,pools S6,negative,pools ")
@@ -26,7 +26,7 @@ test "samples are pending, and then answered by their pools" {
 test "a retest is the basis of its sample's answer, once it's conclusive" {
   with_server(() => {
     ann = sign_up("ann")
-    run = new_run(ann, ready_design(ann, 9, 1, 3), 9)
+    run = small_run(ann)
     _ = post_wells(ann, run, "++-++-")
     _ = send_retests(ann, run, "S1+ S2- S4?")
     expect send_retests(ann, run, "S4- S3+").status() == 409
@@ -41,7 +41,7 @@ test "a retest is the basis of its sample's answer, once it's conclusive" {
 test "barcodes are exported just as they were given, in the order of their tubes" {
   with_server(() => {
     ann = sign_up("ann")
-    id = ready_design(ann, 9, 1, 3)
+    id = small_design(ann)
     run = "/designs/{id}/runs/{start_run(ann, id, ["s1", "S1", "007"]).text_at("id")}"
     expect exported(ann, run) == "s1,pending, S1,pending, 007,pending,"
 
@@ -57,7 +57,7 @@ test "barcodes are exported just as they were given, in the order of their tubes
 test "a run's sheet and its export are named by its id" {
   with_server(() => {
     ann = sign_up("ann")
-    run = new_run(ann, ready_design(ann, 9, 1, 3), 9)
+    run = small_run(ann)
     run_id = ann.get(run).text_at("id")
     (path, name) = each(("plates/1/sheet.csv", "plate-1.csv"), ("answers.csv", "answers.csv"))
     expect ann.get("{run}/{path}").header("content-disposition").contains("\"run-{run_id}-{name}\"")

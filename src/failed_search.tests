@@ -4,7 +4,7 @@ import sim
 import tasks
 import server/scenarios { TestClient, becomes_true, checkpoint, kill, start, stored_rows }
 import ./design { Needs }
-import ./helpers { ask_for_design, pipette, read_plates, ready_design, sign_up }
+import ./helpers { ask_for_design, pipette, read_plates, sign_up, small_design }
 import ./main as server
 import ./search { Found }
 
@@ -60,14 +60,14 @@ test "the lab's next search runs after those that failed, which aren't tried aga
   with_faulty_server(() => {
     ann = sign_up("ann")
     ids = tasks.map_index(3, _ => ask_for_design(ann, panics_at, 1, 3).text_at("id"))
-    next = ready_design(ann, 9, 1, 3)
+    next = small_design(ann)
     expect ann.post("/designs/{next}/results", read_plates(pipette(ann, next), [5]))
         .json_at("positive")
       == "[5]"
 
     kill()
     start([])
-    _ = ready_design(ann, 9, 1, 3)
+    _ = small_design(ann)
     for id in ids {
       expect ann.get("/designs/{id}").text_at("status") == "failed"
     }

@@ -49,6 +49,16 @@ pub fn ready_design(
   id
 }
 
+// The small design is for 9 tubes, at most one positive and pools of 3. Its wells have these tubes:
+//
+//           A1  A2  A3
+//     A4     1   2   3
+//     A5     4   5   6
+//     A6     7   8   9
+pub fn ask_for_small_design(lab: TestClient) -> Reply { ask_for_design(lab, 9, 1, 3) }
+
+pub fn small_design(lab: TestClient) -> Text { ready_design(lab, 9, 1, 3) }
+
 // The numbers of the tubes in each well, by its plate and name.
 pub type Bench = Map<(Int, Text), List<Int>>
 
@@ -119,6 +129,16 @@ pub fn start_run(lab: TestClient, id: Str, barcodes: [Text], name: Str = "") -> 
 // Starts a run of the samples from S1 up to `count`, and returns its path.
 pub fn new_run(lab: TestClient, id: Str, count: Int) -> Text {
   "/designs/{id}/runs/{start_run(lab, id, numbered(count)).text_at("id")}"
+}
+
+// The same on a new small design.
+pub fn small_run(lab: TestClient, count: Int = 9) -> Text { new_run(lab, small_design(lab), count) }
+
+// Returns the path of a full run on a new small design, which has these results.
+pub fn run_with(lab: TestClient, marks: Str) -> Text {
+  run = small_run(lab)
+  expect post_wells(lab, run, marks).status() == 200
+  run
 }
 
 // Posts a run's results. `marks` has a character for each well from A1: + for positive, - for

@@ -5,8 +5,8 @@ import server/request_search
 import server/scenarios { TestClient, anonymous, becomes_true, day, stored_rows, wait }
 import server/two_worlds
 import ./helpers {
-  add_reader, ask_for_design, log_in, pipette, send_retests, post_wells, read_plates, ready_design,
-  send_rereads, sign_up, start_run, with_server,
+  add_reader, ask_for_design, log_in, pipette, post_wells, read_plates, ready_design, send_rereads,
+  send_retests, sign_up, small_design, start_run, with_server,
 }
 
 with scenarios
@@ -18,7 +18,7 @@ const posts: List<Text> = [
 
 fn set_up_lab(name: Str) -> Customer {
   (owner, spare) = (sign_up(name), log_in(name))
-  id = ready_design(owner, 9, 1, 3)
+  id = small_design(owner)
   results = read_plates(pipette(owner, id), [5], name)
   ((_, reader), (spare_key_id, spare_reader)) = (add_reader(owner), add_reader(owner))
   _ = reader.post("/designs/{id}/results", results)
@@ -94,7 +94,7 @@ test "nobody else can tell that Ann posted a retest" {
   set_time_limit(5m)
   two_worlds.run(with_server, worlds => {
     (ann, bo) = (sign_up("ann"), sign_up("bo"))
-    (run, _) = (add_run(ann, ready_design(ann, 9, 1, 3)), add_run(bo, ready_design(bo, 9, 1, 3)))
+    (run, _) = (add_run(ann, small_design(ann)), add_run(bo, small_design(bo)))
     _ = worlds.secretly(
       owner: ann,
       outsiders: [bo, anonymous()],
@@ -127,7 +127,7 @@ test "a lab that leaves takes its designs, results, runs and keys with it" {
 test "a name or a label may have 200 characters" {
   with_server(() => {
     ann = sign_up("ann")
-    id = ready_design(ann, 9, 1, 3)
+    id = small_design(ann)
     length = each(200, 201)
     name = "é".repeat(length)
     needs = json.object().put("tubes", 9).put("max_positives", 1).put("max_pool_size", 3)

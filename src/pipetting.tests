@@ -1,5 +1,8 @@
 import server/scenarios
-import ./helpers { ask_for_design, new_run, pipette, ready_design, sign_up, with_server }
+import ./helpers {
+  ask_for_design, ask_for_small_design, new_run, pipette, ready_design, sign_up, small_design,
+  with_server,
+}
 import ./plain { meets_spec }
 
 with scenarios
@@ -7,7 +10,7 @@ with scenarios
 test "a sheet is a CSV file with a line for each transfer, tube by tube" {
   with_server(() => {
     ann = sign_up("ann")
-    id = ready_design(ann, 9, 1, 3)
+    id = small_design(ann)
     sheet = ann.get("/designs/{id}/plates/1/sheet.csv")
     expect sheet.header("content-type") == "text/csv; charset=utf-8"
     expect sheet.header("content-disposition").contains("design-{id}-plate-1.csv")
@@ -44,7 +47,7 @@ test "there's no sheet until the design is ready" {
   with_server(() => {
     ann = sign_up("ann")
     scenarios.set_disk_fault(:slow(1s))
-    id = ask_for_design(ann, 9, 1, 3).text_at("id")
+    id = ask_for_small_design(ann).text_at("id")
     sheet = ann.get("/designs/{id}/plates/1/sheet.csv")
     expect sheet.status() == 409 and sheet.text_at("error") == "not_ready"
   })
@@ -53,7 +56,7 @@ test "there's no sheet until the design is ready" {
 test "a run's sheet is the design's, with barcodes, and only for the run's tubes" {
   with_server(() => {
     ann = sign_up("ann")
-    id = ready_design(ann, 9, 1, 3)
+    id = small_design(ann)
     full = ann.get("{new_run(ann, id, 9)}/plates/1/sheet.csv")
     expect full.header("content-type") == "text/csv; charset=utf-8"
     expect full.body.starts_with("sample,tube,plate,well\r\nS1,1,1,A1\r\nS1,1,1,A4\r\n")

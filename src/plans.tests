@@ -1,6 +1,6 @@
 import tasks
 import server/scenarios { anonymous, kill, start, stored_rows }
-import ./helpers { ask_for_design, ready_design, sign_up, with_server }
+import ./helpers { ask_for_design, ready_design, sign_up, small_design, with_server }
 
 with scenarios
 
@@ -37,7 +37,7 @@ test "a request is refused if a number is out of range, or nobody is signed in" 
 test "a lab lists its own designs, newest first, and can delete one" {
   with_server(() => {
     (ann, bo) = (sign_up("ann"), sign_up("bo"))
-    (older, newer) = (ready_design(ann, 9, 1, 3), ready_design(ann, 20, 2, 5))
+    (older, newer) = (small_design(ann), ready_design(ann, 20, 2, 5))
     listed = ann.get("/designs")
     expect listed.text_at("designs.0.id") == newer and listed.text_at("designs.1.id") == older
     expect bo.get("/designs").int_at("designs.size") == 0

@@ -1,6 +1,8 @@
 import tasks
 import server/scenarios { becomes_true, kill, set_disk_fault, start, wait }
-import ./helpers { ask_for_design, is_ready, ready_design, sign_up, with_server }
+import ./helpers {
+  ask_for_design, ask_for_small_design, is_ready, ready_design, sign_up, with_server,
+}
 
 with scenarios
 
@@ -9,7 +11,7 @@ fn slow_down_searches() { set_disk_fault(:slow(1s)) }
 
 // Returns the ids of the plans, oldest first.
 fn build_backlog(lab: scenarios.TestClient, count: Int) -> List<Text> {
-  tasks.map_index(count, _ => ask_for_design(lab, 9, 1, 3).text_at("id")).sorted()
+  tasks.map_index(count, _ => ask_for_small_design(lab).text_at("id")).sorted()
 }
 
 // Returns how many of the lab's designs are ready, which have to be its oldest.
@@ -71,7 +73,7 @@ test "three labs' backlogs don't hold up a fourth" {
 
     // Wherever they are in the round, each finishes at most one more search ahead of Dee's.
     wait(each(0s, 1s, 2s, 3s))
-    dees_id = ask_for_design(dee, 9, 1, 3).text_at("id")
+    dees_id = ask_for_small_design(dee).text_at("id")
     when_asked = busy.map(lab => ready_count(lab))
     expect becomes_true(1m, () => {
       counts = busy.map(lab => ready_count(lab))
@@ -120,7 +122,7 @@ test "whatever fails, a request that was acknowledged gets its design" {
   with_server(() => {
     labs = [sign_up("ann"), sign_up("bo")]
     replies = simulate(() => {
-      sent = tasks.map_index(3, i => ask_for_design(labs[i % 2], 9, 1, 3))
+      sent = tasks.map_index(3, i => ask_for_small_design(labs[i % 2]))
       wait(1s)
       sent
     })

@@ -1,6 +1,6 @@
 import server/scenarios
 import ./helpers {
-  add_reader, ask_for_design, new_run, pipette, read_plates, ready_design, sign_up, start_run,
+  add_reader, ask_for_small_design, new_run, pipette, read_plates, sign_up, small_design, start_run,
   with_server,
 }
 
@@ -9,7 +9,7 @@ with scenarios
 test "a reader's key posts results for its lab until it's revoked" {
   with_server(() => {
     ann = sign_up("ann")
-    id = ready_design(ann, 9, 1, 3)
+    id = small_design(ann)
     (path, results) = ("/designs/{id}/results", read_plates(pipette(ann, id), [5]))
     (key_id, reader) = add_reader(ann)
     expect reader.post(path, results).json_at("positive") == "[5]"
@@ -25,7 +25,7 @@ test "a reader's key posts results for its lab until it's revoked" {
 test "a key can do nothing else, and nothing for another lab" {
   with_server(() => {
     (ann, bo) = (sign_up("ann"), sign_up("bo"))
-    id = ready_design(ann, 9, 1, 3)
+    id = small_design(ann)
     (_, reader) = add_reader(ann)
     for path in ["/keys", "/designs", "/designs/{id}/results"] {
       expect reader.get(path).status() == 401
@@ -37,7 +37,7 @@ test "a key can do nothing else, and nothing for another lab" {
     }
 
     expect start_run(reader, id, ["S1"]).status() == 401 and reader.delete(run).status() == 401
-    expect ask_for_design(reader, 9, 1, 3).status() == 401
+    expect ask_for_small_design(reader).status() == 401
     expect reader.delete("/designs/{id}").status() == 401
 
     (_, stranger) = add_reader(bo)

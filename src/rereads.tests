@@ -1,21 +1,12 @@
-// Most of these use the design for 9 tubes and one positive. Its wells A1 to A3 have the tubes 1, 4
-// and 7, and so on, and A4 to A6 have the tubes 1 to 3, and so on.
 import json
 import tasks
 import server/scenarios { TestClient }
 import ./helpers {
-  add_reader, new_run, outline, pipette, post_wells, read_rack, ready_design, refusal_in,
-  send_rereads, send_retests, sign_up, wells_in, with_server,
+  add_reader, new_run, outline, pipette, post_wells, read_rack, ready_design, refusal_in, run_with,
+  send_rereads, send_retests, sign_up, small_design, small_run, wells_in, with_server,
 }
 
 with scenarios
-
-// Returns the path of a full run that has these results.
-fn run_with(lab: TestClient, marks: Str) -> Text {
-  run = new_run(lab, ready_design(lab, 9, 1, 3), 9)
-  expect post_wells(lab, run, marks).status() == 200
-  run
-}
 
 // A2 is positive and A5 and A6 are inconclusive, so S5 and S8 are to retest.
 const doubtful = "-+--??"
@@ -96,7 +87,7 @@ test "rereads that are refused record nothing" {
 test "each refusal of results or rereads says what was wrong, and where" {
   with_server(() => {
     ann = sign_up("ann")
-    id = ready_design(ann, 9, 1, 3)
+    id = small_design(ann)
     run = new_run(ann, id, 9)
     expect refusal_in(send_rereads(ann, run, "A5-")) == "409 no_results"
     named = helpers.read_plates(pipette(ann, id, run), [5], "Monday")
@@ -112,7 +103,7 @@ test "each refusal of results or rereads says what was wrong, and where" {
 test "a short run takes rereads once it has results, and only of the wells that it uses" {
   with_server(() => {
     ann = sign_up("ann")
-    run = new_run(ann, ready_design(ann, 9, 1, 3), 5)
+    run = small_run(ann, 5)
     expect send_rereads(ann, run, "A1-").status() == 409
     for rereads in ["A6-", "", "A1- A1-"] { expect send_rereads(ann, run, rereads).status() == 400 }
     expect wells_in(post_wells(ann, run, "?????"), "inconclusive_wells") == "A1 A2 A3 A4 A5"
@@ -226,7 +217,7 @@ test "a sample that's already positive counts toward the limit, though its retes
 test "a sample that's alone in a positive well is called positive, even past the limit" {
   with_server(() => {
     ann = sign_up("ann")
-    run = new_run(ann, ready_design(ann, 9, 1, 3), 7)
+    run = small_run(ann, 7)
     expect post_wells(ann, run, "??--??").json_at("retest") == `["S4","S5","S7"]`
     expect send_retests(ann, run, "S5+").status() == 200
     expect outline(send_rereads(ann, run, "A6+"))

@@ -1,26 +1,21 @@
-// Most of these use the design for 9 tubes and one positive. Its wells A1 to A3 have the tubes 1, 4
-// and 7, and so on, and A4 to A6 have the tubes 1 to 3, and so on.
 import tasks
-import server/scenarios { TestClient }
+import server/scenarios
 import ./helpers {
-  add_reader, new_run, outline, send_retests, post_wells, ready_design, refusal_in, sign_up,
-  wells_in, with_server,
+  add_reader, outline, post_wells, refusal_in, run_with, send_retests, sign_up, small_run, wells_in,
+  with_server,
 }
 
 with scenarios
 
-// Returns the path of a full run in which S1, S2, S4 and S5 are to retest.
-fn run_with_retests(lab: TestClient) -> Text {
-  run = new_run(lab, ready_design(lab, 9, 1, 3), 9)
-  expect outline(post_wells(lab, run, "++-++-"))
-    == "awaiting_retests +[] -[S3,S6,S7,S8,S9] ?[S1,S2,S4,S5]"
-  run
-}
+// S1 and S5 are positive, which leaves S1, S2, S4 and S5 to retest.
+const two_positives = "++-++-"
 
 test "retests answer their own samples, and a repeat gets the run as it now stands" {
   with_server(() => {
     ann = sign_up("ann")
-    (run, (_, reader)) = (run_with_retests(ann), add_reader(ann))
+    (run, (_, reader)) = (run_with(ann, two_positives), add_reader(ann))
+    expect outline(ann.get(run)) == "awaiting_retests +[] -[S3,S6,S7,S8,S9] ?[S1,S2,S4,S5]"
+
     careful = reader.with_header("idempotency-key", "k")
     first = send_retests(careful, run, "S1+ S2- S4?")
     expect first.status() == 200
@@ -36,7 +31,7 @@ test "retests answer their own samples, and a repeat gets the run as it now stan
 test "retests that are refused record nothing" {
   with_server(() => {
     ann = sign_up("ann")
-    run = run_with_retests(ann)
+    run = run_with(ann, two_positives)
     before = send_retests(ann, run, "S1+ S2-").body
     for retests in ["S4- S3+", "S4- S1-", "S4- S1+", "S4- S2?"] {
       expect send_retests(ann, run, retests).status() == 409
@@ -57,7 +52,7 @@ test "retests that are refused record nothing" {
 test "each refusal of retests says what was wrong, and where" {
   with_server(() => {
     ann = sign_up("ann")
-    run = new_run(ann, ready_design(ann, 9, 1, 3), 9)
+    run = small_run(ann)
     before = post_wells(ann, run, "-+--??")
     expect before.json_at("retest") == `["S5","S8"]`
     for (retests, refusal) in [
@@ -75,7 +70,7 @@ test "each refusal of retests says what was wrong, and where" {
 test "nothing awaits a retest before the results, and a tube past the rack never does" {
   with_server(() => {
     ann = sign_up("ann")
-    run = new_run(ann, ready_design(ann, 9, 1, 3), 5)
+    run = small_run(ann, 5)
     expect send_retests(ann, run, "S1-").status() == 409
     expect outline(post_wells(ann, run, "?????")) == "awaiting_retests +[] -[] ?[S1,S2,S3,S4,S5]"
     expect send_retests(ann, run, "S6-").status() == 400
@@ -85,7 +80,7 @@ test "nothing awaits a retest before the results, and a tube past the rack never
 test "a well stays contradicted once its samples' retests are all negative" {
   with_server(() => {
     ann = sign_up("ann")
-    run = new_run(ann, ready_design(ann, 9, 1, 3), 9)
+    run = small_run(ann)
     expect outline(post_wells(ann, run, "-+----"))
       == "awaiting_retests +[] -[S1,S3,S4,S6,S7,S9] ?[S2,S5,S8]"
     retested = send_retests(ann, run, "S2- S5- S8-")
@@ -97,7 +92,7 @@ test "a well stays contradicted once its samples' retests are all negative" {
 test "a well stays contradicted though one of its samples is retested as positive" {
   with_server(() => {
     ann = sign_up("ann")
-    run = new_run(ann, ready_design(ann, 9, 1, 3), 9)
+    run = small_run(ann)
     expect wells_in(post_wells(ann, run, "-+----"), "contradicted_wells") == "A2"
     expect wells_in(send_retests(ann, run, "S2- S5+ S8-"), "contradicted_wells") == "A2"
   })
@@ -112,7 +107,7 @@ test "a positive well is contradicted once retests have cleared the last of its 
       ("S5+", "", "S6+", "", "complete +[S5,S6] -[S1,S2,S3,S4,S7,S8,S9] ?[]"),
     )
 
-    run = new_run(ann, ready_design(ann, 9, 1, 3), 9)
+    run = small_run(ann)
     posted = post_wells(ann, run, "-++-+-")
     expect posted.json_at("retest") == `["S5","S6"]`
       and wells_in(posted, "contradicted_wells") == ""
@@ -126,7 +121,7 @@ test "a positive well is contradicted once retests have cleared the last of its 
 test "the tubes that a short rack lacks don't explain a positive well" {
   with_server(() => {
     ann = sign_up("ann")
-    run = new_run(ann, ready_design(ann, 9, 1, 3), 5)
+    run = small_run(ann, 5)
     expect post_wells(ann, run, "??--+").json_at("retest") == `["S4","S5"]`
     expect wells_in(send_retests(ann, run, "S4- S5-"), "contradicted_wells") == "A5"
   })
@@ -135,7 +130,7 @@ test "the tubes that a short rack lacks don't explain a positive well" {
 test "when retests race, each sample gets just one answer, and none is lost" {
   with_server(() => {
     ann = sign_up("ann")
-    run = run_with_retests(ann)
+    run = run_with(ann, two_positives)
     replies = simulate(only: [], () => {
       tasks.map(["S1+", "S1-", "S2-", "S4-", "S5-"], retests => send_retests(ann, run, retests))
     })
@@ -150,7 +145,7 @@ test "when retests race, each sample gets just one answer, and none is lost" {
 test "whatever fails, acknowledged retests are kept, and a retry gets its answer" {
   with_server(() => {
     ann = sign_up("ann")
-    run = run_with_retests(ann)
+    run = run_with(ann, two_positives)
     barcodes = ["S1", "S5"]
     senders = barcodes.map(barcode => ann.with_header("idempotency-key", barcode))
     replies =

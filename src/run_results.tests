@@ -1,10 +1,8 @@
-// Most of these use the design for 9 tubes and one positive. Its wells A1 to A3 have the tubes 1, 4
-// and 7, and so on, and A4 to A6 have the tubes 1 to 3, and so on.
 import tasks
 import server/scenarios
 import ./helpers {
-  add_reader, new_run, outline, pipette, send_retests, post_wells, read_rack, ready_design, sign_up,
-  start_run, wells_in, with_server,
+  add_reader, new_run, outline, pipette, post_wells, read_rack, ready_design, send_retests, sign_up,
+  small_design, small_run, start_run, wells_in, with_server,
 }
 
 with scenarios
@@ -12,7 +10,7 @@ with scenarios
 test "a key posts a run's results, and only once" {
   with_server(() => {
     ann = sign_up("ann")
-    (run, (_, reader)) = (new_run(ann, ready_design(ann, 9, 1, 3), 9), add_reader(ann))
+    (run, (_, reader)) = (small_run(ann), add_reader(ann))
     posted = post_wells(reader, run, "-+--+-")
     expect posted.status() == 200
     expect outline(posted) == "complete +[S5] -[S1,S2,S3,S4,S6,S7,S8,S9] ?[]"
@@ -27,7 +25,7 @@ test "a key posts a run's results, and only once" {
 test "a short run takes each well that it uses once, and no others" {
   with_server(() => {
     ann = sign_up("ann")
-    run = new_run(ann, ready_design(ann, 9, 1, 3), 5)
+    run = small_run(ann, 5)
     for (marks, code) in [
       ("-+--+-", "unused_well"),
       ("-+.-+.", "missing_well"),
@@ -47,7 +45,7 @@ test "a short run takes each well that it uses once, and no others" {
 test "a run lists its inconclusive wells in order, but none that it doesn't use" {
   with_server(() => {
     ann = sign_up("ann")
-    id = ready_design(ann, 9, 1, 3)
+    id = small_design(ann)
     doubtful = post_wells(ann, new_run(ann, id, 9), "-+--??")
     expect doubtful.json_at("inconclusive_wells")
       == `[{"plate":1,"well":"A5"},{"plate":1,"well":"A6"}]`
@@ -68,7 +66,7 @@ test "a run lists its inconclusive wells in order, but none that it doesn't use"
 test "too many positives are retested, except one that's alone in a positive well" {
   with_server(() => {
     ann = sign_up("ann")
-    id = ready_design(ann, 9, 1, 3)
+    id = small_design(ann)
     full = post_wells(ann, new_run(ann, id, 9), "-++-+-")
     expect outline(full) == "awaiting_retests +[] -[S1,S2,S3,S4,S7,S8,S9] ?[S5,S6]"
     expect post_wells(ann, "/designs/{id}", "-++-+-").json_at("positive") == "[5,6]"
@@ -100,7 +98,7 @@ test "with no positives expected, a sample that's alone in its well is still cal
 test "a sample that's alone in a positive well is still retested if another well clears it" {
   with_server(() => {
     ann = sign_up("ann")
-    posted = post_wells(ann, new_run(ann, ready_design(ann, 9, 1, 3), 5), "--+--.")
+    posted = post_wells(ann, small_run(ann, 5), "--+--.")
     expect outline(posted) == "awaiting_retests +[] -[S1,S2,S4,S5] ?[S3]"
     expect posted.json_at("contradicted_wells") == `[{"plate":1,"well":"A3"}]`
   })
@@ -141,7 +139,7 @@ test "a run that fits on one of its design's plates takes results for that plate
 test "when two readers race to post a run's results, only one's are kept" {
   with_server(() => {
     ann = sign_up("ann")
-    run = new_run(ann, ready_design(ann, 9, 1, 3), 9)
+    run = small_run(ann)
     replies = simulate(
       only: [],
       () => tasks.map(["-+--+-", "+--+--"], marks => post_wells(ann, run, marks)),
@@ -154,7 +152,7 @@ test "when two readers race to post a run's results, only one's are kept" {
 test "each of a run's posts can be repeated until the run is deleted" {
   with_server(() => {
     ann = sign_up("ann")
-    id = ready_design(ann, 9, 1, 3)
+    id = small_design(ann)
     senders = ["a", "b", "c"].map(key => ann.with_header("idempotency-key", key))
     run = new_run(senders[0], id, 1)
     expect post_wells(senders[1], run, "?..?").status() == 200
@@ -177,7 +175,7 @@ test "each of a run's posts can be repeated until the run is deleted" {
 test "another lab, or its key, can't post to a run" {
   with_server(() => {
     (ann, bo) = (sign_up("ann"), sign_up("bo"))
-    id = ready_design(ann, 9, 1, 3)
+    id = small_design(ann)
     run = new_run(ann, id, 1)
     stranger = each(bo, add_reader(bo).1)
     expect post_wells(stranger, run, "?..?").status() == 404

@@ -1,7 +1,8 @@
 import tasks
 import server/scenarios { becomes_true, kill, set_disk_fault, stored_rows }
 import ./helpers {
-  ask_for_design, new_run, numbered, ready_design, refusal_in, sign_up, start_run, with_server,
+  ask_for_small_design, new_run, numbered, refusal_in, sign_up, small_design, start_run,
+  with_server,
 }
 
 with scenarios
@@ -9,7 +10,7 @@ with scenarios
 test "a new run awaits its results, and survives a crash" {
   with_server(() => {
     ann = sign_up("ann")
-    id = ready_design(ann, 9, 1, 3)
+    id = small_design(ann)
     count = each(1, 5, 9)
     run = start_run(ann, id, numbered(count), "Monday")
     expect run.status() == 201 and run.text_at("name") == "Monday"
@@ -28,7 +29,7 @@ test "a new run awaits its results, and survives a crash" {
 test "a run needs well-formed barcodes, each once, and no more than the design has tubes" {
   with_server(() => {
     ann = sign_up("ann")
-    id = ready_design(ann, 9, 1, 3)
+    id = small_design(ann)
     for barcodes in [[], numbered(10), ["S1", "S1"], ["S1", "S2", "S1"]] {
       expect start_run(ann, id, barcodes).status() == 400
     }
@@ -50,7 +51,7 @@ test "a run is refused until its design is ready, but first for its barcodes" {
   with_server(() => {
     ann = sign_up("ann")
     set_disk_fault(:slow(1s))
-    ids = tasks.map_index(5, _ => ask_for_design(ann, 9, 1, 3).text_at("id")).sorted()
+    ids = tasks.map_index(5, _ => ask_for_small_design(ann).text_at("id")).sorted()
     expect refusal_in(start_run(ann, ids[4], [])) == "400 sample_count samples"
     expect refusal_in(start_run(ann, ids[4], ["S1", "S2", "S1"]))
       == "400 repeated_sample samples[2]"
@@ -61,7 +62,7 @@ test "a run is refused until its design is ready, but first for its barcodes" {
 test "a repeat starts no second run, and a deleted run is neither kept nor sent again" {
   with_server(() => {
     ann = sign_up("ann")
-    id = ready_design(ann, 9, 1, 3)
+    id = small_design(ann)
     sender = ann.with_header("idempotency-key", "k")
     replies = simulate(only: [], () => tasks.map_index(2, _ => start_run(sender, id, ["ward7"])))
     expect replies.all(reply => reply.status() == 201) and replies[0].body == replies[1].body
@@ -77,7 +78,7 @@ test "a repeat starts no second run, and a deleted run is neither kept nor sent 
 test "a design's runs are listed in pages, newest first, and can be deleted" {
   with_server(() => {
     (ann, bo) = (sign_up("ann"), sign_up("bo"))
-    (id, other) = (ready_design(ann, 9, 1, 3), ready_design(ann, 9, 1, 3))
+    (id, other) = (small_design(ann), small_design(ann))
     path = "/designs/{id}/runs"
     monday = start_run(ann, id, numbered(9), "Monday").text_at("id")
     _ = start_run(ann, id, numbered(5), "Tuesday")
@@ -106,7 +107,7 @@ test "deleting a design takes its runs however many there are, and no others" {
   set_time_limit(120s)
   with_server(() => {
     ann = sign_up("ann")
-    (id, other) = (ready_design(ann, 9, 1, 3), ready_design(ann, 9, 1, 3))
+    (id, other) = (small_design(ann), small_design(ann))
     kept = new_run(ann, other, 9)
     paths = tasks.map_index(each(50, 51, 101), _ => new_run(ann, id, 9))
     if each(true, false) {
@@ -125,9 +126,9 @@ test "when two requests race for a lab's 1,000th run, only one gets it" {
   set_time_limit(120s)
   with_server(() => {
     (ann, bo) = (sign_up("ann"), sign_up("bo"))
-    ids = List.filled_by(2, _ => ready_design(ann, 9, 1, 3))
+    ids = List.filled_by(2, _ => small_design(ann))
     _ = tasks.map_index(999, max_tasks: 50, at => new_run(ann, ids[at % 2], 1))
     expect tasks.map(ids, id => start_run(ann, id, ["S1"]).status()).sorted() == [201, 409]
-    expect start_run(bo, ready_design(bo, 9, 1, 3), ["S1"]).status() == 201
+    expect start_run(bo, small_design(bo), ["S1"]).status() == 201
   })
 }
