@@ -1,19 +1,13 @@
 import tasks
 import server/scenarios { TestClient, becomes_true, kill, set_disk_fault, start, stored_rows }
 import ./helpers {
-  add_reader, ask_for_small_design, pipette, read_plates, ready_design, sign_up, small_design,
-  with_server,
+  add_reader, ask_for_small_design, marked, pipette, post_batch, read_plates, ready_design, sign_up,
+  small_design, Well, with_server,
 }
 
 with scenarios
 
-fn post_grid(lab: TestClient, id: Str, results: [(Text, Text)]) -> scenarios.Reply {
-  wells =
-    results.map(((well, result)) => json.object().put("well", well).put("result", result).finish())
-  lab.post("/designs/{id}/results", "\{\"wells\":[{wells.join(",")}]}")
-}
-
-fn all_negative() -> List<(Text, Text)> { List.filled_by(6, at => ("A{at + 1}", "negative")) }
+fn all_negative() -> List<Well> { marked("------") }
 
 test "every pair of positives decodes to itself, from the sheet to the report" {
   with_server(() => {
@@ -23,7 +17,7 @@ test "every pair of positives decodes to itself, from the sheet to the report" {
     for first in 1..=20 {
       for second in first..=20 {
         infected = Set.of([first, second]).keys()
-        reply = ann.post("/designs/{id}/results", read_plates(bench, infected))
+        reply = post_batch(ann, id, read_plates(bench, infected))
         healthy = List.filled_by(20, at => at + 1).filter(tube => not infected.has(tube))
         expect reply.json_at("positive") == json.encode(infected)
         expect reply.json_at("negative") == json.encode(healthy)
@@ -37,7 +31,7 @@ test "results from several plates are decoded together, and the report is kept" 
   with_server(() => {
     ann = sign_up("ann")
     id = ready_design(ann, 600, 2, 4, plate_size: each(96, 384))
-    posted = ann.post("/designs/{id}/results", read_plates(pipette(ann, id), [1, 600]))
+    posted = post_batch(ann, id, read_plates(pipette(ann, id), [1, 600]))
     expect posted.status() == 201 and posted.json_at("positive") == "[1,600]"
     expect posted.int_at("negative.size") == 598
 
@@ -51,17 +45,12 @@ test "too many positives, an inconclusive well and a contradiction each lead to 
   with_server(() => {
     ann = sign_up("ann")
     id = small_design(ann)
-    too_many = ann.post("/designs/{id}/results", read_plates(pipette(ann, id), [1, 5]))
+    too_many = post_batch(ann, id, read_plates(pipette(ann, id), [1, 5]))
     expect too_many.json_at("positive") == "[]" and too_many.json_at("retest") == "[1,2,4,5]"
 
-    var results = all_negative()
-    results[0].1 = "inconclusive"
-    results[3].1 = "inconclusive"
-    expect post_grid(ann, id, results).json_at("retest") == "[1]"
+    expect post_batch(ann, id, marked("?--?--")).json_at("retest") == "[1]"
 
-    results = all_negative()
-    results[3].1 = "positive"
-    contradiction = post_grid(ann, id, results)
+    contradiction = post_batch(ann, id, marked("---+--"))
     expect contradiction.json_at("retest") == "[1,2,3]"
     expect contradiction.json_at("contradicted_wells") == `[{"plate":1,"well":"A4"}]`
   })
@@ -74,7 +63,11 @@ test "every contradicted well is named, whichever plate it's on" {
     id = ready_design(ann, 600, 2, 4, plate_size: plate_size)
     bench = pipette(ann, id)
     misread: List<(Int, Text)> = [(1, "B1"), (1, last_well), (2, "A1"), (2, "C10")]
-    posted = ann.post("/designs/{id}/results", read_plates(bench, [], false_positives: misread))
+    results = bench.map(((plate, well), _) => {
+      Well { plate, well, result: if misread.has((plate, well)) { "positive" } else { "negative" } }
+    })
+
+    posted = post_batch(ann, id, results)
 
     named = misread.map(((plate, well)) => "\{\"plate\":{plate},\"well\":\"{well}\"}")
     expect posted.json_at("contradicted_wells") == "[{named.join(",")}]"
@@ -89,12 +82,16 @@ test "wells may be named in lower case, or with a leading zero" {
     ann = sign_up("ann")
     id = ready_design(ann, 600, 2, 4, plate_size: each(96, 384))
     (is_lower, is_padded) = each((true, false), (false, true), (true, true))
-    respelled = Map.of_pairs(pipette(ann, id).map(((plate, well), tubes) => {
-      name = if is_padded { "{well[..1]}{well[1..].pad_start(2, '0')}" } else { copy well }
-      ((plate, if is_lower { name.lower_ascii() } else { name }), copy tubes)
-    }))
+    var results = read_plates(pipette(ann, id), [1, 600])
+    for edit given in results {
+      if is_padded {
+        given.well = "{given.well[..1]}{given.well[1..].pad_start(2, '0')}"
+      }
 
-    posted = ann.post("/designs/{id}/results", read_plates(respelled, [1, 600]))
+      if is_lower { given.well = given.well.lower_ascii() }
+    }
+
+    posted = post_batch(ann, id, results)
     expect posted.status() == 201 and posted.json_at("positive") == "[1,600]"
     expect posted.int_at("negative.size") == 598
   })
@@ -104,8 +101,8 @@ test "a well is refused if it's on a plate that the design doesn't have" {
   with_server(() => {
     ann = sign_up("ann")
     id = small_design(ann)
-    body = read_plates(pipette(ann, id), [5]).replace(`"plate":1`, "\"plate\":{each(-1, 0, 2)}")
-    refusal = ann.post("/designs/{id}/results", body)
+    plate = each(-1, 0, 2)
+    refusal = post_batch(ann, id, marked("{plate}:-+--+-"))
     expect refusal.status() == 400 and refusal.text_at("error") == "unused_well"
   })
 }
@@ -114,15 +111,17 @@ test "each of the design's wells has to be given once, and no others" {
   with_server(() => {
     ann = sign_up("ann")
     id = small_design(ann)
-    missing = post_grid(ann, id, all_negative()[..5])
+    missing = post_batch(ann, id, all_negative()[..5])
     expect missing.status() == 400 and missing.contains("Well A6 of plate 1 has no result.")
 
     for (well, code) in [("a01", "repeated_well"), ("A7", "unused_well"), ("", "unused_well")] {
-      refusal = post_grid(ann, id, all_negative() + [(well, "positive")])
+      refusal = post_batch(ann, id, all_negative() + [Well { well, result: "positive" }])
       expect refusal.text_at("error") == code and refusal.text_at("field") == "wells[6]"
     }
 
-    expect post_grid(ann, id, all_negative()[..5] + [("A6", "maybe")]).status() == 400
+    expect post_batch(ann, id, all_negative()[..5] + [Well { well: "A6", result: "maybe" }])
+        .status()
+      == 400
     expect stored_rows("batches").is_empty()
   })
 }
@@ -132,7 +131,7 @@ test "results are refused until the design is ready" {
     ann = sign_up("ann")
     set_disk_fault(:slow(1s))
     ids = tasks.map_index(5, _ => ask_for_small_design(ann).text_at("id")).sorted()
-    expect post_grid(ann, ids[4], all_negative()).text_at("error") == "not_ready"
+    expect post_batch(ann, ids[4], all_negative()).text_at("error") == "not_ready"
   })
 }
 
@@ -141,8 +140,8 @@ test "a design's results are listed in pages, newest first, and can be deleted" 
     ann = sign_up("ann")
     (id, other) = (small_design(ann), small_design(ann))
     (path, bench) = ("/designs/{id}/results", pipette(ann, id))
-    monday = ann.post(path, read_plates(bench, [5], "Monday")).text_at("id")
-    _ = ann.post(path, read_plates(bench, [1, 5], "Tuesday"))
+    monday = post_batch(ann, id, read_plates(bench, [5]), "Monday").text_at("id")
+    _ = post_batch(ann, id, read_plates(bench, [1, 5]), "Tuesday")
     expect ann.get("/designs/{other}/results").int_at("results.size") == 0
 
     first = ann.get("{path}?limit=1")
@@ -164,7 +163,7 @@ test "deleting a design leaves the results of the lab's other designs" {
   with_server(() => {
     ann = sign_up("ann")
     ids = List.filled_by(3, _ => small_design(ann))
-    reports = ids.map(id => post_grid(ann, id, all_negative()))
+    reports = ids.map(id => post_batch(ann, id, all_negative()))
     expect ann.delete("/designs/{ids[1]}").status() == 204
     expect stored_rows("batches").size == 2
     for at in [0, 2] {
@@ -175,7 +174,7 @@ test "deleting a design leaves the results of the lab's other designs" {
 }
 
 fn post_many(lab: TestClient, id: Str, count: Int) {
-  _ = tasks.map_index(count, max_tasks: 50, _ => post_grid(lab, id, all_negative()))
+  _ = tasks.map_index(count, max_tasks: 50, _ => post_batch(lab, id, all_negative()))
 }
 
 test "results that are too many for one change are deleted with their design, or their lab" {
@@ -232,9 +231,9 @@ test "results that race with their design's deletion aren't left behind" {
   with_server(() => {
     ann = sign_up("ann")
     id = small_design(ann)
-    expect post_grid(ann, id, all_negative()).status() == 201
+    expect post_batch(ann, id, all_negative()).status() == 201
     (posted, deleted) = simulate(only: [], () => {
-      tasks.all(() => post_grid(ann, id, all_negative()), () => ann.delete("/designs/{id}"))
+      tasks.all(() => post_batch(ann, id, all_negative()), () => ann.delete("/designs/{id}"))
     })
 
     expect posted.status() is 201 | 404 and deleted.status() == 204
@@ -247,14 +246,17 @@ test "whatever fails, acknowledged results are kept, and a retry doesn't save th
     ann = sign_up("ann")
     id = small_design(ann)
     senders = ["a", "b"].map(key => ann.with_header("idempotency-key", key))
-    replies = simulate(() => tasks.map(senders, sender => post_grid(sender, id, all_negative())))
+    replies = simulate(() => tasks.map(senders, sender => post_batch(sender, id, all_negative())))
     for reply in replies {
       if reply.end is :status(201) {
         expect ann.get("/designs/{id}/results/{reply.text_at("id")}").body == reply.body
       }
     }
 
-    for sender in senders { expect post_grid(sender, id, all_negative()).status() == 201 }
+    for sender in senders {
+      expect post_batch(sender, id, all_negative()).status() == 201
+    }
+
     expect stored_rows("batches").size == 2
   })
 }
@@ -263,14 +265,15 @@ test "a repeat gets its report, but deleted results are neither kept nor sent ag
   with_server(() => {
     ann = sign_up("ann")
     id = ready_design(ann, 2_000, 0, 2_000)
-    (path, results) = ("/designs/{id}/results", read_plates(pipette(ann, id), [], "ward 7"))
+    (path, results) = ("/designs/{id}/results", read_plates(pipette(ann, id), []))
     reader = add_reader(ann).1.with_header("idempotency-key", "k")
-    (first, repeat) = (reader.post(path, results), reader.post(path, results))
+    first = post_batch(reader, id, results, "ward 7")
+    repeat = post_batch(reader, id, results, "ward 7")
     expect first.int_at("negative.size") == 2_000
     expect repeat.status() == 201 and repeat.body == first.body
 
     expect ann.delete(each("{path}/{first.text_at("id")}", "/designs/{id}")).status() == 204
-    expect reader.post(path, results).status() == 404
+    expect post_batch(reader, id, results, "ward 7").status() == 404
     expect stored_rows("batches").is_empty()
     expect not stored_rows().any(row => row.value.contains("ward 7"))
   })
@@ -283,7 +286,7 @@ test "a repeat that comes while the first post is being saved gets the same repo
     sender = ann.with_header("idempotency-key", "k")
     set_disk_fault(:slow(1s))
     replies =
-      simulate(only: [], () => tasks.map_index(2, _ => post_grid(sender, id, all_negative())))
+      simulate(only: [], () => tasks.map_index(2, _ => post_batch(sender, id, all_negative())))
     expect replies.all(reply => reply.status() == 201) and replies[0].body == replies[1].body
     expect stored_rows("batches").size == 1
   })

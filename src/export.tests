@@ -1,6 +1,6 @@
 import server/scenarios { TestClient }
 import ./helpers {
-  post_wells, send_retests, sign_up, small_design, small_run, start_run, with_server,
+  marked, post_results, post_retests, sign_up, small_design, small_run, start_run, with_server,
 }
 
 with scenarios
@@ -18,7 +18,7 @@ test "samples are pending, and then answered by their pools" {
     ann = sign_up("ann")
     run = small_run(ann)
     expect exported(ann, run).starts_with("S1,pending, S2,pending, ")
-    _ = post_wells(ann, run, "-+--+-")
+    _ = post_results(ann, run, marked("-+--+-"))
     expect exported(ann, run).contains(" S4,negative,pools S5,positive,pools S6,negative,pools ")
   })
 }
@@ -27,13 +27,13 @@ test "a retest is the basis of its sample's answer, once it's conclusive" {
   with_server(() => {
     ann = sign_up("ann")
     run = small_run(ann)
-    _ = post_wells(ann, run, "++-++-")
-    _ = send_retests(ann, run, "S1+ S2- S4?")
-    expect send_retests(ann, run, "S4- S3+").status() == 409
+    _ = post_results(ann, run, marked("++-++-"))
+    _ = post_retests(ann, run, "S1+ S2- S4?")
+    expect post_retests(ann, run, "S4- S3+").status() == 409
     answered = "S1,positive,retest S2,negative,retest S3,negative,pools"
     expect exported(ann, run).starts_with("{answered} S4,retest, S5,retest, ")
 
-    _ = send_retests(ann, run, "S5+ S4-")
+    _ = post_retests(ann, run, "S5+ S4-")
     expect exported(ann, run).starts_with("{answered} S4,negative,retest S5,positive,retest ")
   })
 }
@@ -45,8 +45,8 @@ test "barcodes are exported just as they were given, in the order of their tubes
     run = "/designs/{id}/runs/{start_run(ann, id, ["s1", "S1", "007"]).text_at("id")}"
     expect exported(ann, run) == "s1,pending, S1,pending, 007,pending,"
 
-    _ = post_wells(ann, run, "????")
-    _ = send_retests(ann, run, "007+ s1-")
+    _ = post_results(ann, run, marked("????"))
+    _ = post_retests(ann, run, "007+ s1-")
     expect exported(ann, run) == "s1,negative,retest S1,retest, 007,positive,retest"
 
     expect ann.delete("/designs/{id}").status() == 204

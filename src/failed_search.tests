@@ -4,7 +4,7 @@ import sim
 import tasks
 import server/scenarios { TestClient, becomes_true, checkpoint, kill, start, stored_rows }
 import ./design { Needs }
-import ./helpers { ask_for_design, pipette, read_plates, sign_up, small_design }
+import ./helpers { ask_for_design, pipette, post_batch, read_plates, sign_up, small_design }
 import ./main as server
 import ./search { Found }
 
@@ -43,7 +43,7 @@ test "a failed design has no sheet, takes no results, and can be deleted" {
     expect not ann.get("/designs/{id}").contains("pool_count")
 
     sheet = ann.get("/designs/{id}/plates/1/sheet.csv")
-    posted = ann.post("/designs/{id}/results", `{"wells":[]}`)
+    posted = post_batch(ann, id, [])
     for refusal in [sheet, posted] {
       expect refusal.status() == 409 and refusal.text_at("error") == "failed"
     }
@@ -61,9 +61,7 @@ test "the lab's next search runs after those that failed, which aren't tried aga
     ann = sign_up("ann")
     ids = tasks.map_index(3, _ => ask_for_design(ann, panics_at, 1, 3).text_at("id"))
     next = small_design(ann)
-    expect ann.post("/designs/{next}/results", read_plates(pipette(ann, next), [5]))
-        .json_at("positive")
-      == "[5]"
+    expect post_batch(ann, next, read_plates(pipette(ann, next), [5])).json_at("positive") == "[5]"
 
     kill()
     start([])

@@ -86,29 +86,6 @@ pub fn pipette(lab: TestClient, id: Str, run: Str? = none) -> Bench {
   bench
 }
 
-// Does what a plate reader's script would, and returns the body that it posts. It lists the wells
-// in the order that they were first pipetted, which isn't the order of the pools.
-pub fn read_plates(
-  bench: Bench,
-  infected: [Int],
-  name: Str = "",
-  false_positives: [(Int, Text)] = [],
-) -> Text {
-  wells = bench.map(((plate, well), tubes) => {
-    is_positive = tubes.any(tube => infected.has(tube)) or false_positives.has((plate, well))
-    WellRead { plate, well, result: if is_positive { "positive" } else { "negative" } }
-  })
-
-  json.object().put("name", name).put("wells", wells).finish()
-}
-
-// The same for a run, whose results have no name.
-pub fn read_rack(bench: Bench, infected: [Int]) -> Text {
-  read_plates(bench, infected).replace(`"name":"",`, "")
-}
-
-data WellRead is json.Json { plate: Int?, well: Text, result: Text }
-
 // Makes a key, and returns its id and a client that signs in with it.
 pub fn add_reader(lab: TestClient) -> (Text, TestClient) {
   wanted = json.object().put("label", "{lab.name}'s reader").put("password", "{lab.name} password")
@@ -134,54 +111,84 @@ pub fn new_run(lab: TestClient, id: Str, count: Int) -> Text {
 // The same on a new small design.
 pub fn small_run(lab: TestClient, count: Int = 9) -> Text { new_run(lab, small_design(lab), count) }
 
-// Returns the path of a full run on a new small design, which has these results.
-pub fn run_with(lab: TestClient, marks: Str) -> Text {
-  run = small_run(lab)
-  expect post_wells(lab, run, marks).status() == 200
-  run
-}
+// One well in a post. Tests make lists of these by `marked` or `read_plates`.
+pub data Well is json.Json { plate: Int? = none, well: Text, result: Text }
 
-// Posts a run's results. `marks` has a character for each well from A1: + for positive, - for
-// negative, ? for inconclusive and . to leave the well out.
-pub fn post_wells(sender: TestClient, run: Str, marks: Str) -> Reply {
-  var wells = List<WellRead>()
-  for at, mark in marks.bytes {
-    if mark != '.' {
-      wells.push(WellRead { plate: 1, well: "A{at + 1}", result: result_for(mark) })
+// Each word of `text` is a well and a mark, as in "A5+ A6?", or else a mark for each well from A1,
+// as in "-+--??". A mark is + for positive, - for negative, ? for inconclusive or . to leave the
+// well out. A word names a plate only if it begins with one, as "2:A5-" does.
+pub fn marked(text: Str) -> List<Well> {
+  var wells = List<Well>()
+  for word in text.words() {
+    (prefix, after_prefix) = word.cut(':')
+    (plate, rest) = (prefix.to_int(), after_prefix else word)
+    name = rest.trim_chars(mark_set)
+    for at, mark in rest[name.size..].bytes {
+      well = if name.is_empty() { "A{at + 1}" } else { copy name }
+      if mark != '.' { wells.push(Well { plate, well, result: result_for(mark) }) }
     }
   }
 
-  sender.post("{run}/results", json.object().put("wells", wells).finish())
+  wells
 }
 
-// Posts rereads. Each word of `marked` is a well and then one of those marks. It names a plate only
-// if it begins with one, as "2:A5-" does.
-pub fn send_rereads(sender: TestClient, run: Str, marked: Str) -> Reply {
-  wells = marked.words().map(word => {
-    last = word.size - 1
-    (first, rest) = word[..last].cut_text(":")
-    WellRead { plate: first.to_int(), well: rest else first, result: result_for(word[last]) }
-  })
-
-  sender.post("{run}/rereads", json.object().put("wells", wells).finish())
-}
-
-// Posts retests. Each word of `marked` is a barcode and then one of those marks.
-pub fn send_retests(sender: TestClient, run: Str, marked: Str) -> Reply {
-  samples = marked.words().map(word => {
-    last = word.size - 1
-    RetestRead { sample: word[..last], result: result_for(word[last]) }
-  })
-
-  sender.post("{run}/retests", json.object().put("samples", samples).finish())
-}
-
-data RetestRead is json.Json { sample: Text, result: Text }
+const mark_set = ascii_set("+-?.")
 
 table result_for(mark: u8) -> Str {
   '+'  => "positive"
   '-'  => "negative"
   else => "inconclusive"
+}
+
+// Does what a plate reader would, or a faulty one if it's given other results to report. It lists
+// the wells in the order that they were first pipetted, which isn't the order of the pools.
+pub fn read_plates(
+  bench: Bench,
+  infected: [Int],
+  if_infected: Str = "positive",
+  otherwise: Str = "negative",
+) -> List<Well> {
+  bench.map(((plate, well), tubes) => {
+    is_infected = tubes.any(tube => infected.has(tube))
+    Well { plate, well, result: if is_infected { if_infected } else { otherwise } }
+  })
+}
+
+fn body_of(wells: [Well], name: Str? = none) -> Text {
+  body = json.object().put("wells", wells)
+  if name is some(given) { body.put("name", given).finish() } else { body.finish() }
+}
+
+pub fn post_batch(sender: TestClient, id: Str, wells: [Well], name: Str? = none) -> Reply {
+  sender.post("/designs/{id}/results", body_of(wells, name))
+}
+
+// A run's results can't have a name, so that's only for testing the refusal.
+pub fn post_results(sender: TestClient, run: Str, wells: [Well], name: Str? = none) -> Reply {
+  sender.post("{run}/results", body_of(wells, name))
+}
+
+pub fn post_rereads(sender: TestClient, run: Str, wells: [Well]) -> Reply {
+  sender.post("{run}/rereads", body_of(wells))
+}
+
+data Retest is json.Json { sample: Text, result: Text }
+
+// Each word of `text` is a barcode and then a mark, as in "S5+ S8-".
+pub fn post_retests(sender: TestClient, run: Str, text: Str) -> Reply {
+  samples = text.words().map(word => {
+    last = word.size - 1
+    Retest { sample: word[..last], result: result_for(word[last]) }
+  })
+
+  sender.post("{run}/retests", json.object().put("samples", samples).finish())
+}
+
+// Returns the path of a full run on a new small design, which has these results.
+pub fn run_with(lab: TestClient, marks: Str) -> Text {
+  run = small_run(lab)
+  expect post_results(lab, run, marked(marks)).status() == 200
+  run
 }
 
 // A run's status, and its positive, negative and retest lists, in a line.

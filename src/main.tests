@@ -5,8 +5,8 @@ import server/request_search
 import server/scenarios { TestClient, anonymous, becomes_true, day, stored_rows, wait }
 import server/two_worlds
 import ./helpers {
-  add_reader, ask_for_design, log_in, pipette, post_wells, read_plates, ready_design, send_rereads,
-  send_retests, sign_up, small_design, start_run, with_server,
+  add_reader, ask_for_design, log_in, marked, pipette, post_batch, post_rereads, post_results,
+  post_retests, read_plates, ready_design, sign_up, small_design, start_run, with_server,
 }
 
 with scenarios
@@ -19,10 +19,10 @@ const posts: List<Text> = [
 fn set_up_lab(name: Str) -> Customer {
   (owner, spare) = (sign_up(name), log_in(name))
   id = small_design(owner)
-  results = read_plates(pipette(owner, id), [5], name)
+  bench = pipette(owner, id)
   ((_, reader), (spare_key_id, spare_reader)) = (add_reader(owner), add_reader(owner))
-  _ = reader.post("/designs/{id}/results", results)
-  _ = owner.post("/designs/{id}/results", results.replace("positive", "inconclusive"))
+  _ = post_batch(reader, id, read_plates(bench, [5]), name)
+  _ = post_batch(owner, id, read_plates(bench, [5], if_infected: "inconclusive"), name)
   Customer {
     people: [owner, reader],
     refused: [(reader, "/* except {posts.join(" ")} /join /login /healthz")],
@@ -37,9 +37,9 @@ fn set_up_lab(name: Str) -> Customer {
 fn add_run(lab: TestClient, id: Str) -> Text {
   started = start_run(lab, id, List.filled_by(3, at => "{lab.name}-{at + 1}"), lab.name)
   run = "/designs/{id}/runs/{started.text_at("id")}"
-  _ = post_wells(lab, run, "-??+")
-  _ = send_rereads(lab, run, "1:A3?")
-  for mark in ["?", "-"] { _ = send_retests(lab, run, "{lab.name}-2{mark}") }
+  _ = post_results(lab, run, marked("1:-??+"))
+  _ = post_rereads(lab, run, marked("1:A3?"))
+  for mark in ["?", "-"] { _ = post_retests(lab, run, "{lab.name}-2{mark}") }
   run
 }
 
@@ -81,11 +81,11 @@ test "nobody else can tell that Ann posted results" {
   two_worlds.run(with_server, worlds => {
     (ann, bo) = (set_up_lab("ann").people[0], set_up_lab("bo").people[0])
     id = ann.get("/designs").text_at("designs.0.id")
-    results = read_plates(pipette(ann, id), [2], "secret")
+    results = read_plates(pipette(ann, id), [2])
     _ = worlds.secretly(
       owner: ann,
       outsiders: [bo, anonymous()],
-      () => ann.post("/designs/{id}/results", results),
+      () => post_batch(ann, id, results, "secret"),
     )
   })
 }
@@ -98,7 +98,7 @@ test "nobody else can tell that Ann posted a retest" {
     _ = worlds.secretly(
       owner: ann,
       outsiders: [bo, anonymous()],
-      () => send_retests(ann, run, "ann-3+"),
+      () => post_retests(ann, run, "ann-3+"),
     )
   })
 }
@@ -115,11 +115,11 @@ test "an old session needs the password to delete the account" {
 test "a lab that leaves takes its designs, results, runs and keys with it" {
   with_server(() => {
     (ann, bo) = (set_up_lab_with_run("ann").people, set_up_lab_with_run("bo").people)
-    path = "/designs/{ann[0].get("/designs").text_at("designs.0.id")}/results"
+    id = ann[0].get("/designs").text_at("designs.0.id")
     expect ann[0].delete("/me").status() == 204
     expect becomes_true(1m, () => stored_rows("plans").size == 1)
     expect stored_rows("batches").size == 2 and stored_rows("runs").size == 1
-    expect ann[1].post(path, `{"wells":[]}`).status() == 401
+    expect post_batch(ann[1], id, []).status() == 401
     expect bo[0].get("/designs").int_at("designs.size") == 1
   })
 }
@@ -133,7 +133,7 @@ test "a name or a label may have 200 characters" {
     needs = json.object().put("tubes", 9).put("max_positives", 1).put("max_pool_size", 3)
     statuses = [
       ann.post("/designs", needs.put("name", name).finish()).status(),
-      ann.post("/designs/{id}/results", read_plates(pipette(ann, id), [], name)).status(),
+      post_batch(ann, id, read_plates(pipette(ann, id), []), name).status(),
       ann.post("/keys", json.object().put("label", name).put("password", "ann password").finish())
         .status(),
       start_run(ann, id, ["S1"], name).status(),
@@ -148,13 +148,15 @@ test "the longest replies are sent again on a repeat, though little is kept for 
     ann = sign_up("ann")
     (id, name) = (ready_design(ann, 2_000, 0, 2_000), "\u{1}".repeat(200))
     needs = json.object().put("tubes", 9).put("max_positives", 1).put("max_pool_size", 3)
-    (path, body) = each(
-      ("/designs", needs.put("name", name).finish()),
-      ("/designs/{id}/results", read_plates(pipette(ann, id), [], name)),
-    )
+    design_request = needs.put("name", name).finish()
+    (sender, results) = (ann.with_header("idempotency-key", "k"), read_plates(pipette(ann, id), []))
+    is_design = each(true, false)
+    replies = List.filled_by(2, _ => {
+      if is_design { return sender.post("/designs", design_request) }
+      post_batch(sender, id, results, name)
+    })
 
-    sender = ann.with_header("idempotency-key", "k")
-    (first, repeat) = (sender.post(path, body), sender.post(path, body))
+    (first, repeat) = (replies[0], replies[1])
     expect first.text_at("name") == name
     expect repeat.status() == first.status() and repeat.body == first.body
   })

@@ -1,7 +1,7 @@
 import server/scenarios
 import ./helpers {
-  add_reader, ask_for_small_design, new_run, pipette, read_plates, sign_up, small_design, start_run,
-  with_server,
+  add_reader, ask_for_small_design, new_run, pipette, post_batch, read_plates, sign_up,
+  small_design, start_run, with_server,
 }
 
 with scenarios
@@ -10,15 +10,15 @@ test "a reader's key posts results for its lab until it's revoked" {
   with_server(() => {
     ann = sign_up("ann")
     id = small_design(ann)
-    (path, results) = ("/designs/{id}/results", read_plates(pipette(ann, id), [5]))
+    results = read_plates(pipette(ann, id), [5])
     (key_id, reader) = add_reader(ann)
-    expect reader.post(path, results).json_at("positive") == "[5]"
-    expect ann.get(path).int_at("results.size") == 1
+    expect post_batch(reader, id, results).json_at("positive") == "[5]"
+    expect ann.get("/designs/{id}/results").int_at("results.size") == 1
 
     keys = ann.get("/keys")
     expect keys.text_at("keys.0.id") == key_id and not keys.contains("key_")
     expect ann.delete("/keys/{key_id}").status() == 204
-    expect reader.post(path, results).status() == 401
+    expect post_batch(reader, id, results).status() == 401
   })
 }
 
@@ -41,7 +41,7 @@ test "a key can do nothing else, and nothing for another lab" {
     expect reader.delete("/designs/{id}").status() == 401
 
     (_, stranger) = add_reader(bo)
-    expect stranger.post("/designs/{id}/results", read_plates(pipette(ann, id), [])).status() == 404
+    expect post_batch(stranger, id, read_plates(pipette(ann, id), [])).status() == 404
   })
 }
 

@@ -2,8 +2,8 @@ import json
 import tasks
 import server/scenarios { TestClient }
 import ./helpers {
-  add_reader, new_run, outline, pipette, post_wells, read_rack, ready_design, refusal_in, run_with,
-  send_rereads, send_retests, sign_up, small_design, small_run, wells_in, with_server,
+  add_reader, marked, new_run, outline, pipette, post_rereads, post_results, post_retests,
+  read_plates, ready_design, refusal_in, run_with, sign_up, small_run, Well, wells_in, with_server,
 }
 
 with scenarios
@@ -17,13 +17,13 @@ test "a key rereads a run's inconclusive wells, and their samples are called by 
     (run, (_, reader)) = (run_with(ann, doubtful), add_reader(ann))
     expect outline(ann.get(run)) == "awaiting_retests +[] -[S1,S2,S3,S4,S6,S7,S9] ?[S5,S8]"
 
-    reread = send_rereads(reader, run, "A6- A5+")
+    reread = post_rereads(reader, run, marked("A6- A5+"))
     expect reread.status() == 200 and reread.json_at("inconclusive_wells") == "[]"
     expect outline(reread) == "complete +[S5] -[S1,S2,S3,S4,S6,S7,S8,S9] ?[]"
     expect ann.get("{run}/answers.csv").body
       .lines()
       .has(each("S5,positive,pools", "S8,negative,pools"))
-    expect post_wells(reader, run, "-+--+-").status() == 409
+    expect post_results(reader, run, marked("-+--+-")).status() == 409
     expect ann.get(run).body == reread.body
   })
 }
@@ -33,21 +33,21 @@ test "a well can be reread until it's conclusive, and a repeat gets the run as i
     ann = sign_up("ann")
     run = run_with(ann, doubtful)
     before = ann.get(run)
-    unchanged = send_rereads(ann, run, "A5?")
+    unchanged = post_rereads(ann, run, marked("A5?"))
     expect unchanged.status() == 200 and unchanged.body == before.body
 
     careful = ann.with_header("idempotency-key", "k")
-    first = send_rereads(careful, run, "a06-")
+    first = post_rereads(careful, run, marked("a06-"))
     expect outline(first) == "complete +[S5] -[S1,S2,S3,S4,S6,S7,S8,S9] ?[]"
     expect wells_in(first, "inconclusive_wells") == "A5"
-    second = send_rereads(ann, run, "A5+")
+    second = post_rereads(ann, run, marked("A5+"))
     expect second.status() == 200 and second.json_at("inconclusive_wells") == "[]"
 
-    repeat = send_rereads(careful, run, "a06-")
+    repeat = post_rereads(careful, run, marked("a06-"))
     expect repeat.status() == 200 and repeat.body == second.body
-    expect send_rereads(ann, run, "a06-").status() == 409
+    expect post_rereads(ann, run, marked("a06-")).status() == 409
     expect ann.delete(run).status() == 204
-    expect send_rereads(careful, run, "a06-").status() == 404
+    expect post_rereads(careful, run, marked("a06-")).status() == 404
   })
 }
 
@@ -58,25 +58,23 @@ test "rereads that are refused record nothing" {
     before = ann.get(run).body
 
     // A 400 comes before a 409, wherever it is in the list.
-    for rereads in ["", "A6- a06-", "A2+ A7-", "A2+ A2+", "A1- A6? A6-", "A6- -"] {
-      expect send_rereads(ann, run, rereads).status() == 400
+    for rereads in ["", "A6- a06-", "A2+ A7-", "A2+ A2+", "A1- A6? A6-", "2:A6-"] {
+      expect post_rereads(ann, run, marked(rereads)).status() == 400
     }
 
-    for well in [
-      `{"well":"A6","result":"maybe"}`,
-      `{"plate":2,"well":"A6","result":"negative"}`,
-      `{"plate":null,"well":"A6","result":"negative"}`,
-    ] {
-      expect ann.post("{run}/rereads", "\{\"wells\":[{well}]}").status() == 400
-    }
+    unnamed = Well { well: "", result: "negative" }
+    expect post_rereads(ann, run, marked("A6-") + [unnamed]).status() == 400
+    expect post_rereads(ann, run, [Well { well: "A6", result: "maybe" }]).status() == 400
+    null_plate = `{"wells":[{"plate":null,"well":"A6","result":"negative"}]}`
+    expect ann.post("{run}/rereads", null_plate).status() == 400
 
     for rereads in ["A6- A2+", "A6- A2-", "A2?", "A1- A6-", "A1+"] {
-      expect send_rereads(ann, run, rereads).status() == 409
+      expect post_rereads(ann, run, marked(rereads)).status() == 409
     }
 
     for stranger in [bo, add_reader(bo).1] {
       for rereads in ["A6-", "A7-", ""] {
-        expect send_rereads(stranger, run, rereads).status() == 404
+        expect post_rereads(stranger, run, marked(rereads)).status() == 404
       }
     }
 
@@ -87,16 +85,14 @@ test "rereads that are refused record nothing" {
 test "each refusal of results or rereads says what was wrong, and where" {
   with_server(() => {
     ann = sign_up("ann")
-    id = small_design(ann)
-    run = new_run(ann, id, 9)
-    expect refusal_in(send_rereads(ann, run, "A5-")) == "409 no_results"
-    named = helpers.read_plates(pipette(ann, id, run), [5], "Monday")
-    expect ann.post("{run}/results", named).status() == 400
+    run = small_run(ann)
+    expect refusal_in(post_rereads(ann, run, marked("A5-"))) == "409 no_results"
+    expect post_results(ann, run, marked(doubtful), name: "Monday").status() == 400
 
-    expect post_wells(ann, run, doubtful).status() == 200
-    expect refusal_in(post_wells(ann, run, doubtful)) == "409 has_results"
-    expect refusal_in(send_rereads(ann, run, "")) == "400 well_count wells"
-    expect refusal_in(send_rereads(ann, run, "A6- A2+")) == "409 not_inconclusive wells[1]"
+    expect post_results(ann, run, marked(doubtful)).status() == 200
+    expect refusal_in(post_results(ann, run, marked(doubtful))) == "409 has_results"
+    expect refusal_in(post_rereads(ann, run, marked(""))) == "400 well_count wells"
+    expect refusal_in(post_rereads(ann, run, marked("A6- A2+"))) == "409 not_inconclusive wells[1]"
   })
 }
 
@@ -104,13 +100,18 @@ test "a short run takes rereads once it has results, and only of the wells that 
   with_server(() => {
     ann = sign_up("ann")
     run = small_run(ann, 5)
-    expect send_rereads(ann, run, "A1-").status() == 409
-    for rereads in ["A6-", "", "A1- A1-"] { expect send_rereads(ann, run, rereads).status() == 400 }
-    expect wells_in(post_wells(ann, run, "?????"), "inconclusive_wells") == "A1 A2 A3 A4 A5"
-    expect send_rereads(ann, run, "A6-").status() == 400
+    expect post_rereads(ann, run, marked("A1-")).status() == 409
+    for rereads in ["A6-", "", "A1- A1-"] {
+      expect post_rereads(ann, run, marked(rereads)).status() == 400
+    }
 
-    expect outline(send_rereads(ann, run, "A1- A3-")) == "awaiting_retests +[] -[S1,S3,S4] ?[S2,S5]"
-    retested = send_retests(ann, run, "S2- S5+")
+    expect wells_in(post_results(ann, run, marked("?????")), "inconclusive_wells")
+      == "A1 A2 A3 A4 A5"
+    expect post_rereads(ann, run, marked("A6-")).status() == 400
+
+    expect outline(post_rereads(ann, run, marked("A1- A3-")))
+      == "awaiting_retests +[] -[S1,S3,S4] ?[S2,S5]"
+    retested = post_retests(ann, run, "S2- S5+")
     expect outline(retested) == "complete +[S5] -[S1,S2,S3,S4] ?[]"
     expect wells_in(retested, "inconclusive_wells") == "A2 A4 A5"
   })
@@ -124,18 +125,18 @@ test "on a design of several plates, each reread has to name its plate" {
     ann = sign_up("ann")
     id = design_of_three_plates(ann)
     run = new_run(ann, id, 200)
-    results = read_rack(pipette(ann, id, run), [5, 101]).replace("positive", "inconclusive")
-    before = ann.post("{run}/results", results)
+    results = read_plates(pipette(ann, id, run), [5, 101], if_infected: "inconclusive")
+    before = post_results(ann, run, results)
     expect before.json_at("retest") == `["S5","S101"]`
 
     // A6 is negative, and a 400 comes before that 409.
     for rereads in ["A5-", "2:A5- A5-", "A6-", "1:A6- A5-"] {
-      expect send_rereads(ann, run, rereads).status() == 400
+      expect post_rereads(ann, run, marked(rereads)).status() == 400
     }
 
-    expect send_rereads(sign_up("bo"), run, "A5-").status() == 404
+    expect post_rereads(sign_up("bo"), run, marked("A5-")).status() == 404
     expect ann.get(run).body == before.body
-    reread = send_rereads(ann, run, "2:A5-")
+    reread = post_rereads(ann, run, marked("2:A5-"))
     expect reread.status() == 200 and reread.json_at("retest") == `["S5"]`
   })
 }
@@ -143,15 +144,13 @@ test "on a design of several plates, each reread has to name its plate" {
 test "so does a reread of a rack that fits on the first plate, though its first results needn't" {
   with_server(() => {
     ann = sign_up("ann")
-    id = design_of_three_plates(ann)
-    run = new_run(ann, id, 5)
-    expect send_rereads(ann, run, "A5-").status() == 400
-    expect send_rereads(ann, run, "1:A5-").status() == 409
+    run = new_run(ann, design_of_three_plates(ann), 5)
+    expect post_rereads(ann, run, marked("A5-")).status() == 400
+    expect post_rereads(ann, run, marked("1:A5-")).status() == 409
 
-    results = read_rack(pipette(ann, id, run), [5]).replace("positive", "inconclusive")
-    expect ann.post("{run}/results", results.replace(`"plate":1,`, "")).status() == 200
-    expect send_rereads(ann, run, "A5-").status() == 400
-    expect outline(send_rereads(ann, run, "1:A5-")) == "complete +[] -[S1,S2,S3,S4,S5] ?[]"
+    expect post_results(ann, run, marked("----?")).status() == 200
+    expect post_rereads(ann, run, marked("A5-")).status() == 400
+    expect outline(post_rereads(ann, run, marked("1:A5-"))) == "complete +[] -[S1,S2,S3,S4,S5] ?[]"
   })
 }
 
@@ -160,8 +159,8 @@ test "a design of one full plate takes rereads with no plate, and one with a wel
     ann = sign_up("ann")
     (tubes, plate_size, status) = each((96, 96, 200), (97, 96, 400), (97, 384, 200))
     run = new_run(ann, ready_design(ann, tubes, tubes, 1, plate_size), 1)
-    expect post_wells(ann, run, "?").status() == 200
-    expect send_rereads(ann, run, "A1-").status() == status
+    expect post_results(ann, run, marked("?")).status() == 200
+    expect post_rereads(ann, run, marked("A1-")).status() == status
   })
 }
 
@@ -172,13 +171,12 @@ test "a run on two plates of 384 takes its wells in any order, and rereads on bo
     run = new_run(ann, id, 385)
     expect ann.get("{run}/plates/2/sheet.csv").body == "sample,tube,plate,well\r\nS385,385,2,A1\r\n"
 
-    last_first = pipette(ann, id, run).map((well, tubes) => (copy well, copy tubes)).reversed()
-    results = read_rack(Map.of_pairs(last_first), [384, 385]).replace("positive", "inconclusive")
-    expect ann.post("{run}/results", results).json_at("inconclusive_wells")
+    results = read_plates(pipette(ann, id, run), [384, 385], if_infected: "inconclusive")
+    expect post_results(ann, run, results.reversed()).json_at("inconclusive_wells")
       == `[{"plate":1,"well":"P24"},{"plate":2,"well":"A1"}]`
 
-    expect refusal_in(send_rereads(ann, run, "2:A2- P24-")) == "400 missing_plate wells[1]"
-    reread = send_rereads(ann, run, "2:a01+ 1:p24-")
+    expect refusal_in(post_rereads(ann, run, marked("2:A2- P24-"))) == "400 missing_plate wells[1]"
+    reread = post_rereads(ann, run, marked("2:a01+ 1:p24-"))
     expect reread.text_at("status") == "complete" and reread.json_at("positive") == `["S385"]`
   })
 }
@@ -186,10 +184,10 @@ test "a run on two plates of 384 takes its wells in any order, and rereads on bo
 test "rereads are held to the limit on positives, and can be contradicted" {
   with_server(() => {
     ann = sign_up("ann")
-    too_many = send_rereads(ann, run_with(ann, "??????"), "A1- A2+ A3+ A4- A5+ A6-")
+    too_many = post_rereads(ann, run_with(ann, "??????"), marked("A1- A2+ A3+ A4- A5+ A6-"))
     expect outline(too_many) == "awaiting_retests +[] -[S1,S2,S3,S4,S7,S8,S9] ?[S5,S6]"
 
-    misread = send_rereads(ann, run_with(ann, "??????"), "A1- A2+ A3- A4- A5- A6-")
+    misread = post_rereads(ann, run_with(ann, "??????"), marked("A1- A2+ A3- A4- A5- A6-"))
     expect outline(misread) == "awaiting_retests +[] -[S1,S3,S4,S6,S7,S9] ?[S2,S5,S8]"
     expect wells_in(misread, "contradicted_wells") == "A2"
   })
@@ -199,17 +197,17 @@ test "a sample that's already positive counts toward the limit, though its retes
   with_server(() => {
     ann = sign_up("ann")
     run = run_with(ann, doubtful)
-    expect send_retests(ann, run, "S5+").status() == 200
-    reread = send_rereads(ann, run, "A5-")
+    expect post_retests(ann, run, "S5+").status() == 200
+    reread = post_rereads(ann, run, marked("A5-"))
     expect outline(reread) == "awaiting_retests +[S5] -[S1,S2,S3,S4,S6,S7,S9] ?[S8]"
-    expect send_rereads(ann, run, "A6?").body == reread.body
+    expect post_rereads(ann, run, marked("A6?")).body == reread.body
 
     (retest, outcome) = each(
       ("S8-", "complete +[S5] -[S1,S2,S3,S4,S6,S7,S8,S9] ?[]"),
       ("S8+", "complete +[S5,S8] -[S1,S2,S3,S4,S6,S7,S9] ?[]"),
     )
 
-    retested = send_retests(ann, run, retest)
+    retested = post_retests(ann, run, retest)
     expect outline(retested) == outcome and wells_in(retested, "contradicted_wells") == ""
   })
 }
@@ -218,9 +216,9 @@ test "a sample that's alone in a positive well is called positive, even past the
   with_server(() => {
     ann = sign_up("ann")
     run = small_run(ann, 7)
-    expect post_wells(ann, run, "??--??").json_at("retest") == `["S4","S5","S7"]`
-    expect send_retests(ann, run, "S5+").status() == 200
-    expect outline(send_rereads(ann, run, "A6+"))
+    expect post_results(ann, run, marked("??--??")).json_at("retest") == `["S4","S5","S7"]`
+    expect post_retests(ann, run, "S5+").status() == 200
+    expect outline(post_rereads(ann, run, marked("A6+")))
       == "awaiting_retests +[S5,S7] -[S1,S2,S3,S6] ?[S4]"
     expect ann.get("{run}/answers.csv").body.lines()[7] == "S7,positive,pools"
   })
@@ -231,11 +229,10 @@ test "a sample counts once if it's both already positive and positive by the wel
     ann = sign_up("ann")
     id = ready_design(ann, 20, 2, 5)
     run = new_run(ann, id, 20)
-    results = read_rack(pipette(ann, id, run), [3, 17])
-    unread = results.replace("positive", "inconclusive").replace("negative", "inconclusive")
-    expect ann.post("{run}/results", unread).status() == 200
-    expect send_retests(ann, run, "S3+").status() == 200
-    expect ann.post("{run}/rereads", results).json_at("positive") == `["S3","S17"]`
+    bench = pipette(ann, id, run)
+    expect post_results(ann, run, read_plates(bench, [], otherwise: "inconclusive")).status() == 200
+    expect post_retests(ann, run, "S3+").status() == 200
+    expect post_rereads(ann, run, read_plates(bench, [3, 17])).json_at("positive") == `["S3","S17"]`
   })
 }
 
@@ -243,8 +240,8 @@ test "a sample that the wells single out counts toward the limit, even if its re
   with_server(() => {
     ann = sign_up("ann")
     run = run_with(ann, "-??-+-")
-    expect send_retests(ann, run, "S5-").status() == 200
-    expect outline(send_rereads(ann, run, "A2+ A3+"))
+    expect post_retests(ann, run, "S5-").status() == 200
+    expect outline(post_rereads(ann, run, marked("A2+ A3+")))
       == "awaiting_retests +[] -[S1,S2,S3,S4,S5,S7,S8,S9] ?[S6]"
   })
 }
@@ -264,9 +261,9 @@ test "a sample that was called keeps its answer, even if a reread disagrees" {
     )
 
     run = run_with(ann, marks)
-    reread = send_rereads(ann, run, rereads)
+    reread = post_rereads(ann, run, marked(rereads))
     expect outline(reread) == outcome and wells_in(reread, "contradicted_wells") == contradicted
-    expect send_retests(ann, run, "S2+").status() == 409
+    expect post_retests(ann, run, "S2+").status() == 409
   })
 }
 
@@ -274,8 +271,8 @@ test "a well that's reread as positive is contradicted if a retest had cleared i
   with_server(() => {
     ann = sign_up("ann")
     run = run_with(ann, doubtful)
-    expect wells_in(send_retests(ann, run, "S5-"), "contradicted_wells") == ""
-    reread = send_rereads(ann, run, "A5+ A6-")
+    expect wells_in(post_retests(ann, run, "S5-"), "contradicted_wells") == ""
+    reread = post_rereads(ann, run, marked("A5+ A6-"))
     expect outline(reread) == "complete +[] -[S1,S2,S3,S4,S5,S6,S7,S8,S9] ?[]"
     expect wells_in(reread, "contradicted_wells") == "A2 A5"
   })
@@ -292,8 +289,8 @@ test "a retest that was conclusive outlasts a reread, and one that wasn't doesn'
     )
 
     run = run_with(ann, doubtful)
-    expect send_retests(ann, run, retests).status() == 200
-    expect send_rereads(ann, run, "A5+ A6-").text_at("status") == status
+    expect post_retests(ann, run, retests).status() == 200
+    expect post_rereads(ann, run, marked("A5+ A6-")).text_at("status") == status
     lines = ann.get("{run}/answers.csv").body.lines()
     expect lines[5] == "S5,{s5}" and lines[8] == "S8,{s8}"
   })
@@ -307,13 +304,12 @@ test "a run whose wells are reread one by one, after some retests, ends up exact
     for infected in [List<Int>(), [count], [1, count]] {
       run = new_run(ann, id, count)
       bench = pipette(ann, id, run)
-      failed_plate = read_rack(bench, []).replace("negative", "inconclusive")
-      expect ann.post("{run}/results", failed_plate).int_at("retest.size") == count
-      expect send_retests(ann, run, if infected.has(1) { "S1+ S2-" } else { "S1- S2?" }).status()
+      failed_plate = read_plates(bench, [], otherwise: "inconclusive")
+      expect post_results(ann, run, failed_plate).int_at("retest.size") == count
+      expect post_retests(ann, run, if infected.has(1) { "S1+ S2-" } else { "S1- S2?" }).status()
         == 200
-      for well, tubes in bench {
-        reread = read_rack(Map.of_pairs([(copy well, copy tubes)]), infected)
-        expect ann.post("{run}/rereads", reread).status() == 200
+      for well in read_plates(bench, infected) {
+        expect post_rereads(ann, run, [well]).status() == 200
       }
 
       finished = ann.get(run)
@@ -330,7 +326,7 @@ test "when rereads race, each well gets just one result, and none is lost" {
     ann = sign_up("ann")
     run = run_with(ann, "-+-???")
     replies = simulate(only: [], () => {
-      tasks.map(["A5+", "A5-", "A4-", "A6-"], rereads => send_rereads(ann, run, rereads))
+      tasks.map(["A5+", "A5-", "A4-", "A6-"], rereads => post_rereads(ann, run, marked(rereads)))
     })
 
     statuses = replies.map(reply => reply.status())
@@ -346,7 +342,7 @@ test "when a reread and a retest race to call a sample, the first one's answer s
     ann = sign_up("ann")
     run = run_with(ann, doubtful)
     replies = simulate(only: [], () => tasks.map_index(2, at => {
-      if at == 0 { send_rereads(ann, run, "A6-") } else { send_retests(ann, run, "S8+") }
+      if at == 0 { post_rereads(ann, run, marked("A6-")) } else { post_retests(ann, run, "S8+") }
     }))
 
     expect replies[0].status() == 200 and wells_in(ann.get(run), "inconclusive_wells") == "A5"
@@ -361,13 +357,14 @@ test "whatever fails, acknowledged rereads are kept, and a retry gets its answer
     run = run_with(ann, doubtful)
     posts = ["A5+", "A6-"]
     senders = ["a", "b"].map(key => ann.with_header("idempotency-key", key))
-    replies = simulate(() => tasks.map_index(2, at => send_rereads(senders[at], run, posts[at])))
+    replies =
+      simulate(() => tasks.map_index(2, at => post_rereads(senders[at], run, marked(posts[at]))))
     for at, reply in replies {
       if reply.end is :status(200) {
         expect not wells_in(ann.get(run), "inconclusive_wells").contains(posts[at][..2])
       }
 
-      expect send_rereads(senders[at], run, posts[at]).status() == 200
+      expect post_rereads(senders[at], run, marked(posts[at])).status() == 200
     }
 
     expect outline(ann.get(run)) == "complete +[S5] -[S1,S2,S3,S4,S6,S7,S8,S9] ?[]"

@@ -1,8 +1,8 @@
 import tasks
 import server/scenarios
 import ./helpers {
-  add_reader, new_run, outline, pipette, post_wells, read_rack, ready_design, send_retests, sign_up,
-  small_design, small_run, start_run, wells_in, with_server,
+  add_reader, marked, new_run, outline, pipette, post_batch, post_results, post_retests,
+  read_plates, ready_design, sign_up, small_design, small_run, start_run, wells_in, with_server,
 }
 
 with scenarios
@@ -11,11 +11,11 @@ test "a key posts a run's results, and only once" {
   with_server(() => {
     ann = sign_up("ann")
     (run, (_, reader)) = (small_run(ann), add_reader(ann))
-    posted = post_wells(reader, run, "-+--+-")
+    posted = post_results(reader, run, marked("-+--+-"))
     expect posted.status() == 200
     expect outline(posted) == "complete +[S5] -[S1,S2,S3,S4,S6,S7,S8,S9] ?[]"
     for marks in ["-+--+-", "+--+--", "-+", "-------"] {
-      expect post_wells(reader, run, marks).status() == 409
+      expect post_results(reader, run, marked(marks)).status() == 409
     }
 
     expect ann.get(run).body == posted.body
@@ -31,14 +31,13 @@ test "a short run takes each well that it uses once, and no others" {
       ("-+.-+.", "missing_well"),
       ("", "missing_well"),
     ] {
-      refusal = post_wells(ann, run, marks)
+      refusal = post_results(ann, run, marked(marks))
       expect refusal.status() == 400 and refusal.text_at("error") == code
     }
 
-    twice = `{"wells":[{"well":"A1","result":"negative"},{"well":"a01","result":"negative"}]}`
-    expect ann.post("{run}/results", twice).text_at("error") == "repeated_well"
+    expect post_results(ann, run, marked("A1- a01-")).text_at("error") == "repeated_well"
     expect outline(ann.get(run)) == "awaiting_results +[] -[] ?[]"
-    expect outline(post_wells(ann, run, "-+--?.")) == "complete +[S5] -[S1,S2,S3,S4] ?[]"
+    expect outline(post_results(ann, run, marked("-+--?."))) == "complete +[S5] -[S1,S2,S3,S4] ?[]"
   })
 }
 
@@ -46,7 +45,7 @@ test "a run lists its inconclusive wells in order, but none that it doesn't use"
   with_server(() => {
     ann = sign_up("ann")
     id = small_design(ann)
-    doubtful = post_wells(ann, new_run(ann, id, 9), "-+--??")
+    doubtful = post_results(ann, new_run(ann, id, 9), marked("-+--??"))
     expect doubtful.json_at("inconclusive_wells")
       == `[{"plate":1,"well":"A5"},{"plate":1,"well":"A6"}]`
     for (count, marks, listed) in [
@@ -55,11 +54,13 @@ test "a run lists its inconclusive wells in order, but none that it doesn't use"
       (6, "?????", "A1 A2 A3 A4 A5"),
       (1, "?..?", "A1 A4"),
     ] {
-      expect wells_in(post_wells(ann, new_run(ann, id, count), marks), "inconclusive_wells")
-        == listed
+      expect wells_in(
+        post_results(ann, new_run(ann, id, count), marked(marks)),
+        "inconclusive_wells",
+      ) == listed
     }
 
-    expect not post_wells(ann, "/designs/{id}", "-+--??").contains("inconclusive_wells")
+    expect not post_batch(ann, id, marked("-+--??")).contains("inconclusive_wells")
   })
 }
 
@@ -67,11 +68,11 @@ test "too many positives are retested, except one that's alone in a positive wel
   with_server(() => {
     ann = sign_up("ann")
     id = small_design(ann)
-    full = post_wells(ann, new_run(ann, id, 9), "-++-+-")
+    full = post_results(ann, new_run(ann, id, 9), marked("-++-+-"))
     expect outline(full) == "awaiting_retests +[] -[S1,S2,S3,S4,S7,S8,S9] ?[S5,S6]"
-    expect post_wells(ann, "/designs/{id}", "-++-+-").json_at("positive") == "[5,6]"
+    expect post_batch(ann, id, marked("-++-+-")).json_at("positive") == "[5,6]"
 
-    short = post_wells(ann, new_run(ann, id, 5), "+-+++.")
+    short = post_results(ann, new_run(ann, id, 5), marked("+-+++."))
     expect outline(short) == "awaiting_retests +[S3] -[S2,S5] ?[S1,S4]"
     expect ann.get("/designs/{id}/runs").text_at("runs.0.status") == "awaiting_retests"
   })
@@ -83,13 +84,14 @@ test "with no positives expected, a sample that's alone in its well is still cal
     id = ready_design(ann, 5, 0, 2)
     expect pipette(ann, id)
       == Map.of_pairs([((1, "A1"), [1, 2]), ((1, "A2"), [3, 4]), ((1, "A3"), [5])])
-    batch = post_wells(ann, "/designs/{id}", "+-+")
+    batch = post_batch(ann, id, marked("+-+"))
     expect ["positive", "negative", "retest"].map(list => batch.json_at(list))
       == ["[5]", "[3,4]", "[1,2]"]
 
     run = new_run(ann, id, 5)
-    expect outline(post_wells(ann, run, "+-+")) == "awaiting_retests +[S5] -[S3,S4] ?[S1,S2]"
-    retested = send_retests(ann, run, "S1- S2-")
+    expect outline(post_results(ann, run, marked("+-+")))
+      == "awaiting_retests +[S5] -[S3,S4] ?[S1,S2]"
+    retested = post_retests(ann, run, "S1- S2-")
     expect outline(retested) == "complete +[S5] -[S1,S2,S3,S4] ?[]"
     expect wells_in(retested, "contradicted_wells") == "A1"
   })
@@ -98,7 +100,7 @@ test "with no positives expected, a sample that's alone in its well is still cal
 test "a sample that's alone in a positive well is still retested if another well clears it" {
   with_server(() => {
     ann = sign_up("ann")
-    posted = post_wells(ann, small_run(ann, 5), "--+--.")
+    posted = post_results(ann, small_run(ann, 5), marked("--+--."))
     expect outline(posted) == "awaiting_retests +[] -[S1,S2,S4,S5] ?[S3]"
     expect posted.json_at("contradicted_wells") == `[{"plate":1,"well":"A3"}]`
   })
@@ -112,7 +114,7 @@ test "however short the rack, up to two positives are named with no retests" {
     for count in 1..=20 {
       for infected in [List<Int>(), [count], Set.of([1, count]).keys()] {
         run = new_run(ann, id, count)
-        posted = ann.post("{run}/results", read_rack(pipette(ann, id, run), infected))
+        posted = post_results(ann, run, read_plates(pipette(ann, id, run), infected))
         expect posted.json_at("positive") == json.encode(infected.map(tube => "S{tube}"))
         expect posted.int_at("negative.size") == count - infected.size
         expect posted.text_at("status") == "complete"
@@ -131,8 +133,8 @@ test "a run that fits on one of its design's plates takes results for that plate
 
     var too_many = copy bench
     too_many[each((1, "H7"), (2, "A1"))] = []
-    expect ann.post("{run}/results", read_rack(too_many, [])).status() == 400
-    expect ann.post("{run}/results", read_rack(bench, [90])).json_at("positive") == `["S90"]`
+    expect post_results(ann, run, read_plates(too_many, [])).status() == 400
+    expect post_results(ann, run, read_plates(bench, [90])).json_at("positive") == `["S90"]`
   })
 }
 
@@ -142,7 +144,7 @@ test "when two readers race to post a run's results, only one's are kept" {
     run = small_run(ann)
     replies = simulate(
       only: [],
-      () => tasks.map(["-+--+-", "+--+--"], marks => post_wells(ann, run, marks)),
+      () => tasks.map(["-+--+-", "+--+--"], marks => post_results(ann, run, marked(marks))),
     )
     expect replies.map(reply => reply.status()).sorted() == [200, 409]
     expect replies.any(reply => reply.body == ann.get(run).body)
@@ -155,16 +157,16 @@ test "each of a run's posts can be repeated until the run is deleted" {
     id = small_design(ann)
     senders = ["a", "b", "c"].map(key => ann.with_header("idempotency-key", key))
     run = new_run(senders[0], id, 1)
-    expect post_wells(senders[1], run, "?..?").status() == 200
-    expect send_retests(senders[2], run, "S1?").status() == 200  // This one changes nothing.
-    complete = send_retests(ann, run, "S1+")
+    expect post_results(senders[1], run, marked("?..?")).status() == 200
+    expect post_retests(senders[2], run, "S1?").status() == 200  // This one changes nothing.
+    complete = post_retests(ann, run, "S1+")
 
     is_deleted = each(false, true)
     if is_deleted { expect ann.delete(run).status() == 204 }
     repeats = [
       start_run(senders[0], id, ["S1"]),
-      post_wells(senders[1], run, "?..?"),
-      send_retests(senders[2], run, "S1?"),
+      post_results(senders[1], run, marked("?..?")),
+      post_retests(senders[2], run, "S1?"),
     ]
     expect repeats.map(reply => reply.status())
       == if is_deleted { [404, 404, 404] } else { [201, 200, 200] }
@@ -178,10 +180,10 @@ test "another lab, or its key, can't post to a run" {
     id = small_design(ann)
     run = new_run(ann, id, 1)
     stranger = each(bo, add_reader(bo).1)
-    expect post_wells(stranger, run, "?..?").status() == 404
-    expect post_wells(ann, run, "?..?").status() == 200
-    expect post_wells(stranger, run, "?..?").status() == 404
-    for retests in ["S1-", "S2-"] { expect send_retests(stranger, run, retests).status() == 404 }
+    expect post_results(stranger, run, marked("?..?")).status() == 404
+    expect post_results(ann, run, marked("?..?")).status() == 200
+    expect post_results(stranger, run, marked("?..?")).status() == 404
+    for retests in ["S1-", "S2-"] { expect post_retests(stranger, run, retests).status() == 404 }
     expect outline(ann.get(run)) == "awaiting_retests +[] -[] ?[S1]"
   })
 }
