@@ -217,40 +217,21 @@ pub proof fn nobody_is_misinformed(
   claim if decoded.verdicts[tube] is :positive { infected.has(tube) }
 }
 
-// With up to d positives and every pool read, a design that meets its needs calls exactly those
-// tubes positive, and all the rest negative.
+// With up to d positives and every pool read, a d-disjunct design calls exactly those tubes
+// positive, and all the rest negative. Some pools may be empty, so this covers a short rack too.
 pub proof fn few_positives_decode_exactly(
-  needs: Needs,
+  d: Int,
   decoded: Decoded,
   layout: Design,
   readings: [Reading],
   infected: List<Tube>,
   tube: Tube,
 ) {
-  require design.meets(layout, needs), tube < needs.tubes
-  require infected.size <= needs.max_positives
+  require design.is_disjunct(layout.pools, layout.tubes, d), tube < layout.tubes, infected.size <= d
   require is_decoding(decoded, layout, readings)
-  require are_truthful(readings, layout.pools, infected), not readings.has(:inconclusive)
+  require are_truthful(readings, layout.pools, infected), are_all_read(readings, layout.pools)
   claim decoded.verdicts[tube]
     == if infected.has(tube) { Verdict.positive } else { Verdict.negative }
 
-  verdict_is_exact(needs.max_positives, layout, readings, infected, tube)
-}
-
-// So does what's left of that design for a short rack, though some of its pools are empty.
-pub proof fn a_rack_decodes_exactly(
-  d: Int,
-  decoded: Decoded,
-  rack: Design,
-  readings: [Reading],
-  infected: List<Tube>,
-  tube: Tube,
-) {
-  require design.is_disjunct(rack.pools, rack.tubes, d), tube < rack.tubes, infected.size <= d
-  require is_decoding(decoded, rack, readings)
-  require are_truthful(readings, rack.pools, infected), are_all_read(readings, rack.pools)
-  claim decoded.verdicts[tube]
-    == if infected.has(tube) { Verdict.positive } else { Verdict.negative }
-
-  verdict_is_exact(d, rack, readings, infected, tube)
+  verdict_is_exact(d, layout, readings, infected, tube)
 }

@@ -1,6 +1,5 @@
-// Does for runs what screening.stet does for batches. `run_results.add_results` claims
-// `is_run_of`, and `State.rules` proves that a saved design meets its needs and that a run fits it,
-// so these hold of every post of a run's results.
+// Does for runs what screening.stet does for batches. That a run with few positives is exact rests
+// on `a_fully_read_run_is_exact` alone.
 import ./answers { Answer }
 import ./decoding { Verdict }
 import ./design { Design, Needs, Tube }
@@ -12,6 +11,21 @@ import ./screening
 import ./well_lists { WellResult }
 
 part proofs/run_screening
+
+// Whether no well's result, and no retest's, is wrong when `infected` are the positive samples.
+pub spec fn has_no_wrong_result(run: Run, rack: Design, infected: [Tube]) -> Bool {
+  run.pooled is some(pooled)
+    and decoding.are_truthful(pooled.readings, rack.pools, infected)
+    and every tube: Tube {
+      match run.answers.get(tube) {
+        some(:positive(:retest)) => infected.has(tube)
+        some(:negative(:retest)) => not infected.has(tube)
+        else => true
+      }
+    }
+}
+
+// `run_results.add_results` claims `is_run_of`, so these two hold of every post of a run's results.
 
 // Whatever is posted, a sample comes out negative only if a well that holds it was. The run's
 // sheets are made from the same `rack`.
@@ -35,10 +49,9 @@ pub proof fn negative_needs_a_negative_well(
   }
 }
 
-// However short the rack, if up to d samples are positive and the reader gets every well right, the
-// run is complete, and calls exactly those samples positive and all the rest negative.
-pub proof fn few_positives_are_named_exactly(
-  id: Str,
+// If the reader gets every well right, the run has what `a_fully_read_run_is_exact` asks of its
+// results. So that rule reaches back to the wells as they were posted.
+pub proof fn right_wells_leave_a_run_fully_read(
   run: Run,
   started: Run,
   wells: [WellResult],
@@ -47,47 +60,16 @@ pub proof fn few_positives_are_named_exactly(
   plan: Plan,
   infected: List<Tube>,
 ) {
-  require design.meets(layout, plan.needs), run.answers.size <= plan.needs.tubes
-  require design.is_rack_of(rack, layout, run.answers.size),
-    run_results.is_run_of(run, started, wells, rack, plan)
-  require infected.size <= plan.needs.max_positives
+  require design.is_rack_of(rack, layout, run.answers.size)
+  require run_results.is_run_of(run, started, wells, rack, plan)
   require screening.are_read_right(wells, rack, plan.plate_size, infected)
-
-  spec report = runs.report(id, run, layout, plan.plate_size)
-  claim report.status is :complete
-    and report.retest.is_empty()
-    and report.contradicted_wells.is_empty()
-  claim every named: Text {
-    report.positive.has(named)
-      == any tube, barcode in run.barcodes.value { barcode == named and infected.has(Tube(tube)) }
-  }
-
-  claim every named: Text {
-    report.negative.has(named) == any tube, barcode in run.barcodes.value {
-      barcode == named and not infected.has(Tube(tube))
-    }
-  }
-
-  pooled = run.pooled else return
-  pools_give_exact_answers(pooled, started.answers, layout, rack, plan.needs, infected)
-  decoding.right_readings_contradict_nothing(pooled.decoded, rack, pooled.readings, infected)
-}
-
-// Whether no well's result, and no retest's, is wrong when `infected` are the positive samples.
-pub spec fn has_no_wrong_result(run: Run, rack: Design, infected: [Tube]) -> Bool {
-  run.pooled is some(pooled)
-    and decoding.are_truthful(pooled.readings, rack.pools, infected)
-    and every tube: Tube {
-      match run.answers.get(tube) {
-        some(:positive(:retest)) => infected.has(tube)
-        some(:negative(:retest)) => not infected.has(tube)
-        else => true
-      }
-    }
+  claim run.is_supported(rack, plan.needs.max_positives)
+  claim has_no_wrong_result(run, rack, infected)
+  claim runs.lists_inconclusive([], run, layout, plan.plate_size)
 }
 
 // These hold of every saved run, whatever rereads and retests it has had, since `State.rules`
-// proves `Run.is_right`.
+// proves `Run.is_right`, and that a saved design meets its needs.
 
 // However many samples are positive, nobody has a wrong answer unless a result is wrong.
 pub proof fn nobody_is_misinformed(
@@ -122,8 +104,8 @@ pub proof fn right_results_contradict_no_well(
   decoding.right_readings_contradict_nothing(pooled.decoded, rack, pooled.readings, infected)
 }
 
-// If up to d samples are positive and no result is wrong, a run that lists no inconclusive well is
-// complete, and calls exactly those samples positive and all the rest negative.
+// However short the rack, if up to d samples are positive and no result is wrong, a run that lists
+// no inconclusive well is complete, and calls exactly those samples positive and the rest negative.
 pub proof fn a_fully_read_run_is_exact(
   id: Str,
   run: Run,

@@ -81,7 +81,7 @@ pub proof fn few_positives_are_reported_exactly(
     }
   } by {
     decoding.few_positives_decode_exactly(
-      needs, batch.decoded, layout, batch.readings, infected, tube,
+      needs.max_positives, batch.decoded, layout, batch.readings, infected, tube,
     )
   }
 

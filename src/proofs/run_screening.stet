@@ -33,7 +33,7 @@ proof fn pools_give_exact_answers(
         == if infected.has(tube) { Verdict.positive } else { Verdict.negative }
     }
   } by {
-    decoding.a_rack_decodes_exactly(
+    decoding.few_positives_decode_exactly(
       needs.max_positives, pooled.decoded, rack, pooled.readings, infected, tube,
     )
   }
