@@ -24,10 +24,8 @@
 ## Other rules
 
 ### Labs
-- An account is a lab, anyone may sign one up, and its technicians each log in to it.
 - A lab may keep 200 designs, 10,000 batches, 1,000 runs and 100 keys, and gets 409 past that. A
-  name or a label may have 200 characters. The quotas count rows and not bytes, so one lab can
-  fill the server for everyone.
+  name or a label may have 200 characters. The quotas count rows and not bytes.
 - A key gets 401 on a route that it may not use.
 
 ### Designs and searches
@@ -44,7 +42,7 @@
   `waiting` until there's room.
 
 ### Batches and runs
-- A design can be used for any number of batches, and each is decoded by itself.
+- A design can be used for many batches and runs, and each is decoded by itself.
 - A tube needs a retest if no pool clears it and none singles it out.
 - A well's name may be in lower case, or have a leading zero, as in `a01`. A barcode's case matters.
 - In a short rack, wells keep their places, and one that's left with no sample is unused. Each of
