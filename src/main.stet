@@ -1,14 +1,14 @@
 // A service that plans how a screening lab pools its tubes, and decodes the pools' results.
 //
 // What must never happen, and what stops it:
-// - A design breaks the spec's rules. `design.accept` checks each one, and `State.rules` proves
-//   that a saved one meets the needs of its own plan.
+// - A design breaks the spec's rules. `design.accept` checks each one, and `State.rules`, in
+//   state_rules.stet, proves that a saved one meets the needs of its own plan.
 // - A tube gets the wrong answer from right readings. The lemmas in decoding.stet rule that out,
 //   and screening.stet carries them from the posted wells to the report. run_screening.stet does
 //   the same for a rack of any length, whatever rereads and retests it has had.
 // - A sample's answer changes, or it's called negative with no negative test. `State.rules` proves
-//   that answers are final and that a pool cleared it, or else `retests.add_retests` claims
-//   that its own retest did.
+//   that answers are final and that a pool cleared it, or else `retests.add_retests` claims that
+//   its own retest did.
 // - A positive is lost unseen. `runs.report` claims to list each positive well whose samples are
 //   all negative.
 // - A reread replaces a well that was positive or negative. `State.rules` proves that none does.
