@@ -120,6 +120,9 @@ fn save(operator: Operator, key: PlanKey, outcome: Outcome) {
 fn status_for(plan: Plan, outcome: Outcome) -> Status {
   claim if result is :ready(layout) { design.meets(layout, plan.needs) }
 
+  // This follows from that, but the proof of `State.rules` may not find it unaided.
+  claim Plan { ..plan, status: result }.has_fitting_design()
+
   if outcome is :found(found) and found.needs == plan.needs {
     :ready(Frozen.of(found.layout))
   } else {
