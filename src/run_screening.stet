@@ -139,7 +139,7 @@ pub proof fn a_fully_read_run_is_exact(
   every_used_well_is_read(run, layout, rack, plan.plate_size)
   pools_give_exact_answers(pooled, run.answers, layout, rack, plan.needs, infected)
 
-  // So no sample is left to retest, and those that were called earlier were called right.
+  // So no sample is left to retest.
   prove every tube: Tube {
     if tube < rack.tubes {
       if infected.has(tube) {
@@ -149,6 +149,7 @@ pub proof fn a_fully_read_run_is_exact(
       }
     }
   } by {
+    // Those that were called earlier, by pools or by retest, were called right.
     nobody_is_misinformed(run, rack, plan.needs.max_positives, infected, tube)
   }
 

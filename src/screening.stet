@@ -72,8 +72,6 @@ pub proof fn few_positives_are_reported_exactly(
 
   claim report.retest.is_empty() and report.contradicted_wells.is_empty()
 
-  prove decoding.are_truthful(batch.readings, layout.pools, infected)
-    and not batch.readings.has(:inconclusive)
   prove every tube: Tube {
     if tube < needs.tubes {
       batch.decoded.verdicts[tube]
